@@ -1,15 +1,15 @@
 // The genes of a morning glory, and how a seed inherits them.
 must not panic
 
-// The first six genes each carry out one step of the pigment chain. The last two are switches,
-// which say where in the petal a step is turned on.
-pub type Gene = first | second | third | pink | crimson | purple | blue | rim_switch | ray_switch
+// The first six genes each carry out one step of the pigment chain, and are named for the pigment
+// that they make. The last two are switches, which say where in the petal a step is turned on.
+pub type Gene = green | amber | pink | crimson | purple | blue | rim_switch | ray_switch
 
 // One copy of every gene, as in a grain of pollen, with a bit for each gene. A set bit is the
 // dominant form: a step that works, or a switch that is on all over the petal.
-pub type Copies = u16
+pub type Copies = u8
 
-pub fn Gene.bit(self) -> Copies { u16(1) << Int(self) }
+pub fn Gene.bit(self) -> Copies { u8(1) << Int(self) }
 
 pub fn is_dominant(copies: Copies, gene: Gene) -> Bool { copies & gene.bit() != 0 }
 
@@ -23,11 +23,11 @@ pub fn Genome.has_dominant(self, gene: Gene) -> Bool {
 }
 
 // The luck of one seed. Each parent tosses a coin for each gene, to pick the copy that it gives.
-pub data Tosses { mother: u16, father: u16 }
+pub data Tosses { mother: u8, father: u8 }
 
 pub fn Tosses.opposite(self) -> Tosses { Tosses { mother: ~@mother, father: ~@father } }
 
-fn Genome.give(self, tosses: u16) -> Copies {
+fn Genome.give(self, tosses: u8) -> Copies {
   // Each gene follows its own coin, so no two genes are linked.
   claim every gene: Gene {
     is_dominant(result, gene)

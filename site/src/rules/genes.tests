@@ -1,4 +1,4 @@
-const carrier = Genome { from_mother: 0x1ff, from_father: 0 }
+const carrier = Genome { from_mother: 0xff, from_father: 0 }
 
 test "each coin picks one of its own parent's two copies" {
   mother = Genome { from_mother: 0b1111_0000, from_father: 0b1100_1100 }
@@ -9,8 +9,8 @@ test "each coin picks one of its own parent's two copies" {
 test "two carriers of two breaks have nine working seeds in sixteen" {
   var working = 0
   for toss in 0..16 {
-    child = seed(carrier, carrier, Tosses { mother: u16(toss / 4), father: u16(toss % 4) })
-    if child.has_dominant(:first) and child.has_dominant(:second) { working += 1 }
+    child = seed(carrier, carrier, Tosses { mother: u8(toss / 4), father: u8(toss % 4) })
+    if child.has_dominant(:green) and child.has_dominant(:amber) { working += 1 }
   }
 
   expect working == 9
