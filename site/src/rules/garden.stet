@@ -1,0 +1,118 @@
+// A whole garden. It keeps its plants' genes to itself, and gives out only how they bloom.
+import ./genes { Genome }
+import ./packets { Breaks, Packet }
+import ./petals
+import ./plants { Plant, PlantId, Record }
+import ./pods { Pod, Pot, seeds_in_a_pod }
+import ./tray { Chore, Tray }
+
+pub data Cross { mother: PlantId, father: PlantId, pod: Pod }
+pub data Sowing { cross: Cross, tray: Tray }
+
+// A seedling is known by its cross's place among the finished ones, and by its pot.
+pub data Seedling { cross: Size, pot: Pot }
+
+// A plant that is taken off the shelf stays in the garden, since crosses still name it.
+type Kept { seedling: Seedling, genome: Genome, is_on_shelf: Bool }
+
+pub type Garden {
+  breaks: Breaks,
+  kept: List<Kept> = [],
+  pub readonly crosses: List<Cross> = [],
+  pub readonly sowing: Sowing? = none,
+}
+  claim every cross in @crosses { has_parents(@kept, cross) }
+  claim if @sowing is some(sowing) { has_parents(@kept, sowing.cross) }
+  // Every kept plant is the very seed that its cross put in its pot.
+  claim every plant in @kept {
+    plant.seedling.cross < @crosses.size
+      and plant.genome
+        == seed_of(@breaks, @kept, @crosses[plant.seedling.cross], plant.seedling.pot)
+  }
+
+fn has_plant(kept: [Kept], id: PlantId) -> Bool {
+  if id is :kept(index) { index < kept.size } else { true }
+}
+
+fn has_parents(kept: [Kept], cross: Cross) -> Bool {
+  has_plant(kept, cross.mother) and has_plant(kept, cross.father)
+}
+
+fn genome_of(breaks: Breaks, kept: [Kept], id: PlantId) -> Genome {
+  match id {
+    :packet(packet) => packet.genome(breaks[Int(packet)])
+    :kept(index) => kept[index].genome
+  }
+}
+
+fn seed_of(breaks: Breaks, kept: [Kept], cross: Cross, pot: Pot) -> Genome {
+  claim result.is_child_of(
+    genome_of(breaks, kept, cross.mother),
+    genome_of(breaks, kept, cross.father),
+  )
+
+  cross.pod.seed(genome_of(breaks, kept, cross.mother), genome_of(breaks, kept, cross.father), pot)
+}
+
+pub fn Garden.new(breaks: Breaks) -> Garden { Garden { breaks } }
+
+// Sows a cross's seeds. Returns false if the tray is in use, or a parent isn't in this garden.
+pub fn Garden.sow(edit self, cross: Cross) -> Bool {
+  claim result == (old @sowing is none and has_parents(@kept, cross))
+  claim if not result { identical(self, old self) }
+
+  if @sowing is not none or not has_parents(@kept, cross) { return false }
+  @sowing = Sowing { cross, tray: Tray {} }
+  true
+}
+
+// The cross is recorded when its last pot blooms, and that frees the tray.
+pub fn Garden.tend(edit self, pot: Pot, chore: Chore) {
+  var sowing = @sowing else return
+  sowing.tray.tend(pot, chore)
+  if sowing.tray.is_in_bloom() {
+    @crosses.push(sowing.cross)
+    @sowing = none
+  } else {
+    @sowing = sowing
+  }
+}
+
+pub fn Garden.tip_out(edit self) { @sowing = none }
+
+// Puts a seedling on the shelf, or takes it off. One that comes back is the same plant as before.
+pub fn Garden.set_on_shelf(edit self, seedling: Seedling, is_on_shelf: Bool) {
+  cross = @crosses.get(seedling.cross) else return
+  if @kept.find_where(plant => plant.seedling == seedling) is some(index) {
+    @kept[index].is_on_shelf = is_on_shelf
+  } else if is_on_shelf {
+    @kept.push(Kept { seedling, genome: seed_of(@breaks, @kept, cross, seedling.pot), is_on_shelf })
+  }
+}
+
+pub fn Garden.plant(self, id: PlantId) -> Plant {
+  Plant { id, bloom: petals.bloom(genome_of(@breaks, @kept, id)) }
+}
+
+pub data KeptPlant { plant: Plant, seedling: Seedling, is_on_shelf: Bool }
+
+pub fn Garden.kept_plants(self) -> List<KeptPlant> {
+  List.filled_by(@kept.size, index => KeptPlant {
+    plant: @plant(:kept(index)),
+    seedling: @kept[index].seedling,
+    is_on_shelf: @kept[index].is_on_shelf,
+  })
+}
+
+pub fn Garden.record(self, cross: Cross) -> Record {
+  Record {
+    mother: @plant(cross.mother),
+    father: @plant(cross.father),
+    blooms: List.filled_by(
+      seeds_in_a_pod,
+      pot => petals.bloom(seed_of(@breaks, @kept, cross, pot)),
+    ),
+  }
+}
+
+pub fn Garden.records(self) -> List<Record> { @crosses.map(cross => @record(cross)) }

@@ -1,0 +1,29 @@
+// Plants and crosses as the gardener sees them. Nothing here holds a gene.
+import ./packets { Packet }
+import ./petals { Bloom }
+
+// A kept seedling is known by how many were kept before it.
+pub type PlantId = packet(Packet) | kept(Size)
+
+const names = [
+  "Aoi", "Hana", "Kiku", "Momo", "Sora", "Ume", "Yuri", "Nami", "Rin", "Fuji", "Emi", "Tomo",
+  "Jun", "Iko", "Beni", "Gin", "Chiyo", "Waka", "Dai", "Oto", "Suzu", "Kaze", "Mio", "Haru",
+]
+
+pub fn PlantId.label(self) -> Text {
+  match self {
+    :packet(packet) => packet.label
+    :kept(index) if index < names.size => names[index]
+    :kept(index) => "{names[index % names.size]} {index / names.size + 1}"
+  }
+}
+
+expect [0, 23, 24, 49].map(index => PlantId.kept(index).label())
+  == ["Aoi", "Haru", "Aoi 2", "Hana 3"]
+
+pub data Plant { id: PlantId, bloom: Bloom }
+
+// What is written down once all the seedlings of a cross have bloomed.
+pub data Record { mother: Plant, father: Plant, blooms: List<Bloom> }
+
+pub fn Record.title(self) -> Text { "{@mother.id.label()} × {@father.id.label()}" }
