@@ -1,0 +1,153 @@
+// Which plants share a break. This reads only the records of crosses, and never a plant's genes.
+import ./packets { Packet }
+import ./plants { PlantId, Record }
+
+pub type Finding = repaired | same_break | bred_true | unsure | has_colored_parent
+
+// Two homegrown whites can hide further breaks, and so have a white tray by luck alone. A packet
+// hides none, which is why the notebook wants one as a parent.
+pub fn finding(record: Record) -> Finding {
+  (mother, father) = (record.mother, record.father)
+  if not mother.bloom.is_white() or not father.bloom.is_white() { return :has_colored_parent }
+  if not record.blooms.all(bloom => bloom.is_white()) { return :repaired }
+  if mother.id == father.id { return :bred_true }
+  if mother.id is :packet(_) or father.id is :packet(_) { :same_break } else { :unsure }
+}
+
+// `plant` is in a group because of a cross with `tester`, which was in it already.
+pub data Link { plant: PlantId, tester: Packet, cross: Size }
+
+// The plants that are known to have the same break as `founder`.
+pub data Group { founder: Packet, links: List<Link> }
+
+pub fn Group.has(self, id: PlantId) -> Bool {
+  id == :packet(@founder) or @links.any(link => link.plant == id)
+}
+
+pub spec fn is_on_record(link: Link, records: [Record]) -> Bool {
+  record = records.get(link.cross) else return false
+  parents = (record.mother.id, record.father.id)
+  (parents == (:packet(link.tester), link.plant) or parents == (link.plant, :packet(link.tester)))
+    and record.blooms.all(bloom => bloom.is_white())
+}
+
+// From each member, a trail of recorded, all-white crosses leads back to the founder.
+pub spec fn is_supported(group: Group, records: [Record]) -> Bool {
+  every at, link in group.links {
+    is_on_record(link, records)
+      and (link.tester == group.founder
+        or any before in 0..at { group.links[before].plant == :packet(link.tester) })
+  }
+}
+
+// A white tray from one of the group's packets has brought in the other parent.
+spec fn Group.takes_in(self, record: Record) -> Bool {
+  (mother, father) = (record.mother.id, record.father.id)
+  has_tester = (@has(mother) and mother is :packet(_)) or (@has(father) and father is :packet(_))
+  not has_tester or finding(record) != :same_break or (@has(mother) and @has(father))
+}
+
+// Trails go on only through packets, since a homegrown plant may have two breaks, and share one
+// with each of two groups.
+fn Group.next_link(self, records: [Record]) -> Link? {
+  claim if result is some(link) { is_on_record(link, records) and @has(:packet(link.tester)) }
+  claim if result is none {
+    every record in records { @takes_in(record) }
+  }
+
+  for cross, record in records {
+    (mother, father) = (record.mother.id, record.father.id)
+    if @has(mother) == @has(father) or finding(record) != :same_break { continue }
+    (member, plant) = if @has(mother) { (mother, father) } else { (father, mother) }
+    if member is :packet(tester) { return Link { plant, tester, cross } }
+  }
+
+  none
+}
+
+pub fn group_of(founder: Packet, records: [Record]) -> Group {
+  claim result.founder == founder and is_supported(result, records)
+  claim every record in records { result.takes_in(record) }
+
+  var group = Group { founder, links: [] }
+  while group.next_link(records) is some(link) {
+    invariant group.founder == founder and is_supported(group, records)
+
+    group.links.push(link)
+  }
+
+  group
+}
+
+fn is_between_packets(record: Record) -> Bool {
+  record.mother.id is :packet(_) and record.father.id is :packet(_)
+}
+
+fn are_known_apart(a: Group, b: Group, records: [Record]) -> Bool {
+  records.any(record => {
+    (mother, father) = (record.mother.id, record.father.id)
+    joins_them = (a.has(mother) and b.has(father)) or (a.has(father) and b.has(mother))
+    joins_them and is_between_packets(record) and finding(record) == :repaired
+  })
+}
+
+// One packet for each break that is known to differ from all the others. The crosses are replayed
+// in order, so that a break keeps the letter that it was first given.
+fn distinct_founders(records: [Record]) -> List<Packet> {
+  tests = records.filter(is_between_packets)
+  first_repair = tests.first_where(it => finding(it) == :repaired) else return []
+  :packet(first) = first_repair.mother.id else panic("only crosses between packets are left")
+  var founders: List<Packet> = [first]
+  for count in 1..=tests.size {
+    so_far = tests[..count]
+    for packet in Packet.all {
+      group = group_of(packet, so_far)
+      if founders.all(it => are_known_apart(group_of(it, so_far), group, so_far)) {
+        founders.push(packet)
+      }
+    }
+  }
+
+  founders
+}
+
+// Each packet is in one group. A group is lettered once it's known to differ from those that have
+// letters already, and until then it's loose.
+pub data Sorting { lettered: List<Group>, loose: List<Group> }
+
+pub fn letter(index: Size) -> Text { "{Char(u8('A' + index))}" }
+
+pub fn sort_out(records: [Record]) -> Sorting {
+  // The notebook groups plants only when the recorded crosses support it.
+  claim every group in result.lettered + result.loose { is_supported(group, records) }
+
+  lettered = distinct_founders(records).map(founder => group_of(founder, records))
+  var loose = List<Group>()
+  for packet in Packet.all {
+    id = PlantId.packet(packet)
+    if lettered.any(group => group.has(id)) or loose.any(group => group.has(id)) { continue }
+    loose.push(group_of(packet, records))
+  }
+
+  Sorting { lettered, loose }
+}
+
+pub fn Sorting.is_finished(self) -> Bool { @loose.is_empty() }
+
+// The letters of the breaks that a plant is known to have.
+pub fn Sorting.letters_of(self, id: PlantId) -> Text {
+  var letters = ""
+  for index, group in @lettered {
+    if group.has(id) { letters += letter(index) }
+  }
+
+  letters
+}
+
+// Two packets whose cross would tell the notebook something new.
+pub fn Sorting.open_question(self, records: [Record]) -> (Packet, Packet)? {
+  group = try @loose.first()
+  others = @lettered + @loose[1..]
+  other = try others.first_where(it => not are_known_apart(group, it, records))
+  (group.founder, other.founder)
+}
