@@ -1,6 +1,8 @@
 // A whole garden. It keeps its plants' genes to itself, and gives out only how they bloom.
+must not panic
+
 import ./genes { Genome }
-import ./packets { Breaks, Packet }
+import ./packets { Break, Breaks, Packet }
 import ./petals
 import ./plants { Plant, PlantId, Record }
 import ./pods { Pod, Pot, seeds_in_a_pod }
@@ -39,6 +41,8 @@ fn has_parents(kept: [Kept], cross: Cross) -> Bool {
 }
 
 fn genome_of(breaks: Breaks, kept: [Kept], id: PlantId) -> Genome {
+  proved require has_plant(kept, id)
+
   match id {
     :packet(packet) => packet.genome(breaks[Int(packet)])
     :kept(index) => kept[index].genome
@@ -46,6 +50,7 @@ fn genome_of(breaks: Breaks, kept: [Kept], id: PlantId) -> Genome {
 }
 
 fn seed_of(breaks: Breaks, kept: [Kept], cross: Cross, pot: Pot) -> Genome {
+  proved require has_parents(kept, cross)
   claim result.is_child_of(
     genome_of(breaks, kept, cross.mother),
     genome_of(breaks, kept, cross.father),
@@ -90,9 +95,13 @@ pub fn Garden.set_on_shelf(edit self, seedling: Seedling, is_on_shelf: Bool) {
   }
 }
 
-pub fn Garden.plant(self, id: PlantId) -> Plant {
+fn Garden.plant(self, id: PlantId) -> Plant {
+  proved require has_plant(@kept, id)
+
   Plant { id, bloom: petals.bloom(genome_of(@breaks, @kept, id)) }
 }
+
+pub fn Garden.packet_plant(self, packet: Packet) -> Plant { @plant(:packet(packet)) }
 
 pub data KeptPlant { plant: Plant, seedling: Seedling, is_on_shelf: Bool }
 
@@ -104,7 +113,10 @@ pub fn Garden.kept_plants(self) -> List<KeptPlant> {
   })
 }
 
-pub fn Garden.record(self, cross: Cross) -> Record {
+fn Garden.record(self, cross: Cross) -> Record {
+  proved require has_parents(@kept, cross)
+  claim @is_true_record(result, cross)
+
   Record {
     mother: @plant(cross.mother),
     father: @plant(cross.father),
@@ -115,4 +127,35 @@ pub fn Garden.record(self, cross: Cross) -> Record {
   }
 }
 
-pub fn Garden.records(self) -> List<Record> { @crosses.map(cross => @record(cross)) }
+pub fn Garden.records(self) -> List<Record> {
+  claim @has_records(result)
+
+  @crosses.map(cross => @record(cross))
+}
+
+// How the cross in the tray will look, so that each pot can be drawn as it blooms.
+pub fn Garden.coming_record(self) -> Record? { @record((try @sowing).cross) }
+
+// Proofs may look at the genes, though no other file's code can.
+pub spec fn Garden.genome(self, id: PlantId) -> Genome? {
+  if has_plant(@kept, id) { genome_of(@breaks, @kept, id) } else { none }
+}
+
+pub spec fn Garden.break_of(self, packet: Packet) -> Break { @breaks[Int(packet)] }
+
+// A record shows the blooms of its two parents, and of the seeds that they made.
+pub spec fn Garden.is_true_record(self, record: Record, cross: Cross) -> Bool {
+  mother = @genome(cross.mother) else return false
+  father = @genome(cross.father) else return false
+  record.mother == Plant { id: cross.mother, bloom: petals.bloom(mother) }
+    and record.father == Plant { id: cross.father, bloom: petals.bloom(father) }
+    and record.blooms.size == seeds_in_a_pod
+    and every pot: Pot {
+      record.blooms[pot] == petals.bloom(cross.pod.seed(mother, father, pot))
+    }
+}
+
+pub spec fn Garden.has_records(self, records: [Record]) -> Bool {
+  records.size == @crosses.size
+    and every at, cross in @crosses { @is_true_record(records[at], cross) }
+}

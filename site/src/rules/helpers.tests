@@ -1,6 +1,5 @@
 import random
 import ./garden { Cross, Garden, Seedling }
-import ./petals { Bloom }
 import ./plants { PlantId }
 import ./pods { Pod }
 

@@ -1,0 +1,45 @@
+// The notebook never sees a gene. These proofs show that what it concludes is true all the same.
+import ./garden { Garden }
+import ./groups { Group, Link }
+import ./packets { Packet }
+import ./plants { PlantId, Record }
+import ./pods
+import ./petals
+
+spec fn has_break_of(garden: Garden, id: PlantId, packet: Packet) -> Bool {
+  genome = garden.genome(id) else return false
+  not genome.has_dominant(garden.break_of(packet).gene)
+}
+
+// Every plant in one of the notebook's groups really has its founder's break. `Garden.records` and
+// `groups.sort_out` each claim one of the two things that this requires.
+pub proof fn groups_are_true(garden: Garden, records: [Record], group: Group) {
+  require garden.has_records(records) and groups.is_supported(group, records)
+  claim every link in group.links { has_break_of(garden, link.plant, group.founder) }
+
+  trail_is_true(garden, records, group, group.links.size)
+}
+
+proof fn trail_is_true(garden: Garden, records: [Record], group: Group, count: Size) {
+  require garden.has_records(records) and groups.is_supported(group, records)
+  require count <= group.links.size
+  claim every at in 0..count { has_break_of(garden, group.links[at].plant, group.founder) }
+
+  if count > 0 {
+    trail_is_true(garden, records, group, count - 1)
+    link_is_true(garden, records, group.links[count - 1])
+  }
+}
+
+proof fn link_is_true(garden: Garden, records: [Record], link: Link) {
+  require garden.has_records(records) and groups.is_on_record(link, records)
+  claim has_break_of(garden, link.plant, link.tester)
+
+  cross = garden.crosses[link.cross]
+  broken = garden.break_of(link.tester)
+  if (garden.genome(cross.mother), garden.genome(cross.father)) is (some(mother), some(father)) {
+    packets.all_white_means_same_break(link.tester, broken, mother, father, cross.pod)
+    prove every pot: pods.Pot { records[link.cross].blooms[pot].is_white() }
+    prove every pot: pods.Pot { petals.bloom(cross.pod.seed(mother, father, pot)).is_white() }
+  }
+}
