@@ -1,6 +1,7 @@
 // A whole garden. It keeps its plants' genes to itself, and gives out only how they bloom.
 must not panic
 
+import json { Json }
 import ./genes { Genome }
 import ./packets { Break, Breaks, Packet }
 import ./petals
@@ -31,6 +32,10 @@ pub type Garden {
       and plant.genome
         == seed_of(@breaks, @kept, @crosses[plant.seedling.cross], plant.seedling.pot)
   }
+
+// A saved garden that breaks those claims isn't read.
+pub Garden is Json
+pub Kept is Json
 
 fn has_plant(kept: [Kept], id: PlantId) -> Bool {
   if id is :kept(index) { index < kept.size } else { true }

@@ -1,0 +1,27 @@
+.plants { display: grid; grid-template-columns: repeat(auto-fill, minmax(5rem, 1fr)); gap: 0.5rem; }
+.plants li { position: relative; margin: 0; }
+
+.plant {
+  display: flex;
+  flex-direction: column;
+  align-items: center;
+  gap: 0;
+  width: 100%;
+  height: 100%;
+  padding: 0.4rem 0.2rem;
+  border-radius: 10px;
+  background: #e9f0dd;
+  line-height: 1.25;
+  text-align: center;
+}
+
+.plant svg { width: 100%; max-width: 5.5rem; }
+.plant b { font-family: var(--font-heading); }
+
+/* A packet is a paper envelope, with its flap folded down. */
+.packets .plant {
+  padding-top: 1.1rem;
+  border-radius: 4px 4px 8px 8px;
+  background: linear-gradient(#2f3567 0.7rem, #d9c48a 0 0.78rem, #454d8c 0);
+  color: #fff;
+}
