@@ -14,8 +14,8 @@
   --pollen: #f5bd1f;
 }
 
-body { margin: 0; background: #f4efe2; color: var(--ink); }
-h2 { margin: 0; font-size: 1.3rem; }
+.page { min-height: 100dvh; background: #f4efe2; color: var(--ink); }
+h2 { margin: 0; font: 700 1.3rem/1.25 var(--font-heading); }
 
 h3 {
   margin: 0;
@@ -50,7 +50,13 @@ p { margin: 0; }
   background: var(--paper);
 }
 
-.panel > header { display: flex; align-items: center; justify-content: space-between; gap: 0.5rem; }
+.panel > header {
+  display: flex;
+  align-items: center;
+  justify-content: space-between;
+  gap: 0.5rem;
+  min-height: 2.25rem;
+}
 
 @media (max-width: 1180px) {
   .workspace { grid-template-columns: 19rem minmax(0, 1fr); }

@@ -1,12 +1,17 @@
+import widgets/toasts
+import ./game
+import ./views/bench { Bench }
 import ./views/flower { FlowerShapes }
 import ./views/shelf { Shelf }
 
 view Page() {
-  <div class="light">
+  <div class="light page" on.keydown.escape={game.clean_brush()}>
     <FlowerShapes/>
     <h1>"Two Whites Make Purple"</h1>
     <main class="workspace">
       <Shelf/>
+      <Bench/>
     </main>
+    <toasts.ToastList/>
   </div>
 }

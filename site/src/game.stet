@@ -1,14 +1,33 @@
 // The garden that this browser has saved, and what the page derives from it.
 import random { Rng }
 import storage
-import ./rules/garden { Garden }
+import widgets/toasts
+import ./rules/garden { Cross, Garden }
 import ./rules/packets
+import ./rules/plants { PlantId, Record }
+import ./rules/pods { Pod, Pot, seeds_in_a_pod }
+import ./rules/tray { Chore, Growth, Tray }
 
 // Each visitor gets a puzzle of their own, which is saved with their first cross.
 var first_garden = new_garden()
-live saved = storage.slot("garden", @first_garden)
+live saved = storage.slot("garden", @first_garden, on.outside_change: clean_brush())
 
 pub live current = @saved.value
+pub live records = @current.records()
+
+// The plant whose pollen is on the brush.
+pub var pollen: PlantId? = none
+
+// The cross that's on the bench. It has a tray until all its pots have bloomed.
+pub data Showing { cross: Size, record: Record, tray: Tray? }
+
+pub fn Showing.growth(self, pot: Pot) -> Growth { @tray.map(it => it.pots[pot]) else :blooming }
+
+pub live showing: Showing? = if @current.coming_record() is some(record) {
+  Showing { cross: @records.size, record, tray: @current.sowing?.tray }
+} else {
+  @records.last().map(record => Showing { cross: @records.size - 1, record, tray: none })
+}
 
 fn fresh_luck() -> Rng { random.new(Random.bytes(8).load_le64(0)) }
 
@@ -16,3 +35,33 @@ fn new_garden() -> Garden {
   var rng = fresh_luck()
   Garden(packets.deal(edit rng))
 }
+
+// The brush takes pollen from the first flower that it touches, and leaves it on the second.
+pub fn touch_with_brush(plant: PlantId) {
+  if @current.sowing is not none {
+    toasts.show("The tray is full. Raise these seedlings first, or tip them out.")
+  } else if @pollen is some(father) {
+    sow(plant, father)
+  } else {
+    @pollen = plant
+  }
+}
+
+pub fn clean_brush() { @pollen = none }
+
+fn sow(mother: PlantId, father: PlantId) {
+  var rng = fresh_luck()
+  cross = Cross { mother, father, pod: Pod.random(edit rng) }
+  clean_brush()
+  if @saved.change(garden => garden.sow(cross)) { Window.focus("chore") }
+}
+
+pub fn tend(pot: Pot, chore: Chore) { @saved.change(garden => garden.tend(pot, chore)) }
+
+pub fn tend_all(chore: Chore) {
+  @saved.change(garden => {
+    for pot in 0..seeds_in_a_pod { garden.tend(pot, chore) }
+  })
+}
+
+pub fn tip_out() { @saved.change(garden => garden.tip_out()) }

@@ -25,3 +25,9 @@
   background: linear-gradient(#2f3567 0.7rem, #d9c48a 0 0.78rem, #454d8c 0);
   color: #fff;
 }
+
+section { outline: none; }
+.plant { cursor: pointer; transition: translate 0.15s, box-shadow 0.15s; }
+.plant:hover { translate: 0 -2px; box-shadow: 0 4px 10px #2c234233; }
+.dusting .plant { cursor: url(/brush.svg) 3 3, copy; }
+.plant.giving { box-shadow: 0 0 0 3px var(--pollen), 0 0 16px 3px var(--pollen); }

@@ -1,0 +1,29 @@
+// Steps that the page tests share.
+import json
+import test_tabs { BrowserTab, css, open_tab }
+import ./rules/garden { Garden }
+import ./rules/helpers
+
+pub const white = "#fffefa"
+pub const purple = "#7a35c2"
+
+pub fn open_garden(garden: Garden) -> BrowserTab {
+  tab = open_tab("/")
+  tab.store(:local, "garden", json.encode(garden))
+  tab
+}
+
+pub fn open_known_garden() -> BrowserTab { open_garden(helpers.known_garden()) }
+
+pub fn pollinate(tab: BrowserTab, mother: Str, father: Str) {
+  tab.click("Take pollen from {father}")
+  tab.click("Pollinate {mother}")
+}
+
+pub fn grow(tab: BrowserTab, mother: Str, father: Str) {
+  pollinate(tab, mother, father)
+  tab.click("Water them all")
+  tab.click("Stake them all")
+}
+
+pub fn tally(tab: BrowserTab) -> List<Text> { tab.texts(css(".tally li")) }

@@ -1,0 +1,86 @@
+// The potting bench, where one cross's seedlings are tended and compared.
+import icons { Icon }
+import ../game { Showing }
+import ../rules/looks
+import ../rules/petals { Bloom }
+import ../rules/plants { Plant }
+import ../rules/pods { seeds_in_a_pod }
+import ../rules/tray { Chore, Tray }
+import ./flower { Flower }
+import ./seed_tray { SeedTray }
+
+pub view Bench() {
+  <section class="panel" aria-label="Potting bench" tabindex="-1">
+    if game.showing is some(showing) {
+      <header>
+        <h2 id="bench-title">"Cross {showing.cross + 1}: {showing.record.title()}"</h2>
+      </header>
+      <div class="parents">
+        <Parent plant={showing.record.mother} part="set the seed"/>
+        <span class="sign" aria-hidden="true">"×"</span>
+        <Parent plant={showing.record.father} part="gave the pollen"/>
+      </div>
+      <SeedTray key={showing.cross} showing={showing}/>
+      if showing.tray is some(tray) {
+        <Chores tray={tray}/>
+      } else {
+        <Tally blooms={showing.record.blooms}/>
+      }
+    } else {
+      <Welcome/>
+    }
+  </section>
+}
+
+view Welcome() {
+  <div class="welcome">
+    <div
+      class="riddle"
+      role="img"
+      aria-label="A white flower crossed with a white flower makes what?"
+    >
+      <Flower bloom={Bloom.plain(:ice)}/>
+      <span class="sign">"×"</span>
+      <Flower bloom={Bloom.plain(:ice)}/>
+      <span class="sign">"="</span>
+      <span class="mystery">"?"</span>
+    </div>
+    <h2>"The festival is coming, and every flower you own is white."</h2>
+    <p>
+      "A morning glory builds its color in a chain of steps, with a gene for each. "
+      "In each of your packets one early step is broken, so the chain stops before any color appears."
+    </p>
+    <p>"But is it the " <em>"same"</em> " step in all six?"</p>
+  </div>
+}
+
+view Parent(plant: Plant, part: Str) {
+  <div class="parent">
+    <Flower bloom={plant.bloom}/>
+    <div><b>{plant.id.label()}</b> " " <span class="aside">{part}</span></div>
+  </div>
+}
+
+view Chores(tray: Tray) {
+  chore = if tray.count_needing(:water) > 0 { Chore.water } else { Chore.stake }
+  left = tray.count_needing(chore)
+
+  <div class="chores">
+    <button id="chore" class="primary" on.click={game.tend_all(chore)}>
+      match chore {
+        :water => { <Icon name={icons.droplets}/> "Water them all" }
+        :stake => { <Icon name={icons.sprout}/> "Stake them all" }
+      }
+    </button>
+    <p class="aside">"{left} of {seeds_in_a_pod} to go. You can also tend them pot by pot."</p>
+    <button class="ghost small" on.click={game.tip_out()}>"Tip out the tray"</button>
+  </div>
+}
+
+view Tally(blooms: [Bloom]) {
+  <ul class="bare tally" aria-label="Blooms in this tray">
+    for kind in looks.tally(blooms) {
+      <li><Flower bloom={kind.example}/><b>"{kind.count}"</b>" {kind.label}"</li>
+    }
+  </ul>
+}

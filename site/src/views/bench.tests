@@ -1,0 +1,70 @@
+import test_tabs { css, open_tab }
+import ../playing { grow, open_known_garden, pollinate, purple, tally, white }
+
+with test_tabs
+
+test "two whites make purple or white, and the tally counts what the pots show" {
+  tab = open_known_garden()
+  grow(tab, "Moon", "Shell")
+  expect tab.is_visible("Cross 1: Moon × Shell")
+  expect tab.texts(css(".parent")) == ["Moon set the seed", "Shell gave the pollen"]
+  expect tally(tab) == ["16 Purple"] and tab.count(css(`.tray use[fill="` + purple + `"]`)) == 64
+
+  grow(tab, "Moon", "Crane")
+  expect tab.is_visible("Cross 2: Moon × Crane")
+  expect tally(tab) == ["16 White"] and tab.count(css(`.tray use[fill="` + white + `"]`)) == 64
+}
+
+test "pots can be tended one at a time, and a reload loses none of it" {
+  tab = open_known_garden()
+  pollinate(tab, "Moon", "Shell")
+  tab.click("Water pot 3")
+  tab.click("Stake pot 3")
+  tab.click("Water pot 16")
+  tab.reload()
+  expect tab.is_visible("Pot 3: Purple") and tab.is_visible("Stake pot 16")
+  expect tab.has_text(css(".chores"), "14 of 16 to go.")
+  expect tab.count(css(".tray .tip")) == 1 and tally(tab).is_empty()
+}
+
+test "a sweep waters the pots that it passes, once each, until the button is let go" {
+  tab = open_known_garden()
+  pollinate(tab, "Moon", "Shell")
+  tab.hover("Water pot 1")
+  tab.pointer_down()
+  for pot in [2, 3, 2] { tab.hover(css(".tray li:nth-child({pot}) .pot")) }
+  tab.hover(css("#bench-title"))
+  tab.pointer_up()
+  tab.hover("Water pot 5")
+  expect tab.has_text(css(".chores"), "13 of 16 to go.") and tab.count(css(".tray .tip")) == 0
+}
+
+test "pollen can be shaken off the brush" {
+  tab = open_known_garden()
+  tab.click("Take pollen from Moon")
+  tab.press("escape")
+  tab.click("Take pollen from Lace")
+  tab.click("Clean the brush")
+  expect tab.is_visible("Take pollen from Moon") and not tab.is_visible(css(".tray"))
+}
+
+test "a growing tray has to be finished or tipped out before the next cross" {
+  tab = open_known_garden()
+  pollinate(tab, "Moon", "Shell")
+  tab.click("Take pollen from Lace")
+  expect tab.has_text(css(".toast"), "Raise these seedlings first")
+  tab.click("Tip out the tray")
+  grow(tab, "Lace", "Lace")
+  expect tab.is_visible("Cross 1: Lace × Lace")
+}
+
+test "two tabs tend the same tray, and it's recorded once" {
+  tab = open_known_garden()
+  other = open_tab("/")
+  other.click("Take pollen from Vega")
+  pollinate(tab, "Moon", "Shell")
+  expect other.is_visible("Take pollen from Vega")
+  other.click("Water them all")
+  tab.click("Stake them all")
+  expect other.is_visible("Cross 1: Moon × Shell") and tally(other) == ["16 Purple"]
+}

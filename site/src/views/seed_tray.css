@@ -1,0 +1,18 @@
+.tray {
+  display: grid;
+  grid-template-columns: repeat(8, minmax(0, 1fr));
+  gap: 0.6rem 0.1rem;
+  padding: 0.75rem 0.5rem;
+  border-bottom: 0.5rem solid #a9835a;
+  border-radius: 10px;
+  background: linear-gradient(#dfebd6, var(--moss));
+  user-select: none;
+}
+
+.tray li { margin: 0; }
+.pot { display: block; width: 100%; height: auto; padding: 0; border-radius: 8px; cursor: pointer; }
+.pot:hover { background: #ffffff40; }
+
+@media (max-width: 520px) {
+  .tray { grid-template-columns: repeat(4, minmax(0, 3.6rem)); justify-content: space-evenly; }
+}

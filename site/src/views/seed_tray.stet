@@ -1,0 +1,48 @@
+// The sixteen pots. A press tends one, and a sweep of the pointer tends each that it passes over.
+import ../game { Showing }
+import ../rules/looks
+import ../rules/pods { Pot, seeds_in_a_pod }
+import ../rules/tray { Chore, chore_for }
+import ./pot { PottedPlant }
+
+pub view SeedTray(showing: Showing) {
+  // A sweep does only the chore that its first pot needed.
+  var sweep: Chore? = none
+
+  fn sweep_over(pot: Pot, event: PointerEvent) {
+    // The button may have been let go outside the tray.
+    if event.pressure == 0.0 { @sweep = none }
+    if @sweep is some(chore) { game.tend(pot, chore) }
+  }
+
+  <ul
+    class="bare tray"
+    aria-label="Seed tray"
+    on.pointerup={@sweep = none}
+    on.pointercancel={@sweep = none}
+  >
+    for pot in 0..seeds_in_a_pod {
+      growth = showing.growth(pot)
+      <li style.--pot={pot}>
+        <button
+          class="plain pot"
+          aria-label={pot_label(showing, pot)}
+          on.pointerdown={@sweep = if event.button == 0 { chore_for(growth) } else { none }}
+          on.pointerenter={sweep_over(pot, event)}
+          on.pointerleave={sweep_over(pot, event)}
+          on.click={if chore_for(growth) is some(chore) { game.tend(pot, chore) }}
+        >
+          <PottedPlant growth={growth} bloom={showing.record.blooms[pot]}/>
+        </button>
+      </li>
+    }
+  </ul>
+}
+
+fn pot_label(showing: Showing, pot: Pot) -> Text {
+  match showing.growth(pot) {
+    :sown => "Water pot {pot + 1}"
+    :sprouted => "Stake pot {pot + 1}"
+    :blooming => "Pot {pot + 1}: {looks.label(showing.record.blooms[pot])}"
+  }
+}
