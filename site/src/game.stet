@@ -2,7 +2,7 @@
 import random { Rng }
 import storage
 import widgets/toasts
-import ./rules/garden { Cross, Garden }
+import ./rules/garden { Cross, Garden, Seedling }
 import ./rules/packets
 import ./rules/plants { PlantId, Record }
 import ./rules/pods { Pod, Pot, seeds_in_a_pod }
@@ -14,6 +14,8 @@ live saved = storage.slot("garden", @first_garden, on.outside_change: clean_brus
 
 pub live current = @saved.value
 pub live records = @current.records()
+pub live kept = @current.kept_plants()
+pub live shelved = @kept.filter(it => it.is_on_shelf)
 
 // The plant whose pollen is on the brush.
 pub var pollen: PlantId? = none
@@ -65,3 +67,10 @@ pub fn tend_all(chore: Chore) {
 }
 
 pub fn tip_out() { @saved.change(garden => garden.tip_out()) }
+
+pub fn set_on_shelf(seedling: Seedling, is_on_shelf: Bool) {
+  @saved.change(garden => garden.set_on_shelf(seedling, is_on_shelf))
+
+  // A plant that's put away takes its pollen with it.
+  if @kept.any(it => @pollen == it.plant.id and not it.is_on_shelf) { clean_brush() }
+}

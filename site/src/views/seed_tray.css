@@ -13,6 +13,21 @@
 .pot { display: block; width: 100%; height: auto; padding: 0; border-radius: 8px; cursor: pointer; }
 .pot:hover { background: #ffffff40; }
 
+.keep {
+  display: block;
+  width: 90%;
+  min-height: 1.5rem;
+  margin: 0.25rem auto 0;
+  border-radius: 1rem;
+  background: #ffffffa6;
+  font-size: 0.74rem;
+  text-align: center;
+  cursor: pointer;
+}
+
+.keep:hover { background: #fff; }
+.keep[aria-pressed="true"] { background: #2f6636; color: #fff; font-weight: 700; }
+
 @media (max-width: 520px) {
   .tray { grid-template-columns: repeat(4, minmax(0, 3.6rem)); justify-content: space-evenly; }
 }

@@ -1,5 +1,6 @@
 // The sixteen pots. A press tends one, and a sweep of the pointer tends each that it passes over.
 import ../game { Showing }
+import ../rules/garden { Seedling }
 import ../rules/looks
 import ../rules/pods { Pot, seeds_in_a_pod }
 import ../rules/tray { Chore, chore_for }
@@ -34,9 +35,25 @@ pub view SeedTray(showing: Showing) {
         >
           <PottedPlant growth={growth} bloom={showing.record.blooms[pot]}/>
         </button>
+        if showing.tray is none {
+          <KeepButton seedling={Seedling { cross: showing.cross, pot }}/>
+        }
       </li>
     }
   </ul>
+}
+
+view KeepButton(seedling: Seedling) {
+  kept = game.shelved.first_where(it => it.seedling == seedling)
+
+  <button
+    class="plain keep"
+    aria-label="Keep pot {seedling.pot + 1}"
+    aria-pressed={kept is not none}
+    on.click={game.set_on_shelf(seedling, kept is none)}
+  >
+    {kept.map(it => it.plant.id.label()) else "Keep"}
+  </button>
 }
 
 fn pot_label(showing: Showing, pot: Pot) -> Text {

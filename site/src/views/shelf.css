@@ -1,4 +1,4 @@
-.plants { display: grid; grid-template-columns: repeat(auto-fill, minmax(5rem, 1fr)); gap: 0.5rem; }
+.plants { display: grid; grid-template-columns: repeat(auto-fill, minmax(4.8rem, 1fr)); gap: 0.5rem; }
 .plants li { position: relative; margin: 0; }
 
 .plant {
@@ -31,3 +31,24 @@ section { outline: none; }
 .plant:hover { translate: 0 -2px; box-shadow: 0 4px 10px #2c234233; }
 .dusting .plant { cursor: url(/brush.svg) 3 3, copy; }
 .plant.giving { box-shadow: 0 0 0 3px var(--pollen), 0 0 16px 3px var(--pollen); }
+
+.homegrown { max-height: 28rem; margin: -0.5rem; padding: 0.5rem; overflow-y: auto; scrollbar-width: thin; }
+.homegrown small { font-size: 0.72rem; }
+.homegrown .parents { color: var(--soft-ink); font-size: 0.66rem; }
+
+.put-away {
+  position: absolute;
+  top: 0;
+  right: 0;
+  display: grid;
+  place-items: center;
+  width: 1.5rem;
+  height: 1.5rem;
+  min-height: 0;
+  color: var(--soft-ink);
+  cursor: pointer;
+}
+
+@media (hover: hover) {
+  li:not(:hover, :focus-within) .put-away { opacity: 0; }
+}
