@@ -2,12 +2,13 @@ import widgets/toasts
 import ./game
 import ./views/bench { Bench }
 import ./views/flower { FlowerShapes }
+import ./views/scene { Scene }
 import ./views/shelf { Shelf }
 
 view Page() {
   <div class="light page" on.keydown.escape={game.clean_brush()}>
     <FlowerShapes/>
-    <h1>"Two Whites Make Purple"</h1>
+    <Scene/>
     <main class="workspace">
       <Shelf/>
       <Bench/>

@@ -3,6 +3,7 @@ import random { Rng }
 import storage
 import widgets/toasts
 import ./rules/garden { Cross, Garden, Seedling }
+import ./rules/looks
 import ./rules/packets
 import ./rules/plants { PlantId, Record }
 import ./rules/pods { Pod, Pot, seeds_in_a_pod }
@@ -16,6 +17,9 @@ pub live current = @saved.value
 pub live records = @current.records()
 pub live kept = @current.kept_plants()
 pub live shelved = @kept.filter(it => it.is_on_shelf)
+pub live fence = looks.fence(@kept)
+pub live posts_grown = @fence.count(post => post.climber is not none)
+pub live still_wanted = @fence.filter(post => post.climber is none).map(post => post.wants)
 
 // The plant whose pollen is on the brush.
 pub var pollen: PlantId? = none

@@ -26,6 +26,7 @@
 }
 
 .keep:hover { background: #fff; }
+.keep.new { background: var(--pollen); font-weight: 700; }
 .keep[aria-pressed="true"] { background: #2f6636; color: #fff; font-weight: 700; }
 
 @media (max-width: 520px) {

@@ -2,6 +2,7 @@
 import ../game { Showing }
 import ../rules/garden { Seedling }
 import ../rules/looks
+import ../rules/petals { Bloom }
 import ../rules/pods { Pot, seeds_in_a_pod }
 import ../rules/tray { Chore, chore_for }
 import ./pot { PottedPlant }
@@ -36,18 +37,22 @@ pub view SeedTray(showing: Showing) {
           <PottedPlant growth={growth} bloom={showing.record.blooms[pot]}/>
         </button>
         if showing.tray is none {
-          <KeepButton seedling={Seedling { cross: showing.cross, pot }}/>
+          <KeepButton
+            seedling={Seedling { cross: showing.cross, pot }}
+            bloom={showing.record.blooms[pot]}
+          />
         }
       </li>
     }
   </ul>
 }
 
-view KeepButton(seedling: Seedling) {
+view KeepButton(seedling: Seedling, bloom: Bloom) {
   kept = game.shelved.first_where(it => it.seedling == seedling)
 
   <button
     class="plain keep"
+    class.new={game.still_wanted.has(bloom)}
     aria-label="Keep pot {seedling.pot + 1}"
     aria-pressed={kept is not none}
     on.click={game.set_on_shelf(seedling, kept is none)}

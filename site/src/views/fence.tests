@@ -1,0 +1,46 @@
+import test_tabs { css }
+import ../playing { grow, open_known_garden, purple, white }
+
+with test_tabs
+
+test "a new look climbs its post when it's kept, and stays when its plant is put away" {
+  tab = open_known_garden()
+  grow(tab, "Moon", "Shell")
+  expect tab.texts(css(".score")) == ["0 of 14 on the festival fence"]
+  expect tab.count(css(".keep.new")) == 16
+  tab.click("Keep pot 1")
+  tab.click("Keep pot 2")
+  tab.click("Put away Aoi")
+  expect tab.texts(css(".score")) == ["1 of 14 on the festival fence"]
+  expect tab.count(css(".keep.new")) == 0
+  expect tab.texts(css(".grown")) == ["Purple"]
+  expect tab.count(css(`.grown .field[fill="` + purple + `"]`)) == 4
+  tab.click("Purple: on the fence")
+  expect tab.is_visible("Aoi climbs here, from cross 1, Moon × Shell.")
+}
+
+test "a white is nothing new for the fence" {
+  tab = open_known_garden()
+  grow(tab, "Moon", "Crane")
+  expect tab.count(css(".keep.new")) == 0
+  tab.click("Keep pot 1")
+  expect tab.count(css(".grown")) == 0
+}
+
+test "an empty post draws its flower region by region, and says where to look for it" {
+  tab = open_known_garden()
+  pink = "#f79cc4"
+  for (name, fills, hint) in [
+    ("Purple rim", [white, white, purple, purple], "The rim hides in Lace."),
+    ("Blue star", [pink, "#2b7be8", pink, "#2b7be8"], "Blue hides in Frost"),
+    ("Crimson crown", [white, white, pink, "#d31f4e"], "Crimson hides in Crane."),
+  ] {
+    tab.click("{name}: still wanted")
+    for at, region in ["field", "ray", "rim", "tip"] {
+      expect tab.attribute(css(".hint .{region}"), "fill") == fills[at]
+    }
+
+    expect tab.has_text(css(".hint"), hint)
+    tab.click("Close")
+  }
+}

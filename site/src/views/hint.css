@@ -1,0 +1,1 @@
+.hint { display: grid; gap: 0.75rem; justify-items: center; text-align: center; --flower: 10rem; }
