@@ -28,6 +28,21 @@ h3 {
 p { margin: 0; }
 .aside { color: var(--soft-ink); font-size: 0.85rem; line-height: 1.4; }
 .bare { margin: 0; padding: 0; list-style: none; }
+.jotting { color: #4a3a94; font: italic 1rem/1.3 var(--font-heading); }
+
+/* The letter that the notebook has given to a break. */
+.seal {
+  display: inline-grid;
+  flex: none;
+  place-items: center;
+  min-width: 1.25rem;
+  height: 1.25rem;
+  padding-inline: 0.2rem;
+  border-radius: 1rem;
+  background: var(--ink);
+  color: #fff;
+  font: 700 0.72rem var(--font-sans);
+}
 
 .workspace {
   display: grid;

@@ -2,6 +2,7 @@ import widgets/toasts
 import ./game
 import ./views/bench { Bench }
 import ./views/flower { FlowerShapes }
+import ./views/notebook { Notebook }
 import ./views/scene { Scene }
 import ./views/shelf { Shelf }
 
@@ -12,6 +13,7 @@ view Page() {
     <main class="workspace">
       <Shelf/>
       <Bench/>
+      <Notebook/>
     </main>
     <toasts.ToastList/>
   </div>

@@ -3,6 +3,7 @@ import random { Rng }
 import storage
 import widgets/toasts
 import ./rules/garden { Cross, Garden, Seedling }
+import ./rules/groups
 import ./rules/looks
 import ./rules/packets
 import ./rules/plants { PlantId, Record }
@@ -15,6 +16,7 @@ live saved = storage.slot("garden", @first_garden, on.outside_change: clean_brus
 
 pub live current = @saved.value
 pub live records = @current.records()
+pub live sorting = groups.sort_out(@records)
 pub live kept = @current.kept_plants()
 pub live shelved = @kept.filter(it => it.is_on_shelf)
 pub live fence = looks.fence(@kept)

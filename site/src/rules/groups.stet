@@ -83,6 +83,19 @@ fn is_between_packets(record: Record) -> Bool {
   record.mother.id is :packet(_) and record.father.id is :packet(_)
 }
 
+// What came of each pair of different packets, however often and whichever way it was crossed.
+pub fn packet_crosses(records: [Record]) -> Map<(Packet, Packet), Finding> {
+  var found = Map<(Packet, Packet), Finding>()
+  for record in records {
+    (:packet(a), :packet(b)) = (record.mother.id, record.father.id) else continue
+    if a != b {
+      found[if Int(a) < Int(b) { (a, b) } else { (b, a) }] = finding(record)
+    }
+  }
+
+  found
+}
+
 fn are_known_apart(a: Group, b: Group, records: [Record]) -> Bool {
   records.any(record => {
     (mother, father) = (record.mother.id, record.father.id)

@@ -46,3 +46,5 @@ section { outline: none; }
   color: var(--primary);
   font: 2.6rem var(--font-heading);
 }
+
+.verdict { font: 1.05rem/1.35 var(--font-heading); }

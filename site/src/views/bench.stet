@@ -1,9 +1,10 @@
 // The potting bench, where one cross's seedlings are tended and compared.
 import icons { Icon }
 import ../game { Showing }
+import ../rules/groups
 import ../rules/looks
 import ../rules/petals { Bloom }
-import ../rules/plants { Plant }
+import ../rules/plants { Plant, Record }
 import ../rules/pods { seeds_in_a_pod }
 import ../rules/tray { Chore, Tray }
 import ./flower { Flower }
@@ -25,6 +26,7 @@ pub view Bench() {
         <Chores tray={tray}/>
       } else {
         <Tally blooms={showing.record.blooms}/>
+        if verdict(showing.record) is some(words) { <p class="verdict">{words}</p> }
       }
     } else {
       <Welcome/>
@@ -83,4 +85,21 @@ view Tally(blooms: [Bloom]) {
       <li><Flower bloom={kind.example}/><b>"{kind.count}"</b>" {kind.label}"</li>
     }
   </ul>
+}
+
+fn verdict(record: Record) -> Text? {
+  (mother, father) = (record.mother.id.label(), record.father.id.label())
+  match groups.finding(record) {
+    :repaired => "Two whites made color! {mother} and {father} are broken at different steps, so each gave a working copy of the gene that the other lacks."
+    :same_break => "All white. {mother} and {father} share a break, so neither has a working copy of that gene to give."
+    :bred_true => "All white. {mother} can't repair its own break."
+    :unsure => "All white, but between two homegrown plants that could be luck. Cross each with a packet to be sure."
+    :has_colored_parent => surprise(record)
+  }
+}
+
+fn surprise(record: Record) -> Text? {
+  expected = [looks.label(record.mother.bloom), looks.label(record.father.bloom)]
+  if record.blooms.all(bloom => expected.has(looks.label(bloom))) { return none }
+  "Some look like neither parent. Each seed gets one copy of every gene from each side, so hidden copies can meet."
 }

@@ -16,6 +16,7 @@
 }
 
 .plant svg { width: 100%; max-width: 5.5rem; }
+.plant .seal { position: absolute; top: 0.15rem; left: 0.15rem; border: 1px solid #d9c48a; }
 .plant b { font-family: var(--font-heading); }
 
 /* A packet is a paper envelope, with its flap folded down. */

@@ -55,6 +55,7 @@ view Homegrown(kept: KeptPlant) {
 
 view PlantButton(plant: Plant, children: view()) {
   name = plant.id.label()
+  letters = game.sorting.letters_of(plant.id)
 
   <button
     class="plain plant"
@@ -70,5 +71,6 @@ view PlantButton(plant: Plant, children: view()) {
     </svg>
     <b>{name}</b>
     children()
+    if not letters.is_empty() { <span class="seal">{letters}</span> }
   </button>
 }
