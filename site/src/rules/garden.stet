@@ -29,6 +29,7 @@ pub type Garden {
   // Every kept plant is the very seed that its cross put in its pot.
   claim every plant in @kept {
     plant.seedling.cross < @crosses.size
+      and has_parents(@kept, @crosses[plant.seedling.cross])
       and plant.genome
         == seed_of(@breaks, @kept, @crosses[plant.seedling.cross], plant.seedling.pot)
   }
@@ -46,7 +47,7 @@ fn has_parents(kept: [Kept], cross: Cross) -> Bool {
 }
 
 fn genome_of(breaks: Breaks, kept: [Kept], id: PlantId) -> Genome {
-  proved require has_plant(kept, id)
+  require has_plant(kept, id)
 
   match id {
     :packet(packet) => packet.genome(breaks[Int(packet)])
@@ -55,7 +56,7 @@ fn genome_of(breaks: Breaks, kept: [Kept], id: PlantId) -> Genome {
 }
 
 fn seed_of(breaks: Breaks, kept: [Kept], cross: Cross, pot: Pot) -> Genome {
-  proved require has_parents(kept, cross)
+  require has_parents(kept, cross)
   claim result.is_child_of(
     genome_of(breaks, kept, cross.mother),
     genome_of(breaks, kept, cross.father),
@@ -101,7 +102,7 @@ pub fn Garden.set_on_shelf(edit self, seedling: Seedling, is_on_shelf: Bool) {
 }
 
 fn Garden.plant(self, id: PlantId) -> Plant {
-  proved require has_plant(@kept, id)
+  require has_plant(@kept, id)
 
   Plant { id, bloom: petals.bloom(genome_of(@breaks, @kept, id)) }
 }
@@ -119,7 +120,7 @@ pub fn Garden.kept_plants(self) -> List<KeptPlant> {
 }
 
 fn Garden.record(self, cross: Cross) -> Record {
-  proved require has_parents(@kept, cross)
+  require has_parents(@kept, cross)
   claim @is_true_record(result, cross)
 
   Record {

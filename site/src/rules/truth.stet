@@ -1,10 +1,12 @@
 // The notebook never sees a gene. These proofs show that what it concludes is true all the same.
+import ./chain { Clue }
 import ./garden { Garden }
 import ./groups { Group, Link }
 import ./packets { Packet }
 import ./plants { PlantId, Record }
 import ./pods
 import ./petals
+import ./genes
 
 spec fn has_break_of(garden: Garden, id: PlantId, packet: Packet) -> Bool {
   genome = garden.genome(id) else return false
@@ -42,4 +44,28 @@ proof fn link_is_true(garden: Garden, records: [Record], link: Link) {
     prove every pot: pods.Pot { records[link.cross].blooms[pot].is_white() }
     prove every pot: pods.Pot { petals.bloom(cross.pod.seed(mother, father, pot)).is_white() }
   }
+}
+
+// Every clue has its two pigments in their true order, which is what `chain.stages` asks for.
+pub proof fn clues_are_true(garden: Garden, records: [Record], clue: Clue) {
+  require garden.has_records(records) and chain.is_on_record(clue, records)
+  claim Int(clue.earlier) < Int(clue.later)
+
+  (cross, record) = (garden.crosses[clue.cross], records[clue.cross])
+  found = record.blooms.find_where(bloom => clue.is_seen_in(record, bloom))
+  if (garden.genome(cross.mother), garden.genome(cross.father), found)
+      is (some(mother), some(father), some(pot)) {
+    like_parents_get_no_further(mother, father, cross.pod.seed(mother, father, pot))
+  }
+}
+
+proof fn like_parents_get_no_further(
+  mother: genes.Genome,
+  father: genes.Genome,
+  seed: genes.Genome,
+) {
+  require seed.is_child_of(mother, father)
+
+  spec stop = petals.bloom(mother).tip
+  claim if petals.bloom(father).tip == stop { Int(petals.bloom(seed).tip) <= Int(stop) }
 }
