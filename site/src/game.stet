@@ -2,6 +2,7 @@
 import random { Rng }
 import storage
 import widgets/toasts
+import ./rules/chain
 import ./rules/garden { Cross, Garden, Seedling }
 import ./rules/groups
 import ./rules/looks
@@ -17,11 +18,22 @@ live saved = storage.slot("garden", @first_garden, on.outside_change: clean_brus
 pub live current = @saved.value
 pub live records = @current.records()
 pub live sorting = groups.sort_out(@records)
+pub live whites = chain.whites(@records, @sorting)
+pub live clues = chain.clues(@records, @has_lamp)
+pub live stages = chain.stages(chain.pigments_seen(@records, @sorting), @clues)
+
 pub live kept = @current.kept_plants()
 pub live shelved = @kept.filter(it => it.is_on_shelf)
 pub live fence = looks.fence(@kept)
 pub live posts_grown = @fence.count(post => post.climber is not none)
 pub live still_wanted = @fence.filter(post => post.climber is none).map(post => post.wants)
+
+// The lamp would give the first puzzle away, so it's the reward for solving it.
+pub live has_lamp = @sorting.is_finished()
+var is_switch_on = false
+pub live is_lamp_on = @has_lamp and @is_switch_on
+
+pub fn switch_lamp(is_on: Bool) { @is_switch_on = is_on }
 
 // The plant whose pollen is on the brush.
 pub var pollen: PlantId? = none

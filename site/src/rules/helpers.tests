@@ -1,5 +1,6 @@
 import random
 import ./garden { Cross, Garden, Seedling }
+import ./petals { Bloom }
 import ./plants { PlantId }
 import ./pods { Pod }
 
@@ -31,4 +32,9 @@ pub fn keep(edit garden: Garden, pot: Int) -> PlantId {
   seedling = Seedling { cross: garden.crosses.size - 1, pot }
   garden.set_on_shelf(seedling, true)
   :kept(garden.kept_plants().find_where(it => it.seedling == seedling) else panic("it wasn't kept"))
+}
+
+pub fn keep_with(edit garden: Garden, bloom: Bloom) -> PlantId {
+  pot = garden.records()[garden.crosses.size - 1].blooms.find(bloom)
+  keep(edit garden, pot else panic("no seedling of the latest cross has that bloom"))
 }

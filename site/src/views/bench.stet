@@ -8,6 +8,7 @@ import ../rules/plants { Plant, Record }
 import ../rules/pods { seeds_in_a_pod }
 import ../rules/tray { Chore, Tray }
 import ./flower { Flower }
+import ./lamp { LampSwitch }
 import ./seed_tray { SeedTray }
 
 pub view Bench() {
@@ -15,6 +16,7 @@ pub view Bench() {
     if game.showing is some(showing) {
       <header>
         <h2 id="bench-title">"Cross {showing.cross + 1}: {showing.record.title()}"</h2>
+        <LampSwitch/>
       </header>
       <div class="parents">
         <Parent plant={showing.record.mother} part="set the seed"/>
@@ -58,7 +60,7 @@ view Welcome() {
 
 view Parent(plant: Plant, part: Str) {
   <div class="parent">
-    <Flower bloom={plant.bloom}/>
+    <Flower bloom={plant.bloom} is_lamp_on={game.is_lamp_on}/>
     <div><b>{plant.id.label()}</b> " " <span class="aside">{part}</span></div>
   </div>
 }
@@ -81,8 +83,12 @@ view Chores(tray: Tray) {
 
 view Tally(blooms: [Bloom]) {
   <ul class="bare tally" aria-label="Blooms in this tray">
-    for kind in looks.tally(blooms) {
-      <li><Flower bloom={kind.example}/><b>"{kind.count}"</b>" {kind.label}"</li>
+    for kind in looks.tally(blooms, is_lamp_on: game.is_lamp_on) {
+      <li>
+        <Flower bloom={kind.example} is_lamp_on={game.is_lamp_on}/>
+        <b>"{kind.count}"</b>
+        " {kind.label}"
+      </li>
     }
   </ul>
 }

@@ -1,12 +1,14 @@
 // The notebook, which says only what the recorded crosses show.
 import ../game
 import ../rules/groups { Group }
+import ./chain_map { ChainMap }
 import ./cross_web { CrossWeb }
 
 pub view Notebook() {
   <section class="panel notebook" aria-label="Notebook">
     <header><h2>"Notebook"</h2></header>
     <div class="leaves">
+      <div class="leaf"><ChainMap/></div>
       <div class="leaf"><Breaks/></div>
     </div>
   </section>

@@ -1,7 +1,8 @@
 // One pot, with its plant at any stage from seed to bloom.
+import ../game
 import ../rules/petals { Bloom }
 import ../rules/tray { Growth }
-import ./flower { Leaf, Petals }
+import ./flower { Leaf, Petals, paint }
 
 pub view PottedPlant(growth: Growth, bloom: Bloom) {
   <svg viewBox="0 0 72 124" aria-hidden="true">
@@ -41,6 +42,13 @@ view Vine(bloom: Bloom) {
     <Leaf x={32} y={76} angle={-104} scale={0.8}/>
   </g>
   <g transform="translate(36 36) scale(0.7)">
-    <g class="opening"><Petals bloom={bloom}/></g>
+    <g
+      class="opening"
+      class.glowing={game.is_lamp_on and bloom.is_white()}
+      class.dim={game.is_lamp_on and not bloom.field.is_white()}
+      color={paint(bloom.tip, game.is_lamp_on)}
+    >
+      <Petals bloom={bloom} is_lamp_on={game.is_lamp_on}/>
+    </g>
   </g>
 }

@@ -9,6 +9,7 @@
   user-select: none;
 }
 
+.tray.night { border-color: #4a3a35; background: linear-gradient(#2d1d5c, #131230); --leaf: #2c5550; }
 .tray li { margin: 0; }
 .pot { display: block; width: 100%; height: auto; padding: 0; border-radius: 8px; cursor: pointer; }
 .pot:hover { background: #ffffff40; }

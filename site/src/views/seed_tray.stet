@@ -19,6 +19,7 @@ pub view SeedTray(showing: Showing) {
 
   <ul
     class="bare tray"
+    class.night={game.is_lamp_on}
     aria-label="Seed tray"
     on.pointerup={@sweep = none}
     on.pointercancel={@sweep = none}
@@ -65,6 +66,7 @@ fn pot_label(showing: Showing, pot: Pot) -> Text {
   match showing.growth(pot) {
     :sown => "Water pot {pot + 1}"
     :sprouted => "Stake pot {pot + 1}"
-    :blooming => "Pot {pot + 1}: {looks.label(showing.record.blooms[pot])}"
+    :blooming =>
+      "Pot {pot + 1}: {looks.label(showing.record.blooms[pot], is_lamp_on: game.is_lamp_on)}"
   }
 }

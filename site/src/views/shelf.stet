@@ -40,7 +40,7 @@ pub view Shelf() {
 view Homegrown(kept: KeptPlant) {
   <li>
     <PlantButton plant={kept.plant}>
-      <small>{looks.label(kept.plant.bloom)}</small>
+      <small>{looks.label(kept.plant.bloom, is_lamp_on: game.is_lamp_on)}</small>
       <small class="parents">{game.records[kept.seedling.cross].title()}</small>
     </PlantButton>
     <button
@@ -61,13 +61,13 @@ view PlantButton(plant: Plant, children: view()) {
     class="plain plant"
     class.giving={game.pollen == plant.id}
     aria-label={if game.pollen is none { "Take pollen from {name}" } else { "Pollinate {name}" }}
-    aria-description={looks.label(plant.bloom)}
+    aria-description={looks.label(plant.bloom, is_lamp_on: game.is_lamp_on)}
     on.click={game.touch_with_brush(plant.id)}
   >
     <svg viewBox="-62 -54 124 112" aria-hidden="true">
       <Leaf x={-24} y={24} angle={-128} scale={1.45}/>
       <Leaf x={26} y={22} angle={118} scale={1.25}/>
-      <Petals bloom={plant.bloom}/>
+      <Petals bloom={plant.bloom} is_lamp_on={game.is_lamp_on}/>
     </svg>
     <b>{name}</b>
     children()

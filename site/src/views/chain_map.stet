@@ -1,0 +1,76 @@
+// The notebook's drawing of the pigment chain, with the clues behind it.
+import ../game
+import ../rules/chain { Clue }
+import ../rules/groups
+import ../rules/looks
+import ../rules/petals { Bloom, Pigment }
+import ./flower { Flower }
+
+pub view ChainMap() {
+  <h3>"The pigment chain"</h3>
+  <ol class="bare chain" aria-label="Pigments, from first to last">
+    if game.stages.is_empty() {
+      <li><Unknown label="White"/></li>
+      <li><Unknown label="Color"/></li>
+    }
+    for index, stage in game.stages key index {
+      <li class="stage" class.unsettled={stage.size > 1} style.flex-grow={stage.size}>
+        for pigment in stage { <Bead pigment={pigment}/> }
+        if stage.size > 1 { <span class="doubt">"order?"</span> }
+      </li>
+    }
+  </ol>
+  <p class="jotting next-step">{next_step(game.stages)}</p>
+  if not game.clues.is_empty() {
+    <details>
+      <summary>"{game.clues.size.with_noun("clue", "clues")} to the order"</summary>
+      <ul class="bare aside clues">
+        for index, clue in game.clues key index { <li>{explain(clue)}</li> }
+      </ul>
+    </details>
+  }
+}
+
+view Unknown(label: Str) {
+  <div class="bead"><span class="unknown">"?"</span>{label}</div>
+}
+
+view Bead(pigment: Pigment) {
+  <div class="bead">
+    <Flower bloom={Bloom.plain(pigment)} is_lamp_on={game.has_lamp}/>
+    if game.whites.find(pigment) is some(index) {
+      <span class="seal">{groups.letter(index)}</span>
+    } else {
+      {looks.pigment_label(pigment, false)}
+    }
+  </div>
+}
+
+fn next_step(stages: [List<Pigment>]) -> Text {
+  found = stages.sum(stage => stage.size)
+  unsettled = stages.filter(stage => stage.size > 1)
+  if found == 0 {
+    "Nothing to map until two packets make color."
+  } else if unsettled.any(stage => not stage[0].is_white()) {
+    "Which color comes first? Cross two of one color. Any other color among their seedlings is earlier."
+  } else if game.has_lamp and not unsettled.is_empty() {
+    "Which glow comes first? Self-pollinate a purple, and then one of its whites. Any new glow is earlier."
+  } else if found < Pigment.all.size {
+    "{found} of {Pigment.all.size} pigments found. Each letter marks where that break stops the chain."
+  } else if not unsettled.is_empty() {
+    "By day, the whites look alike. Sort all six packets to earn a lamp that tells them apart."
+  } else {
+    "The whole chain is mapped!"
+  }
+}
+
+fn explain(clue: Clue) -> Text {
+  earlier = looks.pigment_label(clue.earlier, true)
+  later = looks.pigment_label(clue.later, true).lower_ascii()
+  sight = match clue.reason {
+    :fell_back => "both parents showed {later}, and a seedling stopped at {earlier.lower_ascii()}"
+    :held_back => "a {earlier.lower_ascii()} petal went on to {later} only in its rays"
+  }
+
+  "{earlier} comes before {later}. In cross {clue.cross + 1}, {sight}."
+}
