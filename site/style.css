@@ -54,6 +54,8 @@ p { margin: 0; }
   padding: 1rem;
 }
 
+.middle { display: grid; gap: 1rem; }
+
 .panel {
   display: flex;
   flex-direction: column;

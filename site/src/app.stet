@@ -1,6 +1,7 @@
 import widgets/toasts
 import ./game
 import ./views/bench { Bench }
+import ./views/cross_log { CrossLog }
 import ./views/flower { FlowerShapes }
 import ./views/notebook { Notebook }
 import ./views/scene { Scene }
@@ -12,7 +13,10 @@ view Page() {
     <Scene/>
     <main class="workspace">
       <Shelf/>
-      <Bench/>
+      <div class="middle">
+        <Bench/>
+        if not game.records.is_empty() { <CrossLog/> }
+      </div>
       <Notebook/>
     </main>
     <toasts.ToastList/>

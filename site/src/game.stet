@@ -13,7 +13,7 @@ import ./rules/tray { Chore, Growth, Tray }
 
 // Each visitor gets a puzzle of their own, which is saved with their first cross.
 var first_garden = new_garden()
-live saved = storage.slot("garden", @first_garden, on.outside_change: clean_brush())
+live saved = storage.slot("garden", @first_garden, on.outside_change: tidy_up())
 
 pub live current = @saved.value
 pub live records = @current.records()
@@ -38,6 +38,9 @@ pub fn switch_lamp(is_on: Bool) { @is_switch_on = is_on }
 // The plant whose pollen is on the brush.
 pub var pollen: PlantId? = none
 
+// A past cross that has been brought back to the bench, in place of the latest.
+var revisited: Size? = none
+
 // The cross that's on the bench. It has a tray until all its pots have bloomed.
 pub data Showing { cross: Size, record: Record, tray: Tray? }
 
@@ -46,7 +49,8 @@ pub fn Showing.growth(self, pot: Pot) -> Growth { @tray.map(it => it.pots[pot]) 
 pub live showing: Showing? = if @current.coming_record() is some(record) {
   Showing { cross: @records.size, record, tray: @current.sowing?.tray }
 } else {
-  @records.last().map(record => Showing { cross: @records.size - 1, record, tray: none })
+  cross: Int = @revisited else (@records.size - 1)
+  @records.get(cross).map(record => Showing { cross, record, tray: none })
 }
 
 fn fresh_luck() -> Rng { random.new(Random.bytes(8).load_le64(0)) }
@@ -59,7 +63,7 @@ fn new_garden() -> Garden {
 // The brush takes pollen from the first flower that it touches, and leaves it on the second.
 pub fn touch_with_brush(plant: PlantId) {
   if @current.sowing is not none {
-    toasts.show("The tray is full. Raise these seedlings first, or tip them out.")
+    say_tray_is_full()
   } else if @pollen is some(father) {
     sow(plant, father)
   } else {
@@ -69,10 +73,25 @@ pub fn touch_with_brush(plant: PlantId) {
 
 pub fn clean_brush() { @pollen = none }
 
+fn say_tray_is_full() {
+  toasts.show("The tray is full. Raise these seedlings first, or tip them out.")
+}
+
+pub fn revisit(cross: Size) {
+  if @current.sowing is not none { return say_tray_is_full() }
+  @revisited = cross
+  Window.focus("bench")
+}
+
+fn tidy_up() {
+  clean_brush()
+  @revisited = none
+}
+
 fn sow(mother: PlantId, father: PlantId) {
   var rng = fresh_luck()
   cross = Cross { mother, father, pod: Pod.random(edit rng) }
-  clean_brush()
+  tidy_up()
   if @saved.change(garden => garden.sow(cross)) { Window.focus("chore") }
 }
 

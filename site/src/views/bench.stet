@@ -12,7 +12,7 @@ import ./lamp { LampSwitch }
 import ./seed_tray { SeedTray }
 
 pub view Bench() {
-  <section class="panel" aria-label="Potting bench" tabindex="-1">
+  <section id="bench" class="panel" aria-label="Potting bench" tabindex="-1">
     if game.showing is some(showing) {
       <header>
         <h2 id="bench-title">"Cross {showing.cross + 1}: {showing.record.title()}"</h2>

@@ -1,0 +1,64 @@
+// Every finished cross. Any of them can be brought back to the bench, so no seedling is ever lost.
+import fields
+import extra/data_table
+import ../game
+import ../rules/looks
+import ../rules/petals { Bloom }
+import ./flower { Flower }
+
+pub data Entry { number: Int, parents: Text, blooms: Text }
+pub Entry is fields.Fields
+
+fn in_words(blooms: [Bloom]) -> Text {
+  looks.tally(blooms).map(it => "{it.count} {it.label}").join(", ")
+}
+
+pub view CrossLog() {
+  live entries = List.filled_by(game.records.size, cross => Entry {
+    number: cross + 1,
+    parents: game.records[cross].title(),
+    blooms: in_words(game.records[cross].blooms),
+  })
+
+  live columns = [
+    data_table.column("number", "No."),
+    data_table.column("parents", "Parents"),
+    data_table.column("blooms", "Blooms", sortable: false, cell_class: "wrap"),
+  ]
+  live table = data_table.table(
+    @entries,
+    entry => "{entry.number}",
+    @columns,
+    default_sort: "-number",
+    is_paged: false,
+  )
+
+  <section class="panel log" aria-label="Past crosses">
+    <header><h2>"Past crosses"</h2><data_table.Search table={@table}/></header>
+    <data_table.Table table={@table} label="Crosses" cards={false} style.max-height="19rem">
+      view cell(entry, field) {
+        match field {
+          "parents" => <button
+            class="link"
+            aria-label="Show cross {entry.number}: {entry.parents}"
+            on.click={game.revisit(entry.number - 1)}
+          >
+            {entry.parents}
+          </button>
+          "blooms" => <Blooms entry={entry}/>
+          else => "{entry.number}"
+        }
+      }
+    </data_table.Table>
+  </section>
+}
+
+view Blooms(entry: Entry) {
+  record = game.records.get(entry.number - 1) else return
+
+  <span class="blooms" role="img" aria-label={entry.blooms}>
+    for kind in looks.tally(record.blooms) {
+      <span><Flower bloom={kind.example}/>"{kind.count}"</span>
+    }
+  </span>
+}
