@@ -25,13 +25,8 @@ pub view CrossLog() {
     data_table.column("parents", "Parents"),
     data_table.column("blooms", "Blooms", sortable: false, cell_class: "wrap"),
   ]
-  live table = data_table.table(
-    @entries,
-    entry => "{entry.number}",
-    @columns,
-    default_sort: "-number",
-    is_paged: false,
-  )
+  live table =
+    data_table.table(@entries, entry => "{entry.number}", @columns, default_sort: "-number")
 
   <section class="panel log" aria-label="Past crosses">
     <header><h2>"Past crosses"</h2><data_table.Search table={@table}/></header>
@@ -50,6 +45,7 @@ pub view CrossLog() {
         }
       }
     </data_table.Table>
+    if @table.page_count > 1 { <data_table.Footer table={@table}/> }
   </section>
 }
 
