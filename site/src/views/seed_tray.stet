@@ -5,11 +5,13 @@ import ../rules/looks
 import ../rules/petals { Bloom }
 import ../rules/pods { Pot, seeds_in_a_pod }
 import ../rules/tray { Chore, chore_for }
+import ./close_up { CloseUp }
 import ./pot { PottedPlant }
 
 pub view SeedTray(showing: Showing) {
   // A sweep does only the chore that its first pot needed.
   var sweep: Chore? = none
+  var examined: Pot? = none
 
   fn sweep_over(pot: Pot, event: PointerEvent) {
     // The button may have been let go outside the tray.
@@ -33,7 +35,9 @@ pub view SeedTray(showing: Showing) {
           on.pointerdown={@sweep = if event.button == 0 { chore_for(growth) } else { none }}
           on.pointerenter={sweep_over(pot, event)}
           on.pointerleave={sweep_over(pot, event)}
-          on.click={if chore_for(growth) is some(chore) { game.tend(pot, chore) }}
+          on.click={
+            if chore_for(growth) is some(chore) { game.tend(pot, chore) } else { @examined = pot }
+          }
         >
           <PottedPlant growth={growth} bloom={showing.record.blooms[pot]}/>
         </button>
@@ -46,6 +50,9 @@ pub view SeedTray(showing: Showing) {
       </li>
     }
   </ul>
+  if @examined is some(pot) {
+    <CloseUp showing={showing} first_pot={pot} on.close={@examined = none}/>
+  }
 }
 
 view KeepButton(seedling: Seedling, bloom: Bloom) {

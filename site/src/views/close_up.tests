@@ -1,0 +1,44 @@
+import test_tabs { css }
+import ../playing { grow, open_known_garden, pollinate }
+
+with test_tabs
+
+test "the close-up puts each pot's own bloom between its parents" {
+  tab = open_known_garden()
+  grow(tab, "Moon", "Shell")
+  tab.click("Keep pot 1")
+  grow(tab, "Aoi", "Vega")
+  colors = List.filled_by(16, pot => if tab.is_visible("Pot {pot + 1}: White") {
+    "white"
+  } else {
+    "purple"
+  })
+
+  expect colors.count(it => it == "white") == 8
+
+  tab.click(css(".tray li:last-child .pot"))
+  for pot, color in colors {
+    tab.click("Next pot")
+    expect tab.texts(css(".portrait")) == [
+      "Aoi Ground: purple Rays: purple Rim: purple Tips: purple",
+      "Pot {pot + 1} Ground: {color} Rays: {color} Rim: {color} Tips: {color}",
+      "Vega Ground: white Rays: white Rim: white Tips: white",
+    ]
+  }
+
+  tab.click("Previous pot")
+  expect tab.is_visible("Pot 15")
+  tab.press("escape")
+  expect not tab.is_visible(css(".close-up"))
+}
+
+test "the close-up can't peek at a pot that hasn't bloomed" {
+  tab = open_known_garden()
+  pollinate(tab, "Moon", "Shell")
+  tab.click("Water them all")
+  tab.click("Stake pot 3")
+  tab.click("Stake pot 9")
+  tab.click("Pot 3: Purple")
+  tab.click("Next pot")
+  expect tab.texts(css(".portrait b")) == ["Moon", "Pot 9", "Shell"]
+}
