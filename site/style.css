@@ -12,6 +12,7 @@
   --moss: #d3e2c4;
   --leaf: #4c8a4f;
   --pollen: #f5bd1f;
+  scroll-padding-top: 4.5rem;
 }
 
 .page { min-height: 100dvh; background: #f4efe2; color: var(--ink); }

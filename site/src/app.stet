@@ -3,6 +3,7 @@ import ./game
 import ./views/bench { Bench }
 import ./views/cross_log { CrossLog }
 import ./views/flower { FlowerShapes }
+import ./views/guide { Guide }
 import ./views/notebook { Notebook }
 import ./views/scene { Scene }
 import ./views/shelf { Shelf }
@@ -11,6 +12,7 @@ view Page() {
   <div class="light page" on.keydown.escape={game.clean_brush()}>
     <FlowerShapes/>
     <Scene/>
+    <Guide/>
     <main class="workspace">
       <Shelf/>
       <div class="middle">

@@ -79,7 +79,7 @@ pub fn group_of(founder: Packet, records: [Record]) -> Group {
   group
 }
 
-fn is_between_packets(record: Record) -> Bool {
+pub fn is_between_packets(record: Record) -> Bool {
   record.mother.id is :packet(_) and record.father.id is :packet(_)
 }
 

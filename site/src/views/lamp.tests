@@ -27,7 +27,7 @@ test "the lamp comes once the packets are sorted, and only then do whites differ
   expect tab.count(css(`.stage .tip[fill="` + white + `"]`)) == 3
 
   grow(tab, "Vega", "Moon")
-  expect tally(tab) == ["16 White"]
+  expect tally(tab) == ["16 White"] and tab.has_text(css(".guide"), "lends you her moth lamp")
   tab.click("Moth lamp")
   expect tally(tab) == ["16 Amber glow"] and tab.is_visible("Pot 1: Amber glow")
   expect tab.count(css(`.tray .tip[fill="#ffcd57"]`)) == 16

@@ -1,0 +1,21 @@
+/* Its height is set, so that new words never move a flower out from under the brush. */
+.guide {
+  position: sticky;
+  top: 0;
+  z-index: 5;
+  display: grid;
+  place-items: center;
+  min-height: 2.75rem;
+  padding-inline: 1rem;
+  background: #2f3567;
+  color: #fff;
+  font: 1.1rem/1.2 var(--font-heading);
+  text-align: center;
+  transition: background-color 0.2s;
+}
+
+.guide.dusting { background: #ffdd75; color: var(--ink); }
+
+@media (max-width: 720px) {
+  .guide { min-height: 3.75rem; font-size: 0.98rem; }
+}

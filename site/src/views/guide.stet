@@ -1,0 +1,64 @@
+// One line that always says what to do next.
+import ../game
+import ../rules/groups
+import ../rules/looks
+import ../rules/plants { PlantId }
+
+pub view Guide() {
+  <p class="guide" class.dusting={game.pollen is not none} role="status">{advice()}</p>
+}
+
+fn advice() -> Text {
+  if game.pollen is some(father) { return brush_advice(father) }
+  showing =
+    game.showing else return "Touch the flower on any packet to load your brush with its pollen."
+  if showing.tray is some(tray) {
+    if tray.count_needing(:water) > 0 { return "Sixteen seeds are sown. Water them." }
+    return "They've sprouted. Give each a cane to climb, and see how it blooms."
+  }
+
+  if is_lamp_new() and not game.is_lamp_on {
+    return "All six are sorted! A neighbor lends you her moth lamp. Switch it on, and look at your whites."
+  }
+
+  if showing.record.blooms.any(bloom => game.still_wanted.has(bloom)) {
+    return "Something new for the fence! Keep a seedling that has a gold label."
+  }
+
+  unclaimed_look() else next_cross()
+}
+
+fn brush_advice(father: PlantId) -> Text {
+  name = father.label()
+  match father {
+    :packet(packet) =>
+      "{name}'s packet says, “{packet.note}” Now brush its pollen onto another flower."
+    :kept(_) => "Brush {name}'s pollen onto another flower, or back onto {name} itself."
+  }
+}
+
+fn unclaimed_look() -> Text? {
+  for cross, record in game.records {
+    bloom = record.blooms.first_where(it => game.still_wanted.has(it)) else continue
+    return "The fence still wants the {looks.label(bloom).lower_ascii()} from cross {cross + 1}. Find it under Past crosses."
+  }
+
+  none
+}
+
+fn next_cross() -> Text {
+  left = game.still_wanted.size
+  if game.posts_grown == 0 {
+    "Still white. Try a different pair of packets."
+  } else if game.records.all(groups.is_between_packets) {
+    "Your colored plants hide more than they show. Touch one twice, to pollinate it with itself."
+  } else if left > 0 {
+    "{left.with_noun("post is", "posts are")} still bare. Choose one on the fence for a hint."
+  } else {
+    "The fence is full, and the festival can begin. All this, from six white flowers!"
+  }
+}
+
+fn is_lamp_new() -> Bool {
+  game.has_lamp and not groups.sort_out(game.records[..game.records.size - 1]).is_finished()
+}

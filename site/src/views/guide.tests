@@ -1,0 +1,29 @@
+import test_tabs { BrowserTab, css }
+import ../playing { grow, open_known_garden }
+
+with test_tabs
+
+fn says(tab: BrowserTab, words: Str) -> Bool { tab.has_text(css(".guide"), words) }
+
+test "the guide leads a newcomer from the first touch to the second generation" {
+  tab = open_known_garden()
+  expect says(tab, "Touch the flower on any packet")
+  tab.click("Take pollen from Crane")
+  expect says(tab, "Crane's packet says, “Found in a bed of crimsons.”")
+  tab.click("Pollinate Moon")
+  expect says(tab, "Water them.")
+  tab.press("enter")
+  expect says(tab, "Give each a cane")
+  tab.press("enter")
+  expect says(tab, "Still white.")
+
+  grow(tab, "Moon", "Shell")
+  expect says(tab, "Something new for the fence!")
+  grow(tab, "Moon", "Vega")
+  expect says(tab, "still wants the purple from cross 2.")
+  tab.click("Show cross 2: Moon × Shell")
+  tab.click("Keep pot 1")
+  expect says(tab, "Touch one twice")
+  grow(tab, "Aoi", "Moon")
+  expect says(tab, "13 posts are still bare.")
+}
