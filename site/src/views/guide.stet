@@ -2,6 +2,7 @@
 import ../game
 import ../rules/groups
 import ../rules/looks
+import ../rules/petals { Pigment }
 import ../rules/plants { PlantId }
 
 pub view Guide() {
@@ -54,8 +55,10 @@ fn next_cross() -> Text {
     "Your colored plants hide more than they show. Touch one twice, to pollinate it with itself."
   } else if left > 0 {
     "{left.with_noun("post is", "posts are")} still bare. Choose one on the fence for a hint."
+  } else if game.stages.size < Pigment.all.size {
+    "The fence is full, and the festival has begun! Can you finish the notebook's chain too?"
   } else {
-    "The fence is full, and the festival can begin. All this, from six white flowers!"
+    "The fence is full, and the chain is mapped. All this, from six white flowers!"
   }
 }
 

@@ -1,6 +1,7 @@
 /* Two far hills and a rising sun, in front of a dawn sky. */
 .scene {
   position: relative;
+  isolation: isolate;
   overflow: clip;
   background:
     radial-gradient(42% 46% at 16% 100%, #c3d6b4 99.5%, transparent),
@@ -22,3 +23,7 @@
 h1 { margin: 0 auto 0 0; font-size: clamp(1.6rem, 3vw, 2.2rem); line-height: 1.2; }
 h1 em { color: var(--primary); }
 .score b { font: 700 1.25rem var(--font-heading); }
+
+.festival { background: linear-gradient(#17153d, #3d2670 50%, #c86a7c); color: #fff; }
+.festival h1 em { color: #d2adff; }
+.festival .masthead { padding-bottom: 7rem; text-shadow: 0 0 6px #17153d; }

@@ -1,9 +1,13 @@
 // The top of the page: the sky, the title and the fence.
 import ../game
 import ./fence { Fence }
+import ./fireworks { Fireworks }
 
 pub view Scene() {
-  <header class="scene">
+  is_festival = game.still_wanted.is_empty()
+
+  <header class="scene" class.festival={is_festival}>
+    if is_festival { <Fireworks/> }
     <div class="masthead">
       <h1>"Two Whites Make " <em>"Purple"</em></h1>
       <p class="score"><b>"{game.posts_grown} of {game.fence.size}"</b>" on the festival fence"</p>

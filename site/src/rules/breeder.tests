@@ -1,0 +1,49 @@
+// A gardener who sees only blooms, and does just what the fence's hints say.
+import ./garden { Garden }
+import ./helpers { crane, frost, keep, keep_with, lace, moon, raise, shell, vega }
+import ./looks { crown, rim, star }
+import ./packets { Packet }
+import ./petals { Bloom, Pigment }
+import ./plants { PlantId }
+
+fn blooms_of(edit garden: Garden, mother: PlantId, father: PlantId) -> List<Bloom> {
+  cross = garden.crosses.size
+  if cross > 200 { panic("the hints lead nowhere") }
+  raise(edit garden, mother, father, luck: cross)
+  garden.records()[cross].blooms
+}
+
+// Crosses two plants, keeps the deepest seedling, and pollinates it with itself until `goal`
+// blooms.
+fn breed(edit garden: Garden, mother: PlantId, father: PlantId, goal: Bloom) -> PlantId {
+  blooms = blooms_of(edit garden, mother, father)
+  hybrid = keep_with(edit garden, blooms.max_by(it => Int(it.tip)) else panic("the pod is empty"))
+  while not blooms_of(edit garden, hybrid, hybrid).has(goal) {}
+
+  keep_with(edit garden, goal)
+}
+
+fn uncover(edit garden: Garden, packet: PlantId, goal: Bloom) -> PlantId {
+  for other in Packet.all.map(it => PlantId.packet(it)) {
+    if other != packet and not blooms_of(edit garden, packet, other)[0].is_white() {
+      return breed(edit garden, packet, other, goal)
+    }
+  }
+
+  panic("no packet repairs this one")
+}
+
+pub fn fill_the_fence(edit garden: Garden) {
+  _ = uncover(edit garden, moon, Bloom.plain(:purple))
+  rimmed = uncover(edit garden, lace, rim(:purple))
+  starred = uncover(edit garden, vega, star(:purple))
+  _ = breed(edit garden, rimmed, starred, crown(:purple))
+  pink = uncover(edit garden, shell, Bloom.plain(:pink))
+  _ = breed(edit garden, pink, rimmed, rim(:pink))
+  for (packet, color) in [(crane, Pigment.crimson), (frost, Pigment.blue)] {
+    plain = uncover(edit garden, packet, Bloom.plain(color))
+    with_rim = breed(edit garden, plain, rimmed, rim(color))
+    with_star = breed(edit garden, plain, starred, star(color))
+    _ = breed(edit garden, with_rim, with_star, crown(color))
+  }
+}

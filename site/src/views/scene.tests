@@ -1,0 +1,26 @@
+import random
+import test_tabs { css }
+import ../playing { open_garden }
+import ../rules/breeder { fill_the_fence }
+import ../rules/garden { Garden }
+import ../rules/helpers { known_garden }
+import ../rules/looks
+import ../rules/packets
+
+test "following the fence's hints fills it, whichever breaks were dealt" {
+  var rng = random.new(each(0..40))
+  var garden = Garden(packets.deal(edit rng))
+  fill_the_fence(edit garden)
+  expect looks.fence(garden.kept_plants()).all(post => post.climber is not none)
+}
+
+test "the festival begins when the fence is full" with test_tabs {
+  var garden = known_garden()
+  expect not open_garden(garden).is_visible(css(".festival"))
+  fill_the_fence(edit garden)
+  tab = open_garden(garden)
+  expect tab.is_visible(css(".festival")) and tab.count(css(".grown")) == 14
+  expect tab.texts(css(".score")) == ["14 of 14 on the festival fence"]
+  expect tab.has_text(css(".guide"), "The fence is full")
+  expect tab.texts(css(".stage"))[1..] == ["Pink", "Crimson", "Purple", "Blue"]
+}
