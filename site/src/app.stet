@@ -1,3 +1,4 @@
+import widgets/dialog
 import widgets/toasts
 import ./game
 import ./views/bench { Bench }
@@ -13,6 +14,11 @@ view Page() {
     <FlowerShapes/>
     <Scene/>
     <Guide/>
+    if game.is_save_unreadable {
+      <p class="alert warning" role="alert">
+        "Your saved garden couldn't be read, so this is a new one."
+      </p>
+    }
     <main class="workspace">
       <Shelf/>
       <div class="middle">
@@ -21,6 +27,7 @@ view Page() {
       </div>
       <Notebook/>
     </main>
+    <dialog.ConfirmDialog/>
     <toasts.ToastList/>
   </div>
 }

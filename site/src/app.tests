@@ -1,4 +1,8 @@
+import json
 import test_tabs { css, open_tab }
+import ./playing { grow, open_garden, open_known_garden, tally }
+import ./rules/breeder { fill_the_fence }
+import ./rules/helpers { keep, known_garden, moon, raise, shell }
 
 with test_tabs
 
@@ -6,4 +10,65 @@ test "a new garden has six packets, and nothing tells their whites apart" {
   tab = open_tab("/")
   expect tab.texts(css(".packets b")) == ["Moon", "Shell", "Crane", "Frost", "Lace", "Vega"]
   expect tab.count(css(`.packets use[fill="#fffefa"]`)) == 6 * 4
+}
+
+test "a first visit's puzzle is still the same after a reload" {
+  tab = open_tab("/")
+  grow(tab, "Moon", "Frost")
+  first = tally(tab)
+  tab.reload()
+  expect tab.is_visible("Cross 1: Moon × Frost") and tally(tab) == first
+}
+
+test "starting over asks first, and then clears everything, even the brush" {
+  tab = open_known_garden()
+  grow(tab, "Moon", "Shell")
+  tab.click("Keep pot 1")
+  tab.click("Take pollen from Aoi")
+  tab.click("New garden")
+  tab.click("Cancel")
+  expect tab.is_visible("Pollinate Aoi") and tab.count(css(".grown")) == 1
+
+  tab.click("New garden")
+  tab.click("Start over")
+  expect tab.count(css(".grown, .homegrown, .tray, .stage, .groups li, .log")) == 0
+  grow(tab, "Lace", "Vega")
+  expect tab.is_visible("Cross 1: Lace × Vega")
+}
+
+test "a save with a missing parent or impossible genes is set aside, with a notice" {
+  var garden = known_garden()
+  raise(edit garden, moon, shell)
+  aoi = keep(edit garden, 0)
+  raise(edit garden, aoi, moon)
+  (good, bad) = each((`{"kept":0}`, `{"kept":7}`), (`"from_mother":219`, `"from_mother":255`))
+  tab = open_garden(garden)
+  tab.store(:local, "garden", json.encode(garden).replace(good, bad))
+  tab.reload()
+  expect tab.is_visible("Your saved garden couldn't be read, so this is a new one.")
+  grow(tab, "Moon", "Moon")
+  expect tab.is_visible("Cross 1: Moon × Moon") and not tab.is_visible(css(".alert"))
+}
+
+test "the garden can still be played when the browser can't save it" {
+  tab = open_known_garden()
+  tab.set_storage_full(true)
+  grow(tab, "Moon", "Shell")
+  expect tally(tab) == ["16 Purple"]
+}
+
+test "a finished garden fits a small phone" {
+  set_time_limit(120s)
+  var garden = known_garden()
+  fill_the_fence(edit garden)
+  tab = open_garden(garden)
+  tab.resize(340, 700)
+  expect not tab.overflows_horizontally(css("html"))
+}
+
+test "no run of stray presses breaks the page" {
+  set_time_limit(120s)
+  tab = open_known_garden()
+  grow(tab, "Moon", "Shell")
+  tab.run_random_steps(150)
 }

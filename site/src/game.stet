@@ -1,6 +1,7 @@
 // The garden that this browser has saved, and what the page derives from it.
 import random { Rng }
 import storage
+import widgets/dialog
 import widgets/toasts
 import ./rules/chain
 import ./rules/garden { Cross, Garden, Seedling }
@@ -15,6 +16,7 @@ import ./rules/tray { Chore, Growth, Tray }
 var first_garden = new_garden()
 live saved = storage.slot("garden", @first_garden, on.outside_change: tidy_up())
 
+pub live is_save_unreadable = @saved.is_unreadable
 pub live current = @saved.value
 pub live records = @current.records()
 pub live sorting = groups.sort_out(@records)
@@ -58,6 +60,21 @@ fn fresh_luck() -> Rng { random.new(Random.bytes(8).load_le64(0)) }
 fn new_garden() -> Garden {
   var rng = fresh_luck()
   Garden(packets.deal(edit rng))
+}
+
+pub action start_over() {
+  skip if running
+
+  is_sure = await dialog.confirm(
+    "Start a new garden?",
+    detail: "Your plants, fence and notebook will be cleared, and the packets' breaks shuffled.",
+    accept: "Start over",
+    is_destructive: true,
+  )
+  if not is_sure { return }
+  @saved.set(new_garden())
+  tidy_up()
+  switch_lamp(false)
 }
 
 // The brush takes pollen from the first flower that it touches, and leaves it on the second.

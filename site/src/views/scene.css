@@ -27,3 +27,4 @@ h1 em { color: var(--primary); }
 .festival { background: linear-gradient(#17153d, #3d2670 50%, #c86a7c); color: #fff; }
 .festival h1 em { color: #d2adff; }
 .festival .masthead { padding-bottom: 7rem; text-shadow: 0 0 6px #17153d; }
+.masthead button { background: #ffffffb3; color: var(--ink); text-shadow: none; }
