@@ -51,3 +51,4 @@
 details { margin: 0; padding: 0; border: 0; }
 summary { padding-block: 0.2rem; color: var(--soft-ink); font-size: 0.85rem; }
 .clues li { margin-top: 0.3rem; }
+.switch-note { display: flex; align-items: center; gap: 0.5rem; line-height: 1.2; --flower: 2rem; }

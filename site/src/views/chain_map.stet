@@ -2,7 +2,7 @@
 import ../game
 import ../rules/chain { Clue }
 import ../rules/groups
-import ../rules/looks
+import ../rules/looks { Pattern }
 import ../rules/petals { Bloom, Pigment }
 import ./flower { Flower }
 
@@ -20,6 +20,8 @@ pub view ChainMap() {
       </li>
     }
   </ol>
+  <Switch pattern={:rim} note="One gene switches on the step out of white only in the rim."/>
+  <Switch pattern={:star} note="One gene switches on the step after pink only in the rays."/>
   <p class="jotting next-step">{next_step(game.stages)}</p>
   if not game.clues.is_empty() {
     <details>
@@ -29,6 +31,14 @@ pub view ChainMap() {
       </ul>
     </details>
   }
+}
+
+// A switch is noted once a flower has shown it at work. A crown shows both.
+view Switch(pattern: Pattern, note: Str) {
+  blooms = game.records.flat_map(record => record.blooms)
+  bloom = blooms.first_where(it => [pattern, :crown].has(looks.pattern(it))) else return
+
+  <p class="aside switch-note"><Flower bloom={bloom}/>{note}</p>
 }
 
 view Unknown(label: Str) {

@@ -1,6 +1,6 @@
 import test_tabs { css }
 import ../playing { open_garden }
-import ../rules/helpers { crane, frost, keep_with, known_garden, raise }
+import ../rules/helpers { crane, frost, keep_with, known_garden, lace, raise, vega }
 
 with test_tabs
 
@@ -23,4 +23,16 @@ test "the map leaves an order open until a cross settles it" {
   later.click("2 clues to the order")
   expect later.texts(css(".clues li")).last()
     == "Crimson comes before purple. In cross 3, both parents showed purple, and a seedling stopped at crimson."
+}
+
+test "a switch is noted only once its pattern has bloomed" {
+  (packet, words) = each((lace, "only in the rim."), (vega, "only in the rays."))
+  var garden = known_garden()
+  raise(edit garden, packet, frost)
+  expect open_garden(garden).count(css(".switch-note")) == 0
+
+  hybrid = keep_with(edit garden, Bloom.plain(:purple))
+  for luck in 1..=3 { raise(edit garden, hybrid, hybrid, luck: luck) }
+  tab = open_garden(garden)
+  expect tab.count(css(".switch-note")) == 1 and tab.has_text(css(".switch-note"), words)
 }
