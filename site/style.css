@@ -70,6 +70,7 @@ p { margin: 0; }
 
 .panel > header {
   display: flex;
+  flex-wrap: wrap;
   align-items: center;
   justify-content: space-between;
   gap: 0.5rem;

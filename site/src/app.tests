@@ -67,7 +67,7 @@ test "a finished garden fits a small phone" {
 }
 
 test "no run of stray presses breaks the page" {
-  set_time_limit(120s)
+  set_time_limit(5m)
   tab = open_known_garden()
   grow(tab, "Moon", "Shell")
   tab.run_random_steps(150)

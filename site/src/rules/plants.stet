@@ -5,10 +5,12 @@ import ./petals { Bloom }
 // A kept seedling is known by how many were kept before it.
 pub type PlantId = packet(Packet) | kept(Size)
 
-const names = [
-  "Aoi", "Hana", "Kiku", "Momo", "Sora", "Ume", "Yuri", "Nami", "Rin", "Fuji", "Emi", "Tomo",
-  "Jun", "Iko", "Beni", "Gin", "Chiyo", "Waka", "Dai", "Oto", "Suzu", "Kaze", "Mio", "Haru",
-]
+const names = """
+  Aoi Hana Kiku Momo Sora Ume Yuri Nami Rin Fuji Emi Tomo Jun Iko Beni Gin
+  Chiyo Waka Dai Oto Suzu Kaze Mio Haru Aki Niji Ren Saya Taki Yume Kumo Ito
+  Mari Hoshi Natsu Ruri Sumi Tama Uta Yuki Asa Kiri Midori Nagi Riku Shio Toki Fuyu
+  """.words()
+  .list()
 
 pub fn PlantId.label(self) -> Text {
   match self {
@@ -18,8 +20,8 @@ pub fn PlantId.label(self) -> Text {
   }
 }
 
-expect [0, 23, 24, 49].map(index => PlantId.kept(index).label())
-  == ["Aoi", "Haru", "Aoi 2", "Hana 3"]
+expect [0, 47, 48, 97].map(index => PlantId.kept(index).label())
+  == ["Aoi", "Fuyu", "Aoi 2", "Hana 3"]
 
 pub data Plant { id: PlantId, bloom: Bloom }
 

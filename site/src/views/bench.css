@@ -1,8 +1,7 @@
 section { outline: none; }
 .sign { color: var(--soft-ink); font: 1.6rem var(--font-heading); }
-.parents { display: flex; align-items: center; justify-content: center; gap: 1rem; }
-.parent { display: flex; align-items: center; gap: 0.6rem; line-height: 1.2; --flower: 3.2rem; }
-.parent b { display: block; font: 700 1.05rem var(--font-heading); }
+.heading { display: flex; align-items: center; gap: 0.7rem; }
+.parents { display: flex; gap: 0.15rem; --flower: 2.7rem; }
 
 .chores { display: flex; flex-wrap: wrap; align-items: center; gap: 0.5rem 0.75rem; }
 .chores p { flex: 1 1 9rem; }
@@ -17,6 +16,7 @@ section { outline: none; }
   padding: 0.2rem 0.7rem 0.2rem 0.25rem;
   border-radius: 2rem;
   background: #efeadb;
+  font-size: 0.82rem;
 }
 
 .welcome { display: grid; gap: 0.9rem; justify-items: center; padding-bottom: 1rem; text-align: center; }
@@ -42,7 +42,7 @@ section { outline: none; }
   aspect-ratio: 1;
   border: 2px dashed var(--primary);
   border-radius: 50%;
-  background: #7a35c222;
+  background: #f3ecfa;
   color: var(--primary);
   font: 2.6rem var(--font-heading);
 }

@@ -15,20 +15,15 @@ pub view Bench() {
   <section id="bench" class="panel" aria-label="Potting bench" tabindex="-1">
     if game.showing is some(showing) {
       <header>
-        <h2 id="bench-title">"Cross {showing.cross + 1}: {showing.record.title()}"</h2>
+        <Heading cross={showing.cross} record={showing.record}/>
         <LampSwitch/>
       </header>
-      <div class="parents">
-        <Parent plant={showing.record.mother} part="set the seed"/>
-        <span class="sign" aria-hidden="true">"×"</span>
-        <Parent plant={showing.record.father} part="gave the pollen"/>
-      </div>
       <SeedTray key={showing.cross} showing={showing}/>
       if showing.tray is some(tray) {
         <Chores tray={tray}/>
       } else {
+        <p class="verdict">{verdict(showing.record)}</p>
         <Tally blooms={showing.record.blooms}/>
-        if verdict(showing.record) is some(words) { <p class="verdict">{words}</p> }
       }
     } else {
       <Welcome/>
@@ -58,10 +53,18 @@ view Welcome() {
   </div>
 }
 
-view Parent(plant: Plant, part: Str) {
-  <div class="parent">
-    <Flower bloom={plant.bloom} is_lamp_on={game.is_lamp_on}/>
-    <div><b>{plant.id.label()}</b> " " <span class="aside">{part}</span></div>
+view Heading(cross: Size, record: Record) {
+  <div class="heading">
+    <div class="parents">
+      <Flower bloom={record.mother.bloom} is_lamp_on={game.is_lamp_on}/>
+      <Flower bloom={record.father.bloom} is_lamp_on={game.is_lamp_on}/>
+    </div>
+    <div>
+      <h2 id="bench-title">"Cross {cross + 1}: {record.title()}"</h2>
+      <p class="aside">
+        "Seeds from {record.mother.id.label()}, pollen from {record.father.id.label()}"
+      </p>
+    </div>
   </div>
 }
 
@@ -93,7 +96,7 @@ view Tally(blooms: [Bloom]) {
   </ul>
 }
 
-fn verdict(record: Record) -> Text? {
+fn verdict(record: Record) -> Text {
   (mother, father) = (record.mother.id.label(), record.father.id.label())
   match groups.finding(record) {
     :repaired => "Two whites made color! {mother} and {father} are broken at different steps, so each gave a working copy of the gene that the other lacks."
@@ -104,8 +107,11 @@ fn verdict(record: Record) -> Text? {
   }
 }
 
-fn surprise(record: Record) -> Text? {
+fn surprise(record: Record) -> Text {
   expected = [looks.label(record.mother.bloom), looks.label(record.father.bloom)]
-  if record.blooms.all(bloom => expected.has(looks.label(bloom))) { return none }
+  if record.blooms.all(bloom => expected.has(looks.label(bloom))) {
+    return "No surprises here, though a seedling can carry what it doesn't show. Press one for a closer look."
+  }
+
   "Some look like neither parent. Each seed gets one copy of every gene from each side, so hidden copies can meet."
 }

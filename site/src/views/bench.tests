@@ -7,7 +7,7 @@ test "two whites make purple or white, and the tally counts what the pots show" 
   tab = open_known_garden()
   grow(tab, "Moon", "Shell")
   expect tab.is_visible("Cross 1: Moon × Shell")
-  expect tab.texts(css(".parent")) == ["Moon set the seed", "Shell gave the pollen"]
+  expect tab.texts(css(".heading p")) == ["Seeds from Moon, pollen from Shell"]
   expect tally(tab) == ["16 Purple"] and tab.count(css(`.tray use[fill="` + purple + `"]`)) == 64
 
   grow(tab, "Moon", "Crane")

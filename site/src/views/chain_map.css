@@ -1,4 +1,4 @@
-.chain { display: flex; gap: 0.7rem; padding-block: 0.4rem 0.2rem; }
+.chain { display: flex; gap: 0.7rem; padding-block: 0.6rem 0.2rem; }
 
 .chain li {
   position: relative;

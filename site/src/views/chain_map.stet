@@ -20,8 +20,8 @@ pub view ChainMap() {
       </li>
     }
   </ol>
-  <Switch pattern={:rim} note="One gene switches on the step out of white only in the rim."/>
-  <Switch pattern={:star} note="One gene switches on the step after pink only in the rays."/>
+  <Switch pattern={:rim} note="A switch gene: the step from white to color runs only in the rim."/>
+  <Switch pattern={:star} note="A switch gene: the step after pink runs only in the rays."/>
   <p class="jotting next-step">{next_step(game.stages)}</p>
   if not game.clues.is_empty() {
     <details>
@@ -64,7 +64,7 @@ fn next_step(stages: [List<Pigment>]) -> Text {
   } else if unsettled.any(stage => not stage[0].is_white()) {
     "Which color comes first? Cross two of one color. Any other color among their seedlings is earlier."
   } else if game.has_lamp and not unsettled.is_empty() {
-    "Which glow comes first? Self-pollinate a purple, and then one of its whites. Any new glow is earlier."
+    "Which glow comes first? Self-pollinate a purple, and then a few of its whites. Any new glow is earlier."
   } else if found < Pigment.all.size {
     "{found} of {Pigment.all.size} pigments found. Each letter marks where that break stops the chain."
   } else if not unsettled.is_empty() {

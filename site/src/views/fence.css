@@ -16,6 +16,7 @@ svg { display: block; width: 100%; overflow: visible; }
   z-index: 1;
   width: 100%;
   min-height: 1.7rem;
+  padding: 0.1rem 0.15rem;
   background: #3f6b43;
   color: #dbe8cf;
   font-size: 0.72rem;
@@ -54,5 +55,5 @@ button:is(:hover, :focus-visible) .wished-for g { opacity: 1; }
 
 @media (max-width: 720px) {
   .fence { grid-template-columns: repeat(7, minmax(0, 1fr)); }
-  .tag { font-size: 0.64rem; }
+  .tag { padding-inline: 0.3rem; font-size: 0.64rem; }
 }

@@ -76,8 +76,9 @@ pub view FlowerShapes() {
           d={rim_shape}
           fill="url(#petal-light)"
           stroke="#2c2342"
-          stroke-opacity="0.28"
-          stroke-width="0.9"
+          stroke-opacity="0.34"
+          stroke-width="0.8"
+          vector-effect="non-scaling-stroke"
         />
         <circle r="2.2" fill="#fffef2" stroke="#b9ad45" stroke-width="0.6"/>
       </g>

@@ -1,8 +1,8 @@
 .tray {
   display: grid;
   grid-template-columns: repeat(8, minmax(0, 1fr));
-  gap: 0.6rem 0.1rem;
-  padding: 0.75rem 0.5rem;
+  gap: 0.35rem 0.1rem;
+  padding: 0.5rem;
   border-bottom: 0.5rem solid #a9835a;
   border-radius: 10px;
   background: linear-gradient(#dfebd6, var(--moss));
@@ -11,7 +11,12 @@
 
 .tray.night { border-color: #4a3a35; background: linear-gradient(#2d1d5c, #131230); --leaf: #2c5550; }
 .tray li { margin: 0; }
+
+/* Room is left for the labels, so that nothing jumps under the pointer when the tray blooms. */
+.tray li:not(:has(.keep)) { padding-bottom: 1.75rem; }
+
 .pot { display: block; width: 100%; height: auto; padding: 0; border-radius: 8px; cursor: pointer; }
+.pot.blooming { cursor: zoom-in; }
 .pot:hover { background: #ffffff40; }
 
 .keep {

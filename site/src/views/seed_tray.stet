@@ -31,6 +31,7 @@ pub view SeedTray(showing: Showing) {
       <li style.--pot={pot}>
         <button
           class="plain pot"
+          class.blooming={growth == :blooming}
           aria-label={pot_label(showing, pot)}
           on.pointerdown={@sweep = if event.button == 0 { chore_for(growth) } else { none }}
           on.pointerenter={sweep_over(pot, event)}

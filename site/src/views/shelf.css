@@ -53,3 +53,8 @@ section { outline: none; }
 @media (hover: hover) {
   li:not(:hover, :focus-within) .put-away { opacity: 0; }
 }
+
+@media (max-width: 720px) {
+  .packets { grid-template-columns: repeat(6, minmax(0, 1fr)); gap: 0.25rem; font-size: 0.85rem; }
+  .homegrown { max-height: 19rem; }
+}

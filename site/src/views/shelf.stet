@@ -17,7 +17,7 @@ pub view Shelf() {
     <header>
       <h2>"Your plants"</h2>
       if game.pollen is not none {
-        <button class="ghost small" on.click={game.clean_brush()}>"Clean the brush"</button>
+        <button class="small" on.click={game.clean_brush()}>"Clean the brush"</button>
       }
     </header>
     <h3>"Six packets"</h3>
