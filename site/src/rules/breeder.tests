@@ -5,6 +5,7 @@ import ./looks { crown, rim, star }
 import ./packets { Packet }
 import ./petals { Bloom, Pigment }
 import ./plants { PlantId }
+import ./groups
 
 fn blooms_of(edit garden: Garden, mother: PlantId, father: PlantId) -> List<Bloom> {
   cross = garden.crosses.size
@@ -45,5 +46,26 @@ pub fn fill_the_fence(edit garden: Garden) {
     with_rim = breed(edit garden, plain, rimmed, rim(color))
     with_star = breed(edit garden, plain, starred, star(color))
     _ = breed(edit garden, with_rim, with_star, crown(color))
+  }
+}
+
+// Answers the notebook's questions, and then follows its advice about glows for each pair of
+// breaks.
+pub fn finish_the_notebook(edit garden: Garden) {
+  while groups.sort_out(garden.records()).open_question(garden.records()) is some((a, b)) {
+    raise(edit garden, :packet(a), :packet(b))
+  }
+
+  founders = groups.sort_out(garden.records()).lettered.map(it => PlantId.packet(it.founder))
+  for at, founder in founders {
+    _ = blooms_of(edit garden, founder, founders[(at + 1) % founders.size])
+    hybrid = keep(edit garden, 0)
+    blooms = blooms_of(edit garden, hybrid, hybrid)
+    var whites = List<PlantId>()
+    for pot, bloom in blooms {
+      if bloom.is_white() { whites.push(keep(edit garden, pot)) }
+    }
+
+    for white in whites { _ = blooms_of(edit garden, white, white) }
   }
 }

@@ -133,6 +133,9 @@ pub fn letter(index: Size) -> Text { "{Char(u8('A' + index))}" }
 pub fn sort_out(records: [Record]) -> Sorting {
   // The notebook groups plants only when the recorded crosses support it.
   claim every group in result.lettered + result.loose { is_supported(group, records) }
+  claim every packet in Packet.all {
+    any group in result.lettered + result.loose { group.has(:packet(packet)) }
+  }
 
   lettered = distinct_founders(records).map(founder => group_of(founder, records))
   var loose = List<Group>()

@@ -58,6 +58,7 @@ pub const wanted = [
 pub data Post { wants: Bloom, climber: KeptPlant? }
 
 pub fn fence(kept: [KeptPlant]) -> List<Post> {
+  claim result.map(post => post.wants) == wanted
   claim every post in result {
     if post.climber is some(climber) {
       kept.has(climber) and climber.plant.bloom == post.wants

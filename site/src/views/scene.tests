@@ -1,7 +1,7 @@
 import random
 import test_tabs { css }
 import ../playing { open_garden }
-import ../rules/breeder { fill_the_fence }
+import ../rules/breeder { fill_the_fence, finish_the_notebook }
 import ../rules/garden { Garden }
 import ../rules/helpers { known_garden }
 import ../rules/looks
@@ -23,4 +23,15 @@ test "the festival begins when the fence is full" with test_tabs {
   expect tab.texts(css(".score")) == ["14 of 14 on the festival fence"]
   expect tab.has_text(css(".guide"), "The fence is full")
   expect tab.texts(css(".stage"))[1..] == ["Pink", "Crimson", "Purple", "Blue"]
+}
+
+test "following the notebook's advice maps the whole chain" with test_tabs {
+  var garden = known_garden()
+  fill_the_fence(edit garden)
+  finish_the_notebook(edit garden)
+  tab = open_garden(garden)
+  expect tab.texts(css(".web .letter")) == ["A", "B", "A", "C", "B", "A"]
+  expect tab.texts(css(".stage")) == ["B", "C", "A", "Pink", "Crimson", "Purple", "Blue"]
+  expect tab.is_visible("The whole chain is mapped!")
+  expect tab.has_text(css(".guide"), "and the chain is mapped")
 }
