@@ -104,10 +104,21 @@ fn are_known_apart(a: Group, b: Group, records: [Record]) -> Bool {
   })
 }
 
+// Crossing the same packets again tells nothing new.
+fn first_packet_crosses(records: [Record]) -> List<Record> {
+  var found = List<Record>()
+  for record in records {
+    is_repeat = found.any(it => it.mother == record.mother and it.father == record.father)
+    if is_between_packets(record) and not is_repeat { found.push(record) }
+  }
+
+  found
+}
+
 // One packet for each break that is known to differ from all the others. The crosses are replayed
 // in order, so that a break keeps the letter that it was first given.
 fn distinct_founders(records: [Record]) -> List<Packet> {
-  tests = records.filter(is_between_packets)
+  tests = first_packet_crosses(records)
   first_repair = tests.first_where(it => finding(it) == :repaired) else return []
   :packet(first) = first_repair.mother.id else panic("only crosses between packets are left")
   var founders: List<Packet> = [first]
