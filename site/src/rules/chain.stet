@@ -99,7 +99,6 @@ pub fn stages(seen: [Pigment], clues: [Clue]) -> List<List<Pigment>> {
   line = seen.sorted_by(pigment => seen.count(other => is_known_before(other, pigment, clues)))
   var found = List<List<Pigment>>(), start = 0
   for end in 1..=line.size {
-    invariant 0 <= start < end
     invariant if are_true(clues) {
       are_in_order(found) and every stage in found { comes_before(stage, line[start..]) }
     }

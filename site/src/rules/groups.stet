@@ -70,11 +70,7 @@ pub fn group_of(founder: Packet, records: [Record]) -> Group {
   claim every record in records { result.takes_in(record) }
 
   var group = Group { founder, links: [] }
-  while group.next_link(records) is some(link) {
-    invariant group.founder == founder and is_supported(group, records)
-
-    group.links.push(link)
-  }
+  while group.next_link(records) is some(link) { group.links.push(link) }
 
   group
 }

@@ -85,7 +85,8 @@ pub fn bloom(genome: Genome) -> Bloom {
 
   // Without a dominant copy, a switch keeps its step off everywhere else.
   claim genome.has_dominant(:rim_switch) or (result.field.is_white() and result.ray.is_white())
-  claim genome.has_dominant(:ray_switch) or max(Int(result.field), Int(result.rim)) <= Int(Pigment.pink)
+  claim genome.has_dominant(:ray_switch)
+    or max(Int(result.field), Int(result.rim)) <= Int(Pigment.pink)
 
   Bloom {
     field: pigment_in(genome, :field),

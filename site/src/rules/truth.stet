@@ -1,12 +1,12 @@
 // The notebook never sees a gene. These proofs show that what it concludes is true all the same.
 import ./chain { Clue }
 import ./garden { Garden }
+import ./genes { Genome }
 import ./groups { Group, Link }
 import ./packets { Packet }
-import ./plants { PlantId, Record }
-import ./pods
 import ./petals
-import ./genes
+import ./plants { PlantId, Record }
+import ./pods { Pot }
 
 spec fn has_break_of(garden: Garden, id: PlantId, packet: Packet) -> Bool {
   genome = garden.genome(id) else return false
@@ -41,8 +41,7 @@ proof fn link_is_true(garden: Garden, records: [Record], link: Link) {
   broken = garden.break_of(link.tester)
   if (garden.genome(cross.mother), garden.genome(cross.father)) is (some(mother), some(father)) {
     packets.all_white_means_same_break(link.tester, broken, mother, father, cross.pod)
-    prove every pot: pods.Pot { records[link.cross].blooms[pot].is_white() }
-    prove every pot: pods.Pot { petals.bloom(cross.pod.seed(mother, father, pot)).is_white() }
+    prove every pot: Pot { petals.bloom(cross.pod.seed(mother, father, pot)).is_white() }
   }
 }
 
@@ -59,11 +58,7 @@ pub proof fn clues_are_true(garden: Garden, records: [Record], clue: Clue) {
   }
 }
 
-proof fn like_parents_get_no_further(
-  mother: genes.Genome,
-  father: genes.Genome,
-  seed: genes.Genome,
-) {
+proof fn like_parents_get_no_further(mother: Genome, father: Genome, seed: Genome) {
   require seed.is_child_of(mother, father)
 
   spec stop = petals.bloom(mother).tip
