@@ -37,7 +37,7 @@ These hold in every garden, whatever the luck of its pods.
 ## What's only tested
 
 - Mendel's odds, and that every new garden has all three breaks.
-- The letters that groups are given, and that different letters mean different breaks.
+- The letters that groups are given, that different letters mean different breaks, and which white on the chain has which letter.
 - That the notebook finds the clues that are there, shows every pigment seen, and leaves an order open until a clue settles it.
 - That the game can be finished. A gardener who follows the hints fills the fence in forty shuffled gardens, and maps the whole chain in one.
 - All that the page draws and says, its handlers, saving, two tabs at once, and setting aside a damaged save.

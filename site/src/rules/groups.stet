@@ -44,7 +44,10 @@ pub spec fn is_supported(group: Group, records: [Record]) -> Bool {
 spec fn Group.takes_in(self, record: Record) -> Bool {
   (mother, father) = (record.mother.id, record.father.id)
   has_tester = (@has(mother) and mother is :packet(_)) or (@has(father) and father is :packet(_))
-  not has_tester or finding(record) != :same_break or (@has(mother) and @has(father))
+  is_all_white = record.mother.bloom.is_white()
+    and record.father.bloom.is_white()
+    and record.blooms.all(bloom => bloom.is_white())
+  not has_tester or not is_all_white or (@has(mother) and @has(father))
 }
 
 // Trails go on only through packets, since a homegrown plant may have two breaks, and share one

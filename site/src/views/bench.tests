@@ -1,5 +1,6 @@
 import test_tabs { css, open_tab }
-import ../playing { grow, open_known_garden, pollinate, purple, tally, white }
+import ../playing { grow, open_garden, open_known_garden, pollinate, purple, tally, white }
+import ../rules/helpers { keep, known_garden, lace, raise, vega }
 
 with test_tabs
 
@@ -67,4 +68,20 @@ test "two tabs tend the same tray, and it's recorded once" {
   other.click("Water them all")
   tab.click("Stake them all")
   expect other.is_visible("Cross 1: Moon × Shell") and tally(other) == ["16 Purple"]
+}
+
+test "in a mixed tray, each pot draws its own seed, and keeping it keeps that seed" {
+  var garden = known_garden()
+  raise(edit garden, vega, lace)
+  hybrid = keep(edit garden, 0)
+  raise(edit garden, hybrid, hybrid, luck: 2)
+  tab = open_garden(garden)
+  expect tally(tab).size >= 3
+  for pot, bloom in garden.records()[1].blooms {
+    tab.click("Keep pot {pot + 1}")
+    for place in [".tray li:nth-child({pot + 1})", ".homegrown li:first-child"] {
+      expect tab.attribute(css("{place} .rim"), "fill") == "{flower.paint(bloom.rim, false)}"
+      expect tab.attribute(css("{place} .ray"), "fill") == "{flower.paint(bloom.ray, false)}"
+    }
+  }
 }

@@ -1,5 +1,7 @@
 import test_tabs { css }
-import ../playing { grow, open_known_garden, pollinate }
+import ../playing { grow, open_garden, open_known_garden, pollinate }
+import ../rules/breeder { fill_the_fence }
+import ../rules/helpers { known_garden }
 
 with test_tabs
 
@@ -41,4 +43,15 @@ test "the close-up can't peek at a pot that hasn't bloomed" {
   tab.click("Pot 3: Purple")
   tab.click("Next pot")
   expect tab.texts(css(".portrait b")) == ["Moon", "Pot 9", "Shell"]
+}
+
+test "the close-up names the pigment of each region" {
+  // The breeder's last keep is a blue crown.
+  var garden = known_garden()
+  fill_the_fence(edit garden)
+  pot = garden.kept_plants().last()?.seedling.pot else panic("nothing was kept")
+  tab = open_garden(garden)
+  tab.click("Pot {pot + 1}: Blue crown")
+  expect tab.texts(css(".portrait"))[1]
+    == "Pot {pot + 1} Ground: white Rays: white Rim: pink Tips: blue"
 }

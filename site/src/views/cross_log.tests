@@ -31,3 +31,10 @@ test "an old tray comes back to the bench, until the next cross is sown" {
   tab.click("Stake them all")
   expect tab.is_visible("Cross 3: Lace × Shell")
 }
+
+test "each row counts the blooms of its own cross" {
+  tab = open_known_garden()
+  grow(tab, "Moon", "Crane")
+  grow(tab, "Moon", "Frost")
+  expect tab.texts(css(".log .blooms span")) == ["8", "8", "16"]
+}
