@@ -27,3 +27,8 @@ pub fn grow(tab: BrowserTab, mother: Str, father: Str) {
 }
 
 pub fn tally(tab: BrowserTab) -> List<Text> { tab.texts(css(".tally li")) }
+
+pub fn saved_garden(tab: BrowserTab) -> Garden {
+  text = tab.stored(:local, "garden") else panic("no garden has been saved")
+  json.try_decode<Garden>(text) else panic("the saved garden can't be read")
+}

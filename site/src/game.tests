@@ -1,0 +1,64 @@
+// The rules are handed their luck, so only the page can show that it's fresh each time.
+import test_tabs { BrowserTab, css, open_tab }
+import ./playing { grow, open_known_garden, pollinate, saved_garden }
+import ./rules/packets { Packet }
+import ./rules/petals { Pigment }
+
+with test_tabs
+
+// Each break has a white of its own, so a garden's whites tell how its breaks were dealt.
+fn saved_deal(tab: BrowserTab) -> List<Pigment> {
+  garden = saved_garden(tab)
+  Packet.all.map(packet => garden.packet_plant(packet).bloom.tip)
+}
+
+test "repeating a cross brings new seedlings" {
+  tab = open_known_garden()
+  grow(tab, "Moon", "Shell")
+  tab.click("Keep pot 1")
+  var trays = Set<List<Bool>>()
+  for _ in 0..4 {
+    grow(tab, "Aoi", "Aoi")
+    trays.add(List.filled_by(16, pot => tab.is_visible("Pot {pot + 1}: White")))
+  }
+
+  expect trays.size == 4
+}
+
+test "a cross that's tipped out and sown again has new luck, even after a reload" {
+  tab = open_known_garden()
+  var pods = Set<Pod>()
+  for _ in 0..4 {
+    pollinate(tab, "Moon", "Shell")
+    pods.add(saved_garden(tab).sowing?.cross.pod else panic("nothing was sown"))
+    tab.click("Tip out the tray")
+    tab.reload()
+  }
+
+  expect pods.size == 4
+}
+
+// There are 450 deals, so these two tests allow for one that comes up twice.
+test "each visitor is dealt breaks of their own" {
+  var deals = Set<List<Pigment>>()
+  for visitor in 0..6 {
+    tab = open_tab("/", browser: "visitor {visitor}")
+    pollinate(tab, "Moon", "Shell")
+    deals.add(saved_deal(tab))
+  }
+
+  expect deals.size >= 5
+}
+
+test "starting over shuffles the breaks" {
+  tab = open_tab("/")
+  var deals = Set<List<Pigment>>()
+  for _ in 0..6 {
+    pollinate(tab, "Moon", "Shell")
+    deals.add(saved_deal(tab))
+    tab.click("New garden")
+    tab.click("Start over")
+  }
+
+  expect deals.size >= 5
+}
