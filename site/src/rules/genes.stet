@@ -37,18 +37,24 @@ fn Genome.give(self, tosses: u8) -> Copies {
   (@from_mother & tosses) | (@from_father & ~tosses)
 }
 
+pub spec fn Genome.has_copy(self, gene: Gene, is_dominant_copy: Bool) -> Bool {
+  is_dominant(@from_mother, gene) == is_dominant_copy
+    or is_dominant(@from_father, gene) == is_dominant_copy
+}
+
 pub fn Genome.could_give(self, copies: Copies) -> Bool {
-  claim if result {
-    every gene: Gene {
-      is_dominant(copies, gene) == is_dominant(@from_mother, gene)
-        or is_dominant(copies, gene) == is_dominant(@from_father, gene)
-    }
-  }
+  claim result == every gene: Gene { @has_copy(gene, is_dominant(copies, gene)) }
 
   (copies ^ @from_mother) & (copies ^ @from_father) == 0
 }
 
 pub fn Genome.is_child_of(self, mother: Genome, father: Genome) -> Bool {
+  // The claims about seeds all lean on this, so it mustn't come to ask less.
+  claim result == every gene: Gene {
+    mother.has_copy(gene, is_dominant(@from_mother, gene))
+      and father.has_copy(gene, is_dominant(@from_father, gene))
+  }
+
   mother.could_give(@from_mother) and father.could_give(@from_father)
 }
 

@@ -2,7 +2,7 @@
 must not panic
 
 import random { Rng }
-import ./genes { Gene, Genome, Tosses }
+import ./genes { Copies, Gene, Genome, Tosses, is_dominant }
 
 pub const seeds_in_a_pod = 16
 const pairs = seeds_in_a_pod / 2
@@ -31,6 +31,24 @@ pub fn Pod.seed(self, mother: Genome, father: Genome, pot: Pot) -> Genome {
     father,
     if pot < pairs { @tosses[pot] } else { @tosses[pot - pairs].opposite() },
   )
+}
+
+// Between them, the two seeds of a pair have both of each parent's copies of every gene.
+pub proof fn a_pair_shares_out_the_copies(pod: Pod, mother: Genome, father: Genome, pot: Pot) {
+  require pot < pairs
+
+  spec first = pod.seed(mother, father, pot)
+  spec second = pod.seed(mother, father, pot + pairs)
+  claim are_both_copies(mother, first.from_mother, second.from_mother)
+  claim are_both_copies(father, first.from_father, second.from_father)
+}
+
+spec fn are_both_copies(parent: Genome, one: Copies, other: Copies) -> Bool {
+  every gene: Gene {
+    (a, b) = (is_dominant(parent.from_mother, gene), is_dominant(parent.from_father, gene))
+    given = (is_dominant(one, gene), is_dominant(other, gene))
+    given == (a, b) or given == (b, a)
+  }
 }
 
 pub proof fn no_copy_misses_a_pod(pod: Pod, mother: Genome, father: Genome, gene: Gene) {
