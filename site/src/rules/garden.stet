@@ -33,6 +33,15 @@ pub type Garden {
       and plant.genome
         == seed_of(@breaks, @kept, @crosses[plant.seedling.cross], plant.seedling.pot)
   }
+  // A cross's parents came from earlier crosses, so every line of descent goes back to the packets.
+  claim every at, cross in @crosses {
+    is_older(@kept, cross.mother, at) and is_older(@kept, cross.father, at)
+  }
+  // One seedling is never two plants.
+  // allow(slow-guard): Each plant is kept by hand, so there are a few hundred at most.
+  claim every later in 0..@kept.size {
+    every earlier in 0..later { @kept[earlier].seedling != @kept[later].seedling }
+  }
 
 // A saved garden that breaks those claims isn't read.
 pub Garden is Json
@@ -44,6 +53,10 @@ fn has_plant(kept: [Kept], id: PlantId) -> Bool {
 
 fn has_parents(kept: [Kept], cross: Cross) -> Bool {
   has_plant(kept, cross.mother) and has_plant(kept, cross.father)
+}
+
+fn is_older(kept: [Kept], id: PlantId, cross: Size) -> Bool {
+  if id is :kept(index) { index < kept.size and kept[index].seedling.cross < cross } else { true }
 }
 
 fn genome_of(breaks: Breaks, kept: [Kept], id: PlantId) -> Genome {

@@ -1,0 +1,73 @@
+// Which saved gardens are read, and which are set aside.
+import json { Json }
+import ./garden { Cross, Garden, Seedling }
+import ./genes { Genome }
+import ./helpers { moon, pod, shell }
+import ./looks
+import ./packets { Break }
+import ./plants { PlantId }
+
+// A save with none of a garden's rules, as someone might write one by hand.
+data Save {
+  breaks: List<Break> = [:third, :first, :third, :second, :first, :third],
+  kept: List<SavedPlant> = [],
+  crosses: List<Cross> = [],
+}
+
+data SavedPlant { seedling: Seedling, genome: Genome, is_on_shelf: Bool = true }
+Save is Json
+
+fn Save.is_read(self) -> Bool { json.try_decode<Garden>(json.encode(self)) is not none }
+
+fn cross(mother: PlantId, father: PlantId) -> Cross { Cross { mother, father, pod: pod(1) } }
+
+fn first_pot_of(cross: Size, genome: Genome) -> SavedPlant {
+  SavedPlant { seedling: Seedling { cross, pot: 0 }, genome }
+}
+
+// This breeds true, so it's the seed of any cross between two plants that have it.
+const flawless = Genome { from_mother: 0xff, from_father: 0xff }
+
+// The first seed of Moon × Shell.
+const hybrid = Genome { from_mother: 219, from_father: 214 }
+
+test "a plant can't be its own parent, or its own grandparent" {
+  (aoi, hana) = (PlantId.kept(0), PlantId.kept(1))
+  expect not Save { crosses: [cross(aoi, aoi)], kept: [first_pot_of(0, flawless)] }.is_read()
+  expect not Save {
+    crosses: [cross(hana, hana), cross(aoi, aoi)],
+    kept: [first_pot_of(0, flawless), first_pot_of(1, flawless)],
+  }.is_read()
+}
+
+test "a plant can't be crossed before it was sown" {
+  (mother, father) = each((PlantId.kept(0), moon), (moon, PlantId.kept(0)))
+  crosses = [cross(moon, shell), cross(mother, father)]
+  expect Save { crosses, kept: [first_pot_of(0, hybrid)] }.is_read()
+  expect not Save { crosses: crosses.reversed(), kept: [first_pot_of(1, hybrid)] }.is_read()
+}
+
+test "one seedling can't be two plants" {
+  (crosses, aoi) = ([cross(moon, shell)], first_pot_of(0, hybrid))
+  expect Save { crosses, kept: [aoi] }.is_read()
+  expect not Save { crosses, kept: [aoi, aoi] }.is_read()
+}
+
+// The first release wrote this. Hana was bred from Aoi, who is put away, and her pod is in the
+// tray.
+const old_save: [u8] = embed "old_save.json"
+
+test "an old save is still read, and its seeds bloom as they did" {
+  garden = json.decode<Garden>(old_save)
+  expect garden.records().map(it => it.title()) == ["Vega × Frost", "Aoi × Lace"]
+  expect garden.kept_plants().map(it => (looks.label(it.plant.bloom), it.is_on_shelf))
+    == [("Blue", false), ("Purple", true)]
+  expect garden.sowing?.tray.count_needing(:water) == 14
+
+  coming = garden.coming_record() else panic("the tray is empty")
+  expect coming.blooms.map(it => looks.label(it, is_lamp_on: true)) == [
+    "Purple crown", "Purple rim", "Icy glow", "Amber glow", "Purple", "Icy glow", "Purple star",
+    "Amber glow", "Amber glow", "Purple", "Purple crown", "Icy glow", "Icy glow", "Purple",
+    "Icy glow", "Purple",
+  ]
+}
