@@ -24,6 +24,7 @@ pub type Garden {
   pub readonly crosses: List<Cross> = [],
   pub readonly sowing: Sowing? = none,
 }
+  claim packets.is_fair_deal(@breaks)
   claim every cross in @crosses { has_parents(@kept, cross) }
   claim if @sowing is some(sowing) { has_parents(@kept, sowing.cross) }
   // Every kept plant is the very seed that its cross put in its pot.
@@ -78,7 +79,11 @@ fn seed_of(breaks: Breaks, kept: [Kept], cross: Cross, pot: Pot) -> Genome {
   cross.pod.seed(genome_of(breaks, kept, cross.mother), genome_of(breaks, kept, cross.father), pot)
 }
 
-pub fn Garden.new(breaks: Breaks) -> Garden { Garden { breaks } }
+pub fn Garden.new(breaks: Breaks) -> Garden {
+  require packets.is_fair_deal(breaks)
+
+  Garden { breaks }
+}
 
 // Sows a cross's seeds. Returns false if the tray is in use, or a parent isn't in this garden.
 pub fn Garden.sow(edit self, cross: Cross) -> Bool {

@@ -41,7 +41,13 @@ pub fn Packet.genome(self, broken: Break) -> Genome {
 pub type Breaks = [Break; 6]
 
 // Each break goes to at least one packet, and at most three.
+pub fn is_fair_deal(breaks: Breaks) -> Bool {
+  Break.all.all(kind => 1 <= breaks.count(it => it == kind) <= 3)
+}
+
 pub fn deal(edit rng: Rng) -> Breaks {
+  claim is_fair_deal(result)
+
   var kinds = [Break.first, :second, :third]
   rng.shuffle(edit kinds)
   [a, b, c] = kinds

@@ -53,6 +53,14 @@ test "one seedling can't be two plants" {
   expect not Save { crosses, kept: [aoi, aoi] }.is_read()
 }
 
+test "a save's packets have all three breaks, and none more than three times" {
+  expect Save { breaks: [:first, :first, :second, :second, :third, :third] }.is_read()
+  expect Save { breaks: [:third, :first, :third, :second, :third, :first] }.is_read()
+  expect not Save { breaks: List.filled(6, each(Break.first, :second, :third)) }.is_read()
+  expect not Save { breaks: [:first, :first, :first, :third, :third, :third] }.is_read()
+  expect not Save { breaks: [:first, :first, :first, :first, :second, :third] }.is_read()
+}
+
 // The first release wrote this. Hana was bred from Aoi, who is put away, and her pod is in the
 // tray.
 const old_save: [u8] = embed "old_save.json"
