@@ -43,6 +43,18 @@ pub type Garden {
   claim every later in 0..@kept.size {
     every earlier in 0..later { @kept[earlier].seedling != @kept[later].seedling }
   }
+  // Nothing that a gardener does rewrites a finished cross, or changes a plant's genes.
+  claim every method { keeps_the_past(old self, self) }
+
+spec fn keeps_the_past(was: Garden, now: Garden) -> Bool {
+  now.breaks == was.breaks
+    and now.crosses.size >= was.crosses.size
+    and now.kept.size >= was.kept.size
+    and (every at, cross in was.crosses { now.crosses[at] == cross })
+    and every at, plant in was.kept {
+      now.kept[at].seedling == plant.seedling and now.kept[at].genome == plant.genome
+    }
+}
 
 // A saved garden that breaks those claims isn't read.
 pub Garden is Json
@@ -89,6 +101,9 @@ pub fn Garden.new(breaks: Breaks) -> Garden {
 pub fn Garden.sow(edit self, cross: Cross) -> Bool {
   claim result == (old @sowing is none and has_parents(@kept, cross))
   claim if not result { identical(self, old self) }
+  claim if result {
+    self == Garden { ..old self, sowing: Sowing { cross, tray: Tray {} } }
+  }
 
   if @sowing is not none or not has_parents(@kept, cross) { return false }
   @sowing = Sowing { cross, tray: Tray {} }
@@ -97,6 +112,18 @@ pub fn Garden.sow(edit self, cross: Cross) -> Bool {
 
 // The cross is recorded when its last pot blooms, and that frees the tray.
 pub fn Garden.tend(edit self, pot: Pot, chore: Chore) {
+  // Only the cross in the tray is ever recorded, and just once.
+  claim if old @sowing is some(was) {
+    if @sowing is some(now) {
+      now.cross == was.cross and @crosses == old @crosses and not now.tray.is_in_bloom()
+    } else {
+      @crosses == old @crosses + [was.cross]
+        and every other: Pot { other == pot or was.tray.pots[other] == :blooming }
+    }
+  } else {
+    identical(self, old self)
+  }
+
   var sowing = @sowing else return
   sowing.tray.tend(pot, chore)
   if sowing.tray.is_in_bloom() {
@@ -111,6 +138,11 @@ pub fn Garden.tip_out(edit self) { @sowing = none }
 
 // Puts a seedling on the shelf, or takes it off. One that comes back is the same plant as before.
 pub fn Garden.set_on_shelf(edit self, seedling: Seedling, is_on_shelf: Bool) {
+  claim @is_shelved(seedling) == (is_on_shelf and seedling.cross < @crosses.size)
+  claim every other: Seedling {
+    other == seedling or @is_shelved(other) == (old self).is_shelved(other)
+  }
+
   cross = @crosses.get(seedling.cross) else return
   if @kept.find_where(plant => plant.seedling == seedling) is some(index) {
     @kept[index].is_on_shelf = is_on_shelf
@@ -119,17 +151,34 @@ pub fn Garden.set_on_shelf(edit self, seedling: Seedling, is_on_shelf: Bool) {
   }
 }
 
+spec fn Garden.is_shelved(self, seedling: Seedling) -> Bool {
+  any plant in @kept { plant.seedling == seedling and plant.is_on_shelf }
+}
+
 fn Garden.plant(self, id: PlantId) -> Plant {
   require has_plant(@kept, id)
 
   Plant { id, bloom: petals.bloom(genome_of(@breaks, @kept, id)) }
 }
 
-pub fn Garden.packet_plant(self, packet: Packet) -> Plant { @plant(:packet(packet)) }
+pub fn Garden.packet_plant(self, packet: Packet) -> Plant {
+  claim result.id == :packet(packet)
+  claim result.bloom == petals.bloom(packet.genome(@break_of(packet)))
+
+  @plant(:packet(packet))
+}
 
 pub data KeptPlant { plant: Plant, seedling: Seedling, is_on_shelf: Bool }
 
 pub fn Garden.kept_plants(self) -> List<KeptPlant> {
+  claim result.size == @kept.size
+  claim every index, it in result {
+    it.plant.id == :kept(index)
+      and it.seedling == @kept[index].seedling
+      and it.is_on_shelf == @kept[index].is_on_shelf
+      and @genome(it.plant.id).map(petals.bloom) == it.plant.bloom
+  }
+
   List.filled_by(@kept.size, index => KeptPlant {
     plant: @plant(:kept(index)),
     seedling: @kept[index].seedling,
@@ -158,11 +207,21 @@ pub fn Garden.records(self) -> List<Record> {
 }
 
 // How the cross in the tray will look, so that each pot can be drawn as it blooms.
-pub fn Garden.coming_record(self) -> Record? { @record((try @sowing).cross) }
+pub fn Garden.coming_record(self) -> Record? {
+  claim (result is none) == (@sowing is none)
+  claim if (result, @sowing) is (some(record), some(sowing)) {
+    @is_true_record(record, sowing.cross)
+  }
+
+  @record((try @sowing).cross)
+}
 
 // Proofs may look at the genes, though no other file's code can.
 pub spec fn Garden.genome(self, id: PlantId) -> Genome? {
-  if has_plant(@kept, id) { genome_of(@breaks, @kept, id) } else { none }
+  match id {
+    :packet(packet) => packet.genome(@break_of(packet))
+    :kept(index) => @kept.get(index)?.genome
+  }
 }
 
 pub spec fn Garden.break_of(self, packet: Packet) -> Break { @breaks[Int(packet)] }
@@ -182,4 +241,19 @@ pub spec fn Garden.is_true_record(self, record: Record, cross: Cross) -> Bool {
 pub spec fn Garden.has_records(self, records: [Record]) -> Bool {
   records.size == @crosses.size
     and every at, cross in @crosses { @is_true_record(records[at], cross) }
+}
+
+// A kept plant is the seed of its own cross's parents, and blooms as it did in its pot.
+pub proof fn kept_plants_are_their_seeds(garden: Garden) {
+  claim every it in garden.kept_plants() {
+    (at, pot) = (it.seedling.cross, it.seedling.pot)
+    at < garden.crosses.size
+      and garden.seed_in(garden.crosses[at], pot) is some(seed)
+      and garden.genome(it.plant.id) == seed
+      and it.plant.bloom == garden.records()[at].blooms[pot]
+  }
+}
+
+spec fn Garden.seed_in(self, cross: Cross, pot: Pot) -> Genome? {
+  cross.pod.seed(try @genome(cross.mother), try @genome(cross.father), pot)
 }
