@@ -3,10 +3,9 @@ import random { Rng }
 import storage
 import widgets/dialog
 import widgets/toasts
-import ./rules/chain
 import ./rules/garden { Cross, Garden, Seedling }
-import ./rules/groups
 import ./rules/looks
+import ./rules/notes { Notes }
 import ./rules/packets
 import ./rules/plants { PlantId, Record }
 import ./rules/pods { Pod, Pot, seeds_in_a_pod }
@@ -19,10 +18,13 @@ live saved = storage.slot("garden", @first_garden, on.outside_change: tidy_up())
 pub live is_save_unreadable = @saved.is_unreadable
 pub live current = @saved.value
 pub live records = @current.records()
-pub live sorting = groups.sort_out(@records)
-pub live whites = chain.whites(@records, @sorting)
-pub live clues = chain.clues(@records, @has_lamp)
-pub live stages = chain.stages(chain.pigments_seen(@records, @sorting), @clues)
+
+live notes = Notes(@records)
+pub live sorting = @notes.sorting
+pub live question = @notes.question
+pub live whites = @notes.whites
+pub live clues = @notes.clues
+pub live stages = @notes.stages
 
 pub live kept = @current.kept_plants()
 pub live shelved = @kept.filter(it => it.is_on_shelf)
@@ -30,8 +32,7 @@ pub live fence = looks.fence(@kept)
 pub live posts_grown = @fence.count(post => post.climber is not none)
 pub live still_wanted = @fence.filter(post => post.climber is none).map(post => post.wants)
 
-// The lamp would give the first puzzle away, so it's the reward for solving it.
-pub live has_lamp = @sorting.is_finished()
+pub live has_lamp = @notes.has_lamp
 var is_switch_on = false
 pub live is_lamp_on = @has_lamp and @is_switch_on
 

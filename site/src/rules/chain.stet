@@ -53,7 +53,7 @@ pub spec fn is_on_record(clue: Clue, records: [Record]) -> Bool {
   any bloom in record.blooms { clue.is_seen_in(record, bloom) }
 }
 
-spec fn are_true(clues: [Clue]) -> Bool {
+pub spec fn are_true(clues: [Clue]) -> Bool {
   every clue in clues { Int(clue.earlier) < Int(clue.later) }
 }
 
@@ -73,6 +73,8 @@ fn is_known_before(a: Pigment, b: Pigment, clues: [Clue], hops: Size = petals.st
 
 // The white pigment of each lettered break, and then every color that has bloomed.
 pub fn pigments_seen(records: [Record], sorting: Sorting) -> List<Pigment> {
+  proved require every group in sorting.lettered { groups.was_crossed(group.founder, records) }
+
   var seen = whites(records, sorting)
   for bloom in records.flat_map(record => record.blooms) {
     for pigment in [bloom.tip, bloom.rim] {
@@ -85,6 +87,8 @@ pub fn pigments_seen(records: [Record], sorting: Sorting) -> List<Pigment> {
 
 // The pigment at which each lettered break stops, in the order of the letters.
 pub fn whites(records: [Record], sorting: Sorting) -> List<Pigment> {
+  proved require every group in sorting.lettered { groups.was_crossed(group.founder, records) }
+
   parents = records.flat_map(record => [record.mother, record.father])
   sorting.lettered.map(group => {
     founder = parents.first_where(plant => plant.id == :packet(group.founder))
@@ -124,7 +128,7 @@ spec fn comes_before(stage: [Pigment], rest: [Pigment]) -> Bool {
   }
 }
 
-spec fn are_in_order(stages: [List<Pigment>]) -> Bool {
+pub spec fn are_in_order(stages: [List<Pigment>]) -> Bool {
   every later in 0..stages.size {
     every earlier in 0..later { comes_before(stages[earlier], stages[later]) }
   }

@@ -54,6 +54,7 @@ spec fn Group.takes_in(self, record: Record) -> Bool {
 // with each of two groups.
 fn Group.next_link(self, records: [Record]) -> Link? {
   claim if result is some(link) { is_on_record(link, records) and @has(:packet(link.tester)) }
+  claim if result is some(link) { not @has(link.plant) }
   claim if result is none {
     every record in records { @takes_in(record) }
   }
@@ -73,7 +74,12 @@ pub fn group_of(founder: Packet, records: [Record]) -> Group {
   claim every record in records { result.takes_in(record) }
 
   var group = Group { founder, links: [] }
-  while group.next_link(records) is some(link) { group.links.push(link) }
+  while group.next_link(records) is some(link) {
+    // Each link brings in the second parent of a cross.
+    decreases records.count(it => not group.has(it.mother.id) or not group.has(it.father.id))
+
+    group.links.push(link)
+  }
 
   group
 }
@@ -105,6 +111,8 @@ fn are_known_apart(a: Group, b: Group, records: [Record]) -> Bool {
 
 // Crossing the same packets again tells nothing new.
 fn first_packet_crosses(records: [Record]) -> List<Record> {
+  claim every it in result { records.has(it) and is_between_packets(it) }
+
   var found = List<Record>()
   for record in records {
     is_repeat = found.any(it => it.mother == record.mother and it.father == record.father)
@@ -114,9 +122,24 @@ fn first_packet_crosses(records: [Record]) -> List<Record> {
   found
 }
 
+pub spec fn was_crossed(packet: Packet, records: [Record]) -> Bool {
+  any record in records {
+    record.mother.id == :packet(packet) or record.father.id == :packet(packet)
+  }
+}
+
+proof fn founder_was_crossed(other: Group, group: Group, records: [Record]) {
+  require is_supported(group, records) and are_known_apart(other, group, records)
+  claim was_crossed(group.founder, records)
+
+  if group.links.size > 0 { prove is_on_record(group.links[0], records) }
+}
+
 // One packet for each break that is known to differ from all the others. The crosses are replayed
 // in order, so that a break keeps the letter that it was first given.
 fn distinct_founders(records: [Record]) -> List<Packet> {
+  claim every founder in result { was_crossed(founder, records) }
+
   tests = first_packet_crosses(records)
   first_repair = tests.first_where(it => finding(it) == :repaired) else return []
   :packet(first) = first_repair.mother.id else panic("only crosses between packets are left")
@@ -126,6 +149,7 @@ fn distinct_founders(records: [Record]) -> List<Packet> {
     for packet in Packet.all {
       group = group_of(packet, so_far)
       if founders.all(it => are_known_apart(group_of(it, so_far), group, so_far)) {
+        proof founder_was_crossed(group_of(founders[0], so_far), group, so_far)
         founders.push(packet)
       }
     }
@@ -146,6 +170,8 @@ pub fn sort_out(records: [Record]) -> Sorting {
   claim every packet in Packet.all {
     any group in result.lettered + result.loose { group.has(:packet(packet)) }
   }
+
+  claim every group in result.lettered { was_crossed(group.founder, records) }
 
   lettered = distinct_founders(records).map(founder => group_of(founder, records))
   var loose = List<Group>()

@@ -3,19 +3,45 @@ import ./chain { Clue }
 import ./garden { Garden }
 import ./genes { Genome }
 import ./groups { Group, Link }
+import ./notes { Notes }
 import ./packets { Packet }
 import ./petals
 import ./plants { PlantId, Record }
 import ./pods { Pot }
+
+// This is about the very notes that game.stet works out, and requires nothing of the garden.
+pub proof fn notes_are_true(garden: Garden) {
+  spec records = garden.records()
+  spec notes = Notes(records)
+  spec all_groups = notes.sorting.lettered + notes.sorting.loose
+
+  // Recorded crosses support each group, and its plants really do share a break.
+  claim every group in all_groups { groups.is_supported(group, records) }
+  claim every group in all_groups {
+    every link in group.links { has_break_of(garden, link.plant, group.founder) }
+  }
+
+  // Each clue was seen in the cross that it names, and nothing on the chain is in a wrong order.
+  claim every clue in notes.clues { chain.is_on_record(clue, records) }
+  claim chain.are_true(notes.clues) and chain.are_in_order(notes.stages)
+
+  prove every group in all_groups {
+    every link in group.links { has_break_of(garden, link.plant, group.founder) }
+  } by {
+    groups_are_true(garden, records, group)
+  }
+
+  prove every clue in notes.clues { Int(clue.earlier) < Int(clue.later) } by {
+    clues_are_true(garden, records, clue)
+  }
+}
 
 spec fn has_break_of(garden: Garden, id: PlantId, packet: Packet) -> Bool {
   genome = garden.genome(id) else return false
   not genome.has_dominant(garden.break_of(packet).gene)
 }
 
-// Every plant in one of the notebook's groups really has its founder's break. `Garden.records` and
-// `groups.sort_out` each claim one of the two things that this requires.
-pub proof fn groups_are_true(garden: Garden, records: [Record], group: Group) {
+proof fn groups_are_true(garden: Garden, records: [Record], group: Group) {
   require garden.has_records(records) and groups.is_supported(group, records)
   claim every link in group.links { has_break_of(garden, link.plant, group.founder) }
 
@@ -45,8 +71,7 @@ proof fn link_is_true(garden: Garden, records: [Record], link: Link) {
   }
 }
 
-// Every clue has its two pigments in their true order, which is what `chain.stages` asks for.
-pub proof fn clues_are_true(garden: Garden, records: [Record], clue: Clue) {
+proof fn clues_are_true(garden: Garden, records: [Record], clue: Clue) {
   require garden.has_records(records) and chain.is_on_record(clue, records)
   claim Int(clue.earlier) < Int(clue.later)
 

@@ -26,7 +26,7 @@ view Breaks() {
     }
   </ul>
   <p class="jotting question">
-    if game.sorting.open_question(game.records) is some((a, b)) {
+    if game.question is some((a, b)) {
       "Do {a.label} and {b.label} share a break?"
     } else {
       "All six packets are sorted, into {game.sorting.lettered.size} breaks."

@@ -1,0 +1,37 @@
+// All that the notebook works out from the records. The page takes it from here and nowhere else,
+// so that `truth.notes_are_true` is about what a gardener is shown.
+import ./chain { Clue }
+import ./groups { Sorting }
+import ./packets { Packet }
+import ./petals { Pigment }
+import ./plants { Record }
+
+pub data Notes {
+  sorting: Sorting,
+  question: (Packet, Packet)?,
+  has_lamp: Bool,
+  whites: List<Pigment>,
+  clues: List<Clue>,
+  stages: List<List<Pigment>>,
+}
+
+pub fn Notes.new(records: [Record]) -> Notes {
+  // A panic or a hang here would spoil the page at every visit, since the records are saved. The
+  // one recursion is `is_known_before`, which goes six calls deep.
+  claim never panics except ["deep recursion"]
+  claim terminates
+
+  sorting = groups.sort_out(records)
+
+  // The lamp would give the first puzzle away, so it's the reward for solving it.
+  has_lamp = sorting.is_finished()
+  clues = chain.clues(records, has_lamp)
+  Notes {
+    question: sorting.open_question(records),
+    whites: chain.whites(records, sorting),
+    stages: chain.stages(chain.pigments_seen(records, sorting), clues),
+    sorting,
+    has_lamp,
+    clues,
+  }
+}
