@@ -1,4 +1,6 @@
 // Which plants share a break. This reads only the records of crosses, and never a plant's genes.
+part proofs/groups
+
 import ./packets { Packet }
 import ./plants { PlantId, Record }
 
@@ -28,6 +30,12 @@ pub spec fn is_on_record(link: Link, records: [Record]) -> Bool {
   record = records.get(link.cross) else return false
   parents = (record.mother.id, record.father.id)
   (parents == (:packet(link.tester), link.plant) or parents == (link.plant, :packet(link.tester)))
+    and is_all_white(record)
+}
+
+pub spec fn is_all_white(record: Record) -> Bool {
+  record.mother.bloom.is_white()
+    and record.father.bloom.is_white()
     and record.blooms.all(bloom => bloom.is_white())
 }
 
@@ -44,10 +52,7 @@ pub spec fn is_supported(group: Group, records: [Record]) -> Bool {
 spec fn Group.takes_in(self, record: Record) -> Bool {
   (mother, father) = (record.mother.id, record.father.id)
   has_tester = (@has(mother) and mother is :packet(_)) or (@has(father) and father is :packet(_))
-  is_all_white = record.mother.bloom.is_white()
-    and record.father.bloom.is_white()
-    and record.blooms.all(bloom => bloom.is_white())
-  not has_tester or not is_all_white or (@has(mother) and @has(father))
+  not has_tester or not is_all_white(record) or (@has(mother) and @has(father))
 }
 
 // Trails go on only through packets, since a homegrown plant may have two breaks, and share one
@@ -72,11 +77,14 @@ fn Group.next_link(self, records: [Record]) -> Link? {
 pub fn group_of(founder: Packet, records: [Record]) -> Group {
   claim result.founder == founder and is_supported(result, records)
   claim every record in records { result.takes_in(record) }
+  claim never panics
+  claim terminates
 
   var group = Group { founder, links: [] }
   while group.next_link(records) is some(link) {
     // Each link brings in the second parent of a cross.
-    decreases records.count(it => not group.has(it.mother.id) or not group.has(it.father.id))
+    decreases crosses_outside(group, records)
+    invariant group.links.size + crosses_outside(group, records) <= records.size
 
     group.links.push(link)
   }
@@ -101,7 +109,25 @@ pub fn packet_crosses(records: [Record]) -> Map<(Packet, Packet), Finding> {
   found
 }
 
+// Two packets, one from each group, made color. Only packets count, since letters are given by
+// replaying the crosses between packets.
+pub spec fn shows_apart(record: Record, a: Group, b: Group) -> Bool {
+  (mother, father) = (record.mother, record.father)
+  mother.id is :packet(_)
+    and father.id is :packet(_)
+    and ((a.has(mother.id) and b.has(father.id)) or (a.has(father.id) and b.has(mother.id)))
+    and mother.bloom.is_white()
+    and father.bloom.is_white()
+    and any bloom in record.blooms { not bloom.is_white() }
+}
+
+pub spec fn are_shown_apart(a: Group, b: Group, records: [Record]) -> Bool {
+  any record in records { shows_apart(record, a, b) }
+}
+
 fn are_known_apart(a: Group, b: Group, records: [Record]) -> Bool {
+  claim result == are_shown_apart(a, b, records)
+
   records.any(record => {
     (mother, father) = (record.mother.id, record.father.id)
     joins_them = (a.has(mother) and b.has(father)) or (a.has(father) and b.has(mother))
@@ -128,28 +154,30 @@ pub spec fn was_crossed(packet: Packet, records: [Record]) -> Bool {
   }
 }
 
-proof fn founder_was_crossed(other: Group, group: Group, records: [Record]) {
-  require is_supported(group, records) and are_known_apart(other, group, records)
-  claim was_crossed(group.founder, records)
-
-  if group.links.size > 0 { prove is_on_record(group.links[0], records) }
-}
-
 // One packet for each break that is known to differ from all the others. The crosses are replayed
 // in order, so that a break keeps the letter that it was first given.
 fn distinct_founders(records: [Record]) -> List<Packet> {
   claim every founder in result { was_crossed(founder, records) }
+  claim are_all_apart(result, records)
 
   tests = first_packet_crosses(records)
   first_repair = tests.first_where(it => finding(it) == :repaired) else return []
   :packet(first) = first_repair.mother.id else panic("only crosses between packets are left")
   var founders: List<Packet> = [first]
   for count in 1..=tests.size {
+    invariant are_all_apart(founders, records)
+
     so_far = tests[..count]
     for packet in Packet.all {
+      invariant are_all_apart(founders, records)
+
       group = group_of(packet, so_far)
       if founders.all(it => are_known_apart(group_of(it, so_far), group, so_far)) {
         proof founder_was_crossed(group_of(founders[0], so_far), group, so_far)
+        prove every it in founders { are_apart(it, packet, records) } by {
+          stay_apart(it, packet, so_far, records)
+        }
+
         founders.push(packet)
       }
     }
@@ -169,6 +197,13 @@ pub fn sort_out(records: [Record]) -> Sorting {
   claim every group in result.lettered + result.loose { is_supported(group, records) }
   claim every packet in Packet.all {
     any group in result.lettered + result.loose { group.has(:packet(packet)) }
+  }
+
+  // Two groups get different letters only when a recorded cross sets them apart.
+  claim every later in 0..result.lettered.size {
+    every earlier in 0..later {
+      are_shown_apart(result.lettered[earlier], result.lettered[later], records)
+    }
   }
 
   claim every group in result.lettered { was_crossed(group.founder, records) }

@@ -21,6 +21,14 @@ pub proof fn notes_are_true(garden: Garden) {
     every link in group.links { has_break_of(garden, link.plant, group.founder) }
   }
 
+  // Different letters mean different breaks.
+  spec lettered = notes.sorting.lettered
+  claim every later in 0..lettered.size {
+    every earlier in 0..later {
+      have_different_breaks(garden, lettered[earlier], lettered[later])
+    }
+  }
+
   // Each clue was seen in the cross that it names, and nothing on the chain is in a wrong order.
   claim every clue in notes.clues { chain.is_on_record(clue, records) }
   claim chain.are_true(notes.clues) and chain.are_in_order(notes.stages)
@@ -29,6 +37,14 @@ pub proof fn notes_are_true(garden: Garden) {
     every link in group.links { has_break_of(garden, link.plant, group.founder) }
   } by {
     groups_are_true(garden, records, group)
+  }
+
+  prove every later in 0..lettered.size {
+    every earlier in 0..later {
+      have_different_breaks(garden, lettered[earlier], lettered[later])
+    }
+  } by {
+    letters_are_true(garden, records, lettered[earlier], lettered[later])
   }
 
   prove every clue in notes.clues { Int(clue.earlier) < Int(clue.later) } by {
@@ -68,6 +84,40 @@ proof fn link_is_true(garden: Garden, records: [Record], link: Link) {
   if (garden.genome(cross.mother), garden.genome(cross.father)) is (some(mother), some(father)) {
     packets.all_white_means_same_break(link.tester, broken, mother, father, cross.pod)
     prove every pot: Pot { petals.bloom(cross.pod.seed(mother, father, pot)).is_white() }
+  }
+}
+
+spec fn have_different_breaks(garden: Garden, a: Group, b: Group) -> Bool {
+  garden.break_of(a.founder) != garden.break_of(b.founder)
+}
+
+proof fn letters_are_true(garden: Garden, records: [Record], a: Group, b: Group) {
+  require garden.has_records(records) and groups.are_shown_apart(a, b, records)
+  require groups.is_supported(a, records) and groups.is_supported(b, records)
+  claim have_different_breaks(garden, a, b)
+
+  groups_are_true(garden, records, a)
+  groups_are_true(garden, records, b)
+  if records.find_where(record => groups.shows_apart(record, a, b)) is some(at) {
+    packet_cross_is_true(garden, records, at)
+  }
+}
+
+// Two packets have an all-white tray if, and only if, they have the same break.
+proof fn packet_cross_is_true(garden: Garden, records: [Record], at: Size) {
+  require garden.has_records(records) and at < records.size
+
+  spec record = records[at]
+  claim if (record.mother.id, record.father.id) is (:packet(a), :packet(b)) {
+    groups.is_all_white(record) == (garden.break_of(a) == garden.break_of(b))
+  }
+
+  if (record.mother.id, record.father.id) is (:packet(a), :packet(b)) {
+    (mother, father) = (a.genome(garden.break_of(a)), b.genome(garden.break_of(b)))
+    pod = garden.crosses[at].pod
+    packets.all_white_means_same_break(a, garden.break_of(a), mother, father, pod)
+    prove groups.is_all_white(record)
+      == every pot: Pot { petals.bloom(pod.seed(mother, father, pot)).is_white() }
   }
 }
 
