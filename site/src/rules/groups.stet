@@ -135,9 +135,28 @@ fn are_known_apart(a: Group, b: Group, records: [Record]) -> Bool {
   })
 }
 
+spec fn have_same_parents(a: Record, b: Record) -> Bool {
+  a.mother == b.mother and a.father == b.father
+}
+
+pub spec fn repeats_agree(records: [Record]) -> Bool {
+  every a in records {
+    every b in records {
+      if is_between_packets(a) and have_same_parents(a, b) { is_all_white(a) == is_all_white(b) }
+    }
+  }
+}
+
+pub spec fn is_repair_of_packets(record: Record) -> Bool {
+  is_between_packets(record) and finding(record) == :repaired
+}
+
 // Crossing the same packets again tells nothing new.
 fn first_packet_crosses(records: [Record]) -> List<Record> {
   claim every it in result { records.has(it) and is_between_packets(it) }
+  claim every record in records {
+    not is_between_packets(record) or any it in result { have_same_parents(it, record) }
+  }
 
   var found = List<Record>()
   for record in records {
@@ -159,6 +178,13 @@ pub spec fn was_crossed(packet: Packet, records: [Record]) -> Bool {
 fn distinct_founders(records: [Record]) -> List<Packet> {
   claim every founder in result { was_crossed(founder, records) }
   claim are_all_apart(result, records)
+  claim if repeats_agree(records) {
+    if result.is_empty() {
+      every record in records { not is_repair_of_packets(record) }
+    } else {
+      every packet: Packet { is_founder_or_in_doubt(packet, result, records) }
+    }
+  }
 
   tests = first_packet_crosses(records)
   first_repair = tests.first_where(it => finding(it) == :repaired) else return []
@@ -168,8 +194,9 @@ fn distinct_founders(records: [Record]) -> List<Packet> {
     invariant are_all_apart(founders, records)
 
     so_far = tests[..count]
-    for packet in Packet.all {
+    for at, packet in Packet.all {
       invariant are_all_apart(founders, records)
+      invariant every done in Packet.all[..at] { is_founder_or_in_doubt(done, founders, so_far) }
 
       group = group_of(packet, so_far)
       if founders.all(it => are_known_apart(group_of(it, so_far), group, so_far)) {
@@ -181,6 +208,13 @@ fn distinct_founders(records: [Record]) -> List<Packet> {
         founders.push(packet)
       }
     }
+  }
+
+  prove every packet: Packet { is_founder_or_in_doubt(packet, founders, tests) }
+  prove if repeats_agree(records) {
+    every packet: Packet { is_founder_or_in_doubt(packet, founders, records) }
+  } by {
+    stay_in_doubt(founders, tests, records)
   }
 
   founders
@@ -206,7 +240,21 @@ pub fn sort_out(records: [Record]) -> Sorting {
     }
   }
 
+  // And a group is never left loose once it's been set apart from all that have letters.
+  claim if repeats_agree(records) {
+    if result.lettered.is_empty() {
+      every record in records { not is_repair_of_packets(record) }
+    } else {
+      every group in result.loose {
+        any other in result.lettered { not are_shown_apart(other, group, records) }
+      }
+    }
+  }
+
   claim every group in result.lettered { was_crossed(group.founder, records) }
+  claim every group in result.loose {
+    every other in result.lettered { not other.has(:packet(group.founder)) }
+  }
 
   lettered = distinct_founders(records).map(founder => group_of(founder, records))
   var loose = List<Group>()
@@ -233,6 +281,10 @@ pub fn Sorting.letters_of(self, id: PlantId) -> Text {
 
 // Two packets whose cross would tell the notebook something new.
 pub fn Sorting.open_question(self, records: [Record]) -> (Packet, Packet)? {
+  claim (result is none)
+    == (@loose.is_empty()
+      or every other in @lettered + @loose[1..] { are_shown_apart(@loose[0], other, records) })
+
   group = try @loose.first()
   others = @lettered + @loose[1..]
   other = try others.first_where(it => not are_known_apart(group, it, records))

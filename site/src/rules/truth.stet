@@ -4,7 +4,7 @@ import ./garden { Garden }
 import ./genes { Genome }
 import ./groups { Group, Link }
 import ./notes { Notes }
-import ./packets { Packet }
+import ./packets { Break, Packet }
 import ./petals
 import ./plants { PlantId, Record }
 import ./pods { Pot }
@@ -17,9 +17,7 @@ pub proof fn notes_are_true(garden: Garden) {
 
   // Recorded crosses support each group, and its plants really do share a break.
   claim every group in all_groups { groups.is_supported(group, records) }
-  claim every group in all_groups {
-    every link in group.links { has_break_of(garden, link.plant, group.founder) }
-  }
+  claim every group in all_groups { is_true_group(garden, group) }
 
   // Different letters mean different breaks.
   spec lettered = notes.sorting.lettered
@@ -29,13 +27,20 @@ pub proof fn notes_are_true(garden: Garden) {
     }
   }
 
+  // The questions end, and the lamp is lent, just when every packet has a letter. There are then
+  // three letters.
+  spec is_sorted = every packet: Packet {
+    any group in lettered { group.has(:packet(packet)) }
+  }
+
+  claim (notes.question is none) == is_sorted and notes.has_lamp == is_sorted
+  claim lettered.size <= 3 and if is_sorted { lettered.size == 3 }
+
   // Each clue was seen in the cross that it names, and nothing on the chain is in a wrong order.
   claim every clue in notes.clues { chain.is_on_record(clue, records) }
   claim chain.are_true(notes.clues) and chain.are_in_order(notes.stages)
 
-  prove every group in all_groups {
-    every link in group.links { has_break_of(garden, link.plant, group.founder) }
-  } by {
+  prove every group in all_groups { is_true_group(garden, group) } by {
     groups_are_true(garden, records, group)
   }
 
@@ -47,6 +52,8 @@ pub proof fn notes_are_true(garden: Garden) {
     letters_are_true(garden, records, lettered[earlier], lettered[later])
   }
 
+  questions_end_when_sorted(garden, records)
+  letters_are_three(garden, lettered)
   prove every clue in notes.clues { Int(clue.earlier) < Int(clue.later) } by {
     clues_are_true(garden, records, clue)
   }
@@ -57,9 +64,13 @@ spec fn has_break_of(garden: Garden, id: PlantId, packet: Packet) -> Bool {
   not genome.has_dominant(garden.break_of(packet).gene)
 }
 
+spec fn is_true_group(garden: Garden, group: Group) -> Bool {
+  every link in group.links { has_break_of(garden, link.plant, group.founder) }
+}
+
 proof fn groups_are_true(garden: Garden, records: [Record], group: Group) {
   require garden.has_records(records) and groups.is_supported(group, records)
-  claim every link in group.links { has_break_of(garden, link.plant, group.founder) }
+  claim is_true_group(garden, group)
 
   trail_is_true(garden, records, group, group.links.size)
 }
@@ -118,6 +129,92 @@ proof fn packet_cross_is_true(garden: Garden, records: [Record], at: Size) {
     packets.all_white_means_same_break(a, garden.break_of(a), mother, father, pod)
     prove groups.is_all_white(record)
       == every pot: Pot { petals.bloom(pod.seed(mother, father, pot)).is_white() }
+  }
+}
+
+// A loose group always has a question to answer: about a lettered group, or if there's none yet,
+// about another loose one. There is another, since no one break is in all six packets.
+proof fn questions_end_when_sorted(garden: Garden, records: [Record]) {
+  require garden.has_records(records)
+
+  spec sorting = groups.sort_out(records)
+  claim (sorting.open_question(records) is none) == sorting.loose.is_empty()
+
+  repeats_do_agree(garden, records)
+  if sorting.loose.size > 0 {
+    first = sorting.loose[0]
+    others = sorting.lettered + sorting.loose[1..]
+    if sorting.lettered.is_empty() {
+      groups_are_true(garden, records, first)
+      one_group_is_too_few(garden, first)
+      prove sorting.loose.size > 1
+      prove not groups.are_shown_apart(first, others[0], records)
+    } else {
+      prove any other in sorting.lettered { not groups.are_shown_apart(first, other, records) }
+    }
+  }
+}
+
+proof fn members_have_its_break(garden: Garden, group: Group) {
+  require is_true_group(garden, group)
+  claim every packet: Packet {
+    if group.has(:packet(packet)) { garden.break_of(packet) == garden.break_of(group.founder) }
+  }
+}
+
+proof fn one_group_is_too_few(garden: Garden, group: Group) {
+  require is_true_group(garden, group)
+  claim any packet: Packet { not group.has(:packet(packet)) }
+
+  members_have_its_break(garden, group)
+  garden_has_every_break(garden)
+}
+
+proof fn letters_are_three(garden: Garden, lettered: [Group]) {
+  require every group in lettered { is_true_group(garden, group) }
+  require every later in 0..lettered.size {
+    every earlier in 0..later {
+      have_different_breaks(garden, lettered[earlier], lettered[later])
+    }
+  }
+
+  claim lettered.size <= 3
+  claim if every packet: Packet {
+    any group in lettered { group.has(:packet(packet)) }
+  } {
+    lettered.size == 3
+  }
+
+  garden_has_every_break(garden)
+  if lettered.size > 0 { members_have_its_break(garden, lettered[0]) }
+  if lettered.size > 1 { members_have_its_break(garden, lettered[1]) }
+  if lettered.size > 3 {
+    (a, b, c, d) = (lettered[0], lettered[1], lettered[2], lettered[3])
+    prove have_different_breaks(garden, a, b)
+      and have_different_breaks(garden, a, c)
+      and have_different_breaks(garden, b, c)
+    prove have_different_breaks(garden, a, d)
+      and have_different_breaks(garden, b, d)
+      and have_different_breaks(garden, c, d)
+  }
+}
+
+proof fn repeats_do_agree(garden: Garden, records: [Record]) {
+  require garden.has_records(records)
+  claim groups.repeats_agree(records)
+
+  prove every at, record in records {
+    if (record.mother.id, record.father.id) is (:packet(a), :packet(b)) {
+      groups.is_all_white(record) == (garden.break_of(a) == garden.break_of(b))
+    }
+  } by {
+    packet_cross_is_true(garden, records, at)
+  }
+}
+
+proof fn garden_has_every_break(garden: Garden) {
+  claim every kind: Break {
+    any packet: Packet { garden.break_of(packet) == kind }
   }
 }
 

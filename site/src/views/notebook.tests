@@ -1,5 +1,6 @@
 import test_tabs { css }
-import ../playing { grow, open_known_garden, pollinate }
+import ../playing { grow, open_garden, open_known_garden, pollinate }
+import ../rules/helpers { crane, frost, keep, known_garden, lace, moon, raise, shell, vega }
 
 with test_tabs
 
@@ -64,4 +65,30 @@ test "a homegrown white joins a group only after a test cross of its own" {
   expect tab.texts(css(".groups li")) == ["? Moon, Crane (cross 1)"]
   grow(tab, "Hana", "Crane")
   expect tab.texts(css(".groups li")) == ["? Moon, Crane (cross 1), Hana (cross 3)"]
+}
+
+test "a packet isn't called sorted for what its seedling has shown" {
+  var garden = known_garden()
+  for (mother, father) in [
+    (moon, shell),
+    (moon, crane),
+    (moon, vega),
+    (shell, lace),
+    (frost, frost),
+  ] {
+    raise(edit garden, mother, father)
+  }
+
+  aoi = keep(edit garden, 0)
+  for packet in [frost, moon, shell] { raise(edit garden, aoi, packet) }
+  tab = open_garden(garden)
+  expect tab.texts(css(".groups li")).last() == "? Frost, Aoi (cross 6)"
+  expect tab.texts(css(".question")) == ["Do Frost and Moon share a break?"]
+  expect not tab.is_visible("Moth lamp")
+
+  grow(tab, "Frost", "Moon")
+  expect tab.texts(css(".question")) == ["Do Frost and Shell share a break?"]
+  grow(tab, "Frost", "Shell")
+  expect tab.texts(css(".question")) == ["All six packets are sorted, into 3 breaks."]
+  expect tab.is_visible("Moth lamp") and tab.texts(css(".homegrown .seal")) == ["C"]
 }

@@ -66,3 +66,22 @@ proof fn packets_stay(founder: Packet, from: [Record], to: [Record], count: Size
 spec fn crosses_outside(group: Group, records: [Record]) -> Int {
   records.count(it => not group.has(it.mother.id) or not group.has(it.father.id))
 }
+
+spec fn is_founder_or_in_doubt(packet: Packet, founders: [Packet], records: [Record]) -> Bool {
+  founders.has(packet) or any founder in founders { not are_apart(founder, packet, records) }
+}
+
+// The crosses that the replay leaves out set nothing more apart.
+proof fn stay_in_doubt(founders: [Packet], tests: [Record], records: [Record]) {
+  require are_among(records, tests)
+  require every packet: Packet { is_founder_or_in_doubt(packet, founders, tests) }
+  claim every packet: Packet { is_founder_or_in_doubt(packet, founders, records) }
+
+  prove every packet: Packet {
+    every founder in founders {
+      if are_apart(founder, packet, records) { are_apart(founder, packet, tests) }
+    }
+  } by {
+    stay_apart(founder, packet, records, tests)
+  }
+}
