@@ -29,6 +29,8 @@ fn Clue.is_worth_noting(self, has_lamp: Bool) -> Bool {
 // The first clue to each pair of pigments.
 pub fn clues(records: [Record], has_lamp: Bool) -> List<Clue> {
   claim every clue in result { is_on_record(clue, records) }
+  claim has_lamp
+    or every clue in result { not clue.earlier.is_white() and not clue.later.is_white() }
 
   var found = List<Clue>()
   for cross, record in records {
@@ -74,10 +76,24 @@ fn is_known_before(a: Pigment, b: Pigment, clues: [Clue], hops: Size = petals.st
 // The white pigment of each lettered break, and then every color that has bloomed.
 pub fn pigments_seen(records: [Record], sorting: Sorting) -> List<Pigment> {
   proved require every group in sorting.lettered { groups.was_crossed(group.founder, records) }
+  claim every pigment: Pigment {
+    result.has(pigment) == (whites(records, sorting).has(pigment) or has_bloomed(pigment, records))
+  }
 
   var seen = whites(records, sorting)
-  for bloom in records.flat_map(record => record.blooms) {
-    for pigment in [bloom.tip, bloom.rim] {
+  blooms = records.flat_map(record => record.blooms)
+  for at, bloom in blooms {
+    invariant every it: Pigment {
+      seen.has(it) == (whites(records, sorting).has(it) or is_a_color_in(it, blooms[..at]))
+    }
+
+    spec before = seen
+    pigments = [bloom.tip, bloom.rim]
+    for done, pigment in pigments {
+      invariant every it: Pigment {
+        seen.has(it) == (before.has(it) or (not it.is_white() and pigments[..done].has(it)))
+      }
+
       if not pigment.is_white() and not seen.has(pigment) { seen.push(pigment) }
     }
   }
@@ -85,9 +101,25 @@ pub fn pigments_seen(records: [Record], sorting: Sorting) -> List<Pigment> {
   seen
 }
 
+pub spec fn has_bloomed(color: Pigment, records: [Record]) -> Bool {
+  any record in records { is_a_color_in(color, record.blooms) }
+}
+
+spec fn is_a_color_in(color: Pigment, blooms: [Bloom]) -> Bool {
+  not color.is_white() and any bloom in blooms { bloom.tip == color or bloom.rim == color }
+}
+
 // The pigment at which each lettered break stops, in the order of the letters.
 pub fn whites(records: [Record], sorting: Sorting) -> List<Pigment> {
   proved require every group in sorting.lettered { groups.was_crossed(group.founder, records) }
+  claim result.size == sorting.lettered.size
+  claim every index, group in sorting.lettered {
+    any record in records {
+      any parent in [record.mother, record.father] {
+        parent.id == :packet(group.founder) and parent.bloom.tip == result[index]
+      }
+    }
+  }
 
   parents = records.flat_map(record => [record.mother, record.father])
   sorting.lettered.map(group => {
@@ -99,6 +131,7 @@ pub fn whites(records: [Record], sorting: Sorting) -> List<Pigment> {
 // Splits the pigments into stages whose order is certain. Within a stage, it isn't yet.
 pub fn stages(seen: [Pigment], clues: [Clue]) -> List<List<Pigment>> {
   claim if are_true(clues) { are_in_order(result) }
+  claim is_permutation(result.flat_map(stage => stage), seen)
 
   line = seen.sorted_by(pigment => seen.count(other => is_known_before(other, pigment, clues)))
   var found = List<List<Pigment>>(), start = 0
@@ -106,6 +139,8 @@ pub fn stages(seen: [Pigment], clues: [Clue]) -> List<List<Pigment>> {
     invariant if are_true(clues) {
       are_in_order(found) and every stage in found { comes_before(stage, line[start..]) }
     }
+
+    invariant start < end and found.flat_map(stage => stage) == line[..start]
 
     if are_all_known_before(line[start..end], line[end..], clues) {
       found.push(line[start..end])

@@ -21,6 +21,15 @@ pub fn Notes.new(records: [Record]) -> Notes {
   claim never panics except ["deep recursion"]
   claim terminates
 
+  // The chain has each letter's white and each color that has bloomed, and nothing else.
+  claim every pigment: Pigment {
+    result.stages.flat_map(stage => stage).has(pigment)
+      == (result.whites.has(pigment) or chain.has_bloomed(pigment, records))
+  }
+
+  // No clue tells two whites apart before the lamp can.
+  claim result.has_lamp or every clue in result.clues { not clue.earlier.is_white() }
+
   sorting = groups.sort_out(records)
 
   // The lamp would give the first puzzle away, so it's the reward for solving it.

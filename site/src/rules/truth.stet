@@ -2,10 +2,10 @@
 import ./chain { Clue }
 import ./garden { Garden }
 import ./genes { Genome }
-import ./groups { Group, Link }
+import ./groups { Group, Link, Sorting }
 import ./notes { Notes }
 import ./packets { Break, Packet }
-import ./petals
+import ./petals { Pigment }
 import ./plants { PlantId, Record }
 import ./pods { Pot }
 
@@ -40,6 +40,9 @@ pub proof fn notes_are_true(garden: Garden) {
   claim every clue in notes.clues { chain.is_on_record(clue, records) }
   claim chain.are_true(notes.clues) and chain.are_in_order(notes.stages)
 
+  // Each letter's white is the pigment just before its broken step.
+  claim are_true_whites(garden, lettered, notes.whites)
+
   prove every group in all_groups { is_true_group(garden, group) } by {
     groups_are_true(garden, records, group)
   }
@@ -52,6 +55,7 @@ pub proof fn notes_are_true(garden: Garden) {
     letters_are_true(garden, records, lettered[earlier], lettered[later])
   }
 
+  whites_are_true(garden, records, notes.sorting)
   questions_end_when_sorted(garden, records)
   letters_are_three(garden, lettered)
   prove every clue in notes.clues { Int(clue.earlier) < Int(clue.later) } by {
@@ -59,9 +63,38 @@ pub proof fn notes_are_true(garden: Garden) {
   }
 }
 
-spec fn has_break_of(garden: Garden, id: PlantId, packet: Packet) -> Bool {
+// What the bench says of a cross between two whites is true.
+pub proof fn findings_are_true(garden: Garden, at: Size) {
+  require at < garden.crosses.size
+
+  spec cross = garden.crosses[at]
+  spec finding = groups.finding(garden.records()[at])
+  spec is_shared = any kind: Break {
+    lacks(garden, cross.mother, kind) and lacks(garden, cross.father, kind)
+  }
+
+  claim if finding is :same_break | :bred_true { is_shared }
+  claim if finding == :repaired { not is_shared }
+
+  records = garden.records()
+  if finding == :same_break {
+    if cross.mother is :packet(tester) {
+      link_is_true(garden, records, Link { plant: cross.father, tester, cross: at })
+    }
+
+    if cross.father is :packet(tester) {
+      link_is_true(garden, records, Link { plant: cross.mother, tester, cross: at })
+    }
+  }
+}
+
+spec fn lacks(garden: Garden, id: PlantId, kind: Break) -> Bool {
   genome = garden.genome(id) else return false
-  not genome.has_dominant(garden.break_of(packet).gene)
+  not genome.has_dominant(kind.gene)
+}
+
+spec fn has_break_of(garden: Garden, id: PlantId, packet: Packet) -> Bool {
+  lacks(garden, id, garden.break_of(packet))
 }
 
 spec fn is_true_group(garden: Garden, group: Group) -> Bool {
@@ -216,6 +249,37 @@ proof fn garden_has_every_break(garden: Garden) {
   claim every kind: Break {
     any packet: Packet { garden.break_of(packet) == kind }
   }
+}
+
+spec fn are_true_whites(garden: Garden, lettered: [Group], whites: [Pigment]) -> Bool {
+  whites.size == lettered.size and every index, group in lettered {
+    petals.steps.get(Int(whites[index])) == garden.break_of(group.founder).gene
+  }
+}
+
+proof fn whites_are_true(garden: Garden, records: [Record], sorting: Sorting) {
+  require garden.has_records(records)
+  require every group in sorting.lettered { groups.was_crossed(group.founder, records) }
+  claim are_true_whites(garden, sorting.lettered, chain.whites(records, sorting))
+
+  prove every packet: Packet {
+    petals.steps.get(Int(petals.bloom(packet.genome(garden.break_of(packet))).tip))
+      == garden.break_of(packet).gene
+  } by {
+    packet_stops_at_its_break(packet, garden.break_of(packet))
+  }
+
+  prove every record in records {
+    every parent in [record.mother, record.father] {
+      if parent.id is :packet(packet) {
+        petals.steps.get(Int(parent.bloom.tip)) == garden.break_of(packet).gene
+      }
+    }
+  }
+}
+
+proof fn packet_stops_at_its_break(packet: Packet, broken: Break) {
+  claim petals.steps.get(Int(petals.bloom(packet.genome(broken)).tip)) == broken.gene
 }
 
 proof fn clues_are_true(garden: Garden, records: [Record], clue: Clue) {
