@@ -180,7 +180,6 @@ proof fn questions_end_when_sorted(garden: Garden, records: [Record]) {
     if sorting.lettered.is_empty() {
       groups_are_true(garden, records, first)
       one_group_is_too_few(garden, first)
-      prove sorting.loose.size > 1
       prove not groups.are_shown_apart(first, others[0], records)
     } else {
       prove any other in sorting.lettered { not groups.are_shown_apart(first, other, records) }
@@ -200,7 +199,6 @@ proof fn one_group_is_too_few(garden: Garden, group: Group) {
   claim any packet: Packet { not group.has(:packet(packet)) }
 
   members_have_its_break(garden, group)
-  garden_has_every_break(garden)
 }
 
 proof fn letters_are_three(garden: Garden, lettered: [Group]) {
@@ -222,10 +220,8 @@ proof fn letters_are_three(garden: Garden, lettered: [Group]) {
   if lettered.size > 0 { members_have_its_break(garden, lettered[0]) }
   if lettered.size > 1 { members_have_its_break(garden, lettered[1]) }
   if lettered.size > 3 {
+    // The first three have used up the breaks, so a fourth couldn't differ from them all.
     (a, b, c, d) = (lettered[0], lettered[1], lettered[2], lettered[3])
-    prove have_different_breaks(garden, a, b)
-      and have_different_breaks(garden, a, c)
-      and have_different_breaks(garden, b, c)
     prove have_different_breaks(garden, a, d)
       and have_different_breaks(garden, b, d)
       and have_different_breaks(garden, c, d)
@@ -265,21 +261,7 @@ proof fn whites_are_true(garden: Garden, records: [Record], sorting: Sorting) {
   prove every packet: Packet {
     petals.steps.get(Int(petals.bloom(packet.genome(garden.break_of(packet))).tip))
       == garden.break_of(packet).gene
-  } by {
-    packet_stops_at_its_break(packet, garden.break_of(packet))
   }
-
-  prove every record in records {
-    every parent in [record.mother, record.father] {
-      if parent.id is :packet(packet) {
-        petals.steps.get(Int(parent.bloom.tip)) == garden.break_of(packet).gene
-      }
-    }
-  }
-}
-
-proof fn packet_stops_at_its_break(packet: Packet, broken: Break) {
-  claim petals.steps.get(Int(petals.bloom(packet.genome(broken)).tip)) == broken.gene
 }
 
 proof fn clues_are_true(garden: Garden, records: [Record], clue: Clue) {

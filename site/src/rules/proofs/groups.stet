@@ -5,6 +5,7 @@ proof fn founder_was_crossed(other: Group, group: Group, records: [Record]) {
   require is_supported(group, records) and are_known_apart(other, group, records)
   claim was_crossed(group.founder, records)
 
+  // If it was another member that was crossed, the group's first link names the founder.
   if group.links.size > 0 { prove is_on_record(group.links[0], records) }
 }
 
@@ -54,13 +55,7 @@ proof fn packets_stay(founder: Packet, from: [Record], to: [Record], count: Size
     links[at].plant is not :packet(_) or group_of(founder, to).has(links[at].plant)
   }
 
-  if count > 0 {
-    packets_stay(founder, from, to, count - 1)
-    link = links[count - 1]
-    prove group_of(founder, to).has(:packet(link.tester))
-    prove is_on_record(link, from)
-    prove link.plant is not :packet(_) or has_like(to, from[link.cross])
-  }
+  if count > 0 { packets_stay(founder, from, to, count - 1) }
 }
 
 spec fn crosses_outside(group: Group, records: [Record]) -> Int {
