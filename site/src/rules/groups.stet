@@ -49,7 +49,7 @@ pub spec fn is_supported(group: Group, records: [Record]) -> Bool {
 }
 
 // A white tray from one of the group's packets has brought in the other parent.
-spec fn Group.takes_in(self, record: Record) -> Bool {
+pub spec fn Group.takes_in(self, record: Record) -> Bool {
   (mother, father) = (record.mother.id, record.father.id)
   has_tester = (@has(mother) and mother is :packet(_)) or (@has(father) and father is :packet(_))
   not has_tester or not is_all_white(record) or (@has(mother) and @has(father))
@@ -229,6 +229,10 @@ pub fn letter(index: Size) -> Text { "{Char(u8('A' + index))}" }
 pub fn sort_out(records: [Record]) -> Sorting {
   // The notebook groups plants only when the recorded crosses support it.
   claim every group in result.lettered + result.loose { is_supported(group, records) }
+  claim every group in result.lettered + result.loose {
+    every record in records { group.takes_in(record) }
+  }
+
   claim every packet in Packet.all {
     any group in result.lettered + result.loose { group.has(:packet(packet)) }
   }

@@ -17,9 +17,19 @@ pub proof fn notes_are_true(garden: Garden) {
   spec notes = Notes(records)
   spec all_groups = notes.sorting.lettered + notes.sorting.loose
 
-  // Recorded crosses support each group, and its plants really do share a break.
+  // Recorded crosses support each group, and it leaves out no plant that one of them brings in.
   claim every group in all_groups { groups.is_supported(group, records) }
+  claim every group in all_groups {
+    every record in records { group.takes_in(record) }
+  }
+
+  // A group's plants really do share a break, both those that it lists and those that it marks.
   claim every group in all_groups { is_true_group(garden, group) }
+  claim every group in all_groups {
+    every id: PlantId {
+      if group.has(id) { has_break_of(garden, id, group.founder) }
+    }
+  }
 
   // Different letters mean different breaks.
   spec lettered = notes.sorting.lettered
