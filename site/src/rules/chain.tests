@@ -1,3 +1,4 @@
+import random
 import ./looks
 import ./plants { Plant }
 
@@ -56,4 +57,50 @@ test "every pigment that was seen is in just one stage" (
   known.retain(clue => Int(clue.earlier) < Int(clue.later))
   expect stages(pigments, known).flat_map(it => it).sorted_by(it => Int(it))
     == pigments.sorted_by(it => Int(it))
+}
+
+// Joins every two pigments that have a third between them.
+fn close(edit related: [[Bool; 7]; 7]) {
+  for via in 0..7 {
+    for a in 0..7 {
+      for b in 0..7 {
+        related[a][b] = related[a][b] or (related[a][via] and related[via][b])
+      }
+    }
+  }
+}
+
+test "pigments share a stage exactly when the clues leave their order open" {
+  // These are all the sets of clues that there can be, among three whites and among four colors.
+  pairs = [(0, 1), (0, 2), (1, 2), (3, 4), (3, 5), (3, 6), (4, 5), (4, 6), (5, 6)]
+  var rng = random.new(1)
+  for chosen in 0..512 {
+    var known = List<Clue>(), is_before = [[false; 7]; 7], is_tied = [[false; 7]; 7]
+    for bit, (a, b) in pairs {
+      if (chosen >> bit) & 1 == 0 { continue }
+      is_before[a][b] = true
+      known.push(Clue {
+        earlier: Pigment.all[a],
+        later: Pigment.all[b],
+        reason: :fell_back,
+        cross: 0,
+      })
+    }
+
+    close(edit is_before)
+    for (a, b) in pairs {
+      is_tied[a][b] = not is_before[a][b]
+      is_tied[b][a] = not is_before[a][b]
+    }
+
+    close(edit is_tied)
+    var seen = Pigment.all.map(it => it)
+    rng.shuffle(edit seen)
+    rng.shuffle(edit known)
+    found = stages(seen, known)
+    stage_of = Pigment.all.map(pigment => found.find_where(stage => stage.has(pigment)))
+    for b in 0..7 {
+      for a in 0..b { expect (stage_of[a] == stage_of[b]) == is_tied[a][b] }
+    }
+  }
 }
