@@ -1,7 +1,9 @@
-import test_tabs { css }
+import json
+import test_tabs { BrowserTab, css }
 import ../playing { grow, open_garden, tally, white }
 import ../rules/garden { Garden }
 import ../rules/helpers { crane, frost, keep_with, known_garden, lace, moon, raise, shell, vega }
+import ../rules/packets { Break }
 import ../rules/petals { Bloom }
 
 with test_tabs
@@ -48,4 +50,67 @@ test "a white whose seedlings glow differently puts two breaks in order" {
   grow(tab, "Vega", "Moon")
   tab.click("2 clues to the order")
   expect tab.has_text(css(".clues"), "Icy glow comes before amber glow. In cross 7,")
+}
+
+// Counts all that is painted or labeled with a glow, even where it doesn't show.
+fn count_glows(tab: BrowserTab) -> Int {
+  marks: List<Text> = [
+    "#b5f4ff", "#b0ff7d", "#ffcd57", "181, 244, 255", "176, 255, 125", "255, 205, 87", " glow",
+  ]
+  attributes = ["fill", "color", "style", "aria-label", "aria-description"]
+  tab.count(css(marks.flat_map(mark => attributes.map(name => "[{name}*=\"{mark}\"]")).join(", ")))
+}
+
+test "until the lamp is earned, the page is the same whichever step each group is broken at" {
+  set_time_limit(120s)
+  var screens = Set<Text>()
+  for (a, b, c) in [
+    (Break.first, Break.second, Break.third),
+    (:second, :third, :first),
+    (:third, :second, :first),
+  ] {
+    var garden = Garden([a, b, a, c, b, a])
+    for (mother, father) in [
+      (moon, shell),
+      (moon, frost),
+      (shell, frost),
+      (shell, lace),
+      (moon, crane),
+    ] {
+      raise(edit garden, mother, father)
+    }
+
+    tab = open_garden(garden)
+    tab.click("Keep pot 1")
+    tab.click("Pot 2: White")
+    screens.add(tab.screen())
+    expect count_glows(tab) == 0
+
+    tab.click("Close")
+    grow(tab, "Vega", "Moon")
+    expect count_glows(tab) > 0
+  }
+
+  expect screens.size == 1
+}
+
+test "the lamp goes out when another tab starts over" {
+  set_time_limit(120s)
+  tab = open_garden(nearly_sorted())
+  grow(tab, "Vega", "Moon")
+  tab.click("Moth lamp")
+  expect count_glows(tab) > 16
+  tab.store(:local, "garden", json.encode(known_garden()))
+  expect tab.is_visible("Take pollen from Moon") and count_glows(tab) == 0
+}
+
+test "a new garden's lamp arrives switched off" {
+  tab = open_garden(nearly_sorted())
+  grow(tab, "Vega", "Moon")
+  tab.click("Moth lamp")
+  tab.click("New garden")
+  tab.click("Start over")
+  tab.store(:local, "garden", json.encode(nearly_sorted()))
+  grow(tab, "Vega", "Moon")
+  expect not tab.is_checked("Moth lamp") and tally(tab) == ["16 White"]
 }
