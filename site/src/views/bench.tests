@@ -1,6 +1,6 @@
 import test_tabs { css, open_tab }
 import ../playing { grow, open_garden, open_known_garden, pollinate, purple, tally, white }
-import ../rules/helpers { keep, known_garden, lace, raise, vega }
+import ../rules/helpers { keep, known_garden, lace, moon, raise, shell, vega }
 
 with test_tabs
 
@@ -84,4 +84,26 @@ test "in a mixed tray, each pot draws its own seed, and keeping it keeps that se
       expect tab.attribute(css("{place} .ray"), "fill") == "{flower.paint(bloom.ray, false)}"
     }
   }
+}
+
+test "the verdict tells a selfed white, a tray of look-alikes and a surprise apart" {
+  var garden = known_garden()
+  raise(edit garden, moon, shell)
+  aoi = keep(edit garden, 0)
+  (mother, father, words) = each(
+    (moon, moon, "All white. Moon can't repair its own break."),
+    (aoi, moon, "No surprises here"),
+    (aoi, aoi, "Some look like neither parent."),
+  )
+  raise(edit garden, mother, father)
+  expect open_garden(garden).has_text(css(".verdict"), words)
+}
+
+test "the heading draws the mother, and then the father" {
+  tab = open_known_garden()
+  grow(tab, "Moon", "Shell")
+  tab.click("Keep pot 1")
+  grow(tab, "Aoi", "Lace")
+  expect tab.attribute(css(".heading .flower:first-child .tip"), "fill") == purple
+  expect tab.attribute(css(".heading .flower:last-child .tip"), "fill") == white
 }

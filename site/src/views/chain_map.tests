@@ -1,6 +1,7 @@
 import test_tabs { css }
-import ../playing { open_garden }
-import ../rules/helpers { crane, frost, keep_with, known_garden, lace, raise, vega }
+import ../playing { grow, open_garden }
+import ../rules/breeder { fill_the_fence }
+import ../rules/helpers { crane, frost, keep, keep_with, known_garden, lace, raise, shell, vega }
 
 with test_tabs
 
@@ -35,4 +36,32 @@ test "a switch is noted only once its pattern has bloomed" {
   for luck in 1..=3 { raise(edit garden, hybrid, hybrid, luck: luck) }
   tab = open_garden(garden)
   expect tab.count(css(".switch-note")) == 1 and tab.has_text(css(".switch-note"), words)
+}
+
+test "a crown alone shows both switches, and that pink comes before its tips" {
+  var garden = known_garden()
+  raise(edit garden, vega, lace)
+  hybrid = keep(edit garden, 0)
+  raise(edit garden, hybrid, hybrid, luck: 46)  // This pod has a crown, but no rim or star.
+  patterns = garden.records()[1].blooms.map(looks.pattern)
+  expect patterns.has(:crown) and not patterns.has(:rim) and not patterns.has(:star)
+
+  tab = open_garden(garden)
+  expect tab.count(css(".switch-note")) == 2
+  tab.click("1 clue to the order")
+  expect tab.texts(css(".clues li"))
+    .has("Pink comes before purple. In cross 2, a pink petal went on to purple only in its rays.")
+}
+
+test "the chain isn't called mapped while its whites are out of order" {
+  var garden = known_garden()
+  fill_the_fence(edit garden)
+  raise(edit garden, shell, frost)
+  tab = open_garden(garden)
+  expect tab.texts(css(".stage")) == ["A B C order?", "Pink", "Crimson", "Purple", "Blue"]
+  expect tab.has_text(css(".next-step"), "By day, the whites look alike.")
+  expect tab.has_text(css(".guide"), "Can you finish the notebook's chain too?")
+
+  grow(tab, "Lace", "Shell")
+  expect tab.has_text(css(".next-step"), "Which glow comes first?")
 }

@@ -1,5 +1,7 @@
 import test_tabs { css }
 import ../playing { grow, open_known_garden, purple, white }
+import ../rules/genes { Gene }
+import ../rules/packets { Packet }
 
 with test_tabs
 
@@ -43,4 +45,30 @@ test "an empty post draws its flower region by region, and says where to look fo
     expect tab.has_text(css(".hint"), hint)
     tab.click("Close")
   }
+}
+
+test "each hint names the packet that really hides its gene" {
+  tab = open_known_garden()
+  for (name, gene) in [
+    ("Pink", Gene.crimson),
+    ("Crimson", :purple),
+    ("Purple rim", :rim_switch),
+    ("Purple star", :ray_switch),
+  ] {
+    packet = Packet.all.first_where(it => not it.genome(:first).has_dominant(gene))
+      else panic("no packet hides it")
+    tab.click("{name}: still wanted")
+    expect tab.has_text(css(".hint"), "hides in {packet.label}.")
+    tab.click("Close")
+  }
+}
+
+test "a post names the cross that its vine came from" {
+  tab = open_known_garden()
+  grow(tab, "Moon", "Crane")
+  grow(tab, "Lace", "Vega")
+  tab.click("Keep pot 1")
+  grow(tab, "Moon", "Shell")
+  tab.click("Purple: on the fence")
+  expect tab.is_visible("Aoi climbs here, from cross 2, Lace × Vega.")
 }

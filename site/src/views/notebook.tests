@@ -92,3 +92,15 @@ test "a packet isn't called sorted for what its seedling has shown" {
   expect tab.texts(css(".question")) == ["All six packets are sorted, into 3 breaks."]
   expect tab.is_visible("Moth lamp") and tab.texts(css(".homegrown .seal")) == ["C"]
 }
+
+test "a white with two breaks is listed in both groups, and wears both letters" {
+  var garden = known_garden()
+  raise(edit garden, moon, shell)
+  hybrid = keep(edit garden, 0)
+  raise(edit garden, hybrid, hybrid, luck: 4)
+  hana = keep(edit garden, 8)  // This one has both of its grandparents' breaks.
+  for packet in [moon, shell] { raise(edit garden, hana, packet) }
+  tab = open_garden(garden)
+  expect tab.texts(css(".groups li")) == ["A Moon, Hana (cross 3)", "B Shell, Hana (cross 4)"]
+  expect tab.texts(css(".homegrown .seal")) == ["AB"]
+}

@@ -3,7 +3,7 @@ import test_tabs { css }
 import ../playing { open_garden }
 import ../rules/breeder { fill_the_fence, finish_the_notebook }
 import ../rules/garden { Garden }
-import ../rules/helpers { known_garden }
+import ../rules/helpers { known_garden, raise }
 import ../rules/looks
 import ../rules/packets
 
@@ -23,6 +23,26 @@ test "the festival begins when the fence is full" with test_tabs {
   expect tab.texts(css(".score")) == ["14 of 14 on the festival fence"]
   expect tab.has_text(css(".guide"), "The fence is full")
   expect tab.texts(css(".stage"))[1..] == ["Pink", "Crimson", "Purple", "Blue"]
+}
+
+test "the festival waits for the very last post" with test_tabs {
+  var full = known_garden(), garden = known_garden()
+  fill_the_fence(edit full)
+
+  // This replays that garden, up to the keeping of its last plant, which is the blue crown.
+  kept = full.kept_plants()
+  for at, cross in full.crosses {
+    raise(edit garden, cross.mother, cross.father, luck: at)
+    for it in kept[..kept.size - 1].filter(it => it.seedling.cross == at) {
+      garden.set_on_shelf(it.seedling, true)
+    }
+  }
+
+  tab = open_garden(garden)
+  expect tab.texts(css(".score")) == ["13 of 14 on the festival fence"]
+  expect not tab.is_visible(css(".festival"))
+  tab.click("Keep pot {kept[kept.size - 1].seedling.pot + 1}")
+  expect tab.is_visible(css(".festival"))
 }
 
 test "following the notebook's advice maps the whole chain" with test_tabs {

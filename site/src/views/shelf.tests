@@ -29,3 +29,13 @@ test "a plant that's put away leaves the brush too, and comes back under its own
   tab.click("Keep pot 2")
   expect tab.texts(css(".homegrown b")) == ["Aoi"]
 }
+
+test "putting one plant away leaves another's pollen on the brush" {
+  tab = open_known_garden()
+  grow(tab, "Moon", "Shell")
+  tab.click("Keep pot 1")
+  tab.click("Keep pot 2")
+  tab.click("Take pollen from Aoi")
+  tab.click("Put away Hana")
+  expect tab.is_visible("Pollinate Aoi")
+}
