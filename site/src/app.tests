@@ -36,12 +36,16 @@ test "starting over asks first, and then clears everything, even the brush" {
   expect tab.is_visible("Cross 1: Lace × Vega")
 }
 
-test "a save with a missing parent or impossible genes is set aside, with a notice" {
+test "a save with a missing parent, impossible genes or a missing break is set aside, with a notice" {
   var garden = known_garden()
   raise(edit garden, moon, shell)
   aoi = keep(edit garden, 0)
   raise(edit garden, aoi, moon)
-  (good, bad) = each((`{"kept":0}`, `{"kept":7}`), (`"from_mother":219`, `"from_mother":255`))
+  (good, bad) = each(
+    (`{"kept":0}`, `{"kept":7}`),
+    (`"from_mother":219`, `"from_mother":255`),
+    (`"second"`, `"first"`),
+  )
   tab = open_garden(garden)
   tab.store(:local, "garden", json.encode(garden).replace(good, bad))
   tab.reload()
