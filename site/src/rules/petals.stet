@@ -68,6 +68,18 @@ pub fn bloom(genome: Genome) -> Bloom {
     }
   }
 
+  // These say what each region makes without `works`, so that a slip there can't hide. The tips get
+  // as far as the genes do, and another region stops short only at a switch that's off.
+  claim every at in 0..steps.size {
+    (Int(result.tip) > at) == every earlier in 0..=at { genome.has_dominant(steps[earlier]) }
+  }
+
+  spec ray_limit = if genome.has_dominant(:rim_switch) { Pigment.blue } else { Pigment.amber }
+  spec rim_limit = if genome.has_dominant(:ray_switch) { Pigment.blue } else { Pigment.pink }
+  claim Int(result.ray) == min(Int(result.tip), Int(ray_limit))
+  claim Int(result.rim) == min(Int(result.tip), Int(rim_limit))
+  claim Int(result.field) == min(Int(result.ray), Int(result.rim))
+
   claim every region: Region { Int(result.at(region)) <= Int(result.tip) }
   claim result.is_white()
     == not (genome.has_dominant(:green)
