@@ -26,26 +26,46 @@ One thing is kinder than nature. A pod's seeds come in pairs, and the second of 
 
 ## What's proved
 
-These hold in every garden, whatever the luck of its pods.
+These hold in every garden, played or read from a save, whatever the luck of its pods.
 
-- **Every seed gets one copy of each gene from each parent,** and a kept plant has the genes of the seed in its pot.
+**Seeds and petals**
+
+- **Every seed gets one copy of each gene from each parent.** Between them, the two seeds of a pair get both of each parent's copies.
+- **A kept plant has the genes of the seed in its pot,** and blooms as it did there. Its parents came from earlier crosses, so all descent goes back to the packets.
+- **Sowing, tending and keeping never rewrite a finished cross,** or change a plant's genes. A cross is recorded once, and not before its last pot is tended.
+- **Each of the three breaks is dealt to one, two or three packets.**
 - **A petal region makes a pigment if, and only if, every step up to it works there.** No switch gets a region past a broken step.
-- **The notebook groups plants only when recorded crosses support it.** From each member, a trail of all-white crosses leads through packets to the group's first packet. It also leaves out no white plant that had an all-white tray with one of the group's packets.
-- **The plants in a group really do share a break,** though the notebook sees only blooms.
-- **The notebook never has the chain in a wrong order.** Each clue is true, and so is the order of the stages that it works out from them.
+- **A post on the fence has a vine just when a plant with its look has been kept.**
+
+**The notebook,** though it sees only blooms
+
+- **It groups plants only when recorded crosses support it.** From each member, a trail of all-white crosses leads through packets to the group's first packet. A group also leaves out no white plant that had an all-white tray with one of its packets.
+- **The plants in a group really do share a break, and different letters mean different breaks.**
+- **Its questions end, and the lamp is lent, just when all six packets have letters.** There are then three letters.
+- **It never has the chain in a wrong order.** Each clue was seen in the cross that it names, and is true. No clue orders the whites before the lamp.
+- **The chain has each color that has bloomed and each letter's white, and nothing else.** That white is the pigment just before the letter's broken step.
+- **When it finds that two whites share a break, or that they repaired each other, it's right.**
+- **Working it out always ends, and never panics.** That leaves out running out of memory or stack, and its one recursion goes six calls deep.
+
+The proofs stop at values. `notes_are_true` in truth.stet is about `Notes(garden.records())`, which is what game.stet hands to the views. That it does so, and the words and drawings that the views make of it, are only tested.
+
+## What's checked as the page runs
+
+A save is checked each time that it's read. It's set aside, with a notice, if its breaks couldn't have been dealt, if a parent is missing or isn't from an earlier cross, if a kept plant isn't the seed in its pot, or if one seedling is kept twice. Coin tosses can't be checked, so someone who edits a save can choose their luck.
 
 ## What's only tested
 
-- Mendel's odds, and that every new garden has all three breaks.
-- The letters that groups are given, that different letters mean different breaks, and which white on the chain has which letter.
-- That the notebook finds the clues that are there, shows every pigment seen, and leaves an order open until a clue settles it.
+- Luck: Mendel's odds for every gene in every pot, that no two coins are tied, that every deal can come up, and that each pod and each new garden gets fresh luck.
+- That a packet is in just one group and keeps its letter, that the notebook asks nothing that it has been told, and that its questions sort a garden in twelve crosses at most.
+- That the notebook finds the clues that are there, and leaves an order open just until they settle it.
+- That nothing on the page tells the whites apart before the lamp.
 - That the game can be finished. A gardener who follows the hints fills the fence in forty shuffled gardens, and maps the whole chain in one.
-- All that the page draws and says, its handlers, saving, two tabs at once, and setting aside a damaged save.
+- All that the page draws and says, its handlers, asking before it starts over, saving, two tabs at once, and reading a save from the first release.
 
 ## The code
 
-- site/src/rules/ has the rules, with no vars or views. Start at genes.stet and petals.stet. garden.stet keeps the genes private, groups.stet and chain.stet are the notebook's reasoning, and truth.stet proves that against the genes.
+- site/src/rules/ has the rules, with no vars or views. Start at genes.stet and petals.stet. garden.stet keeps the genes private, groups.stet and chain.stet are the notebook's reasoning, notes.stet joins them for the page, and truth.stet states that against the genes. The lemmas are in proofs/ there.
 - site/src/game.stet has the state, and site/src/views/ has the views, each with its styles and tests beside it.
-- saved/ records the layout of a saved garden. A save holds each pod's coin tosses and works out its seeds again, so changing a packet's genes would spoil old saves.
+- saved/ records the layout of a saved garden. A save holds each pod's coin tosses and works out its seeds again, so changing a packet's genes would spoil old saves. site/src/rules/old_save.json is one that has to go on being read.
 
 The page uses Stet's look, icons, dialog, toasts and data_table. It leaves out tabs, since both halves of the notebook should be seen to change after a cross, and tooltips, since a post's hint has a picture and has to open for a finger.
