@@ -1,5 +1,7 @@
+import random
 import test_tabs { BrowserTab, css }
-import ../playing { open_known_garden, pollinate }
+import ../playing { open_known_garden, pollinate, saved_garden }
+import ../rules/tray { Growth }
 
 with test_tabs
 
@@ -42,4 +44,44 @@ test "a tap does one chore, even after a sweep that was let go outside the tray"
   drag_over(tab, [pot_at(0), outside])
   tab.tap(pot_at(4))
   expect tab.is_visible("Stake pot 5")
+}
+
+test "a sweep works while selected text reaches into the tray" {
+  tab = open_sown_tray()
+  drag_over(tab, [outside, pot_at(6)])
+  drag_over(tab, [3, 4, 7].map(pot_at))
+  expect tab.has_text(css(".chores"), "13 of 16 to go.")
+}
+
+test "whatever came before, a gesture does just the chore that its first pot needed" {
+  set_time_limit(120s)
+  var rng = random.new(each(0..4))
+  var pots = [Growth.sown; 16]
+  tab = open_sown_tray()
+  for _ in 0..12 {
+    // The gestures keep to eight pots, so that they often meet. Any other place is outside.
+    first = rng.below(10)
+    var path: List<Int> = [first]
+    match if first < 8 { rng.below(5) } else { 4 } {
+      0 => tab.tap(pot_at(first))
+      1 => tab.press_in(pot_at(first), "enter")
+      else => {
+        path += List.filled_by(rng.below(3), _ => rng.below(10))
+        path.push([first, 8, rng.below(8)][rng.below(3)])
+        drag_over(tab, path.map(at => if at < 8 { pot_at(at) } else { outside }))
+      }
+    }
+
+    needy = if first < 8 { pots[first] } else { Growth.blooming }
+    for at in path {
+      if at < 8 and pots[at] == needy {
+        pots[at] = if needy == :sown { :sprouted } else { :blooming }
+      }
+    }
+
+    expect saved_garden(tab).sowing?.tray.pots == pots
+    is_close_up_wanted = first < 8 and needy == :blooming and path.last() == first
+    expect tab.is_visible(css(".close-up")) == is_close_up_wanted
+    if is_close_up_wanted { tab.click("Close") }
+  }
 }
