@@ -1,7 +1,6 @@
 import random
 import test_tabs { BrowserTab, css }
 import ../playing { open_known_garden, pollinate, saved_garden }
-import ../rules/tray { Growth }
 
 with test_tabs
 
@@ -51,6 +50,13 @@ test "a sweep works while selected text reaches into the tray" {
   drag_over(tab, [outside, pot_at(6)])
   drag_over(tab, [3, 4, 7].map(pot_at))
   expect tab.has_text(css(".chores"), "13 of 16 to go.")
+}
+
+// A test's tab can't drag with any other button, so this asks the function that decides.
+test "only the main button of a mouse or a pen begins a sweep" {
+  expect chore_of_sweep(:sown, PointerEvent { pen: each(false, true) }) == :water
+  expect chore_of_sweep(:sown, PointerEvent { button: each(1, 2, 3, 4, 5) }) is none
+  expect chore_of_sweep(:sown, PointerEvent { touch: true }) is none
 }
 
 test "whatever came before, a gesture does just the chore that its first pot needed" {
