@@ -53,6 +53,19 @@ test "a crown alone shows both switches, and that pink comes before its tips" {
     .has("Pink comes before purple. In cross 2, a pink petal went on to purple only in its rays.")
 }
 
+test "a crown's clue doesn't say that its white rays are purple" {
+  var garden = known_garden()
+  raise(edit garden, vega, lace)
+  hybrid = keep(edit garden, 0)
+  raise(edit garden, hybrid, hybrid, luck: 46)
+  pot = garden.records()[1].blooms.find(looks.crown(:purple)) else panic("there's no crown")
+  tab = open_garden(garden)
+  tab.click("1 clue to the order")
+  expect tab.has_text(css(".clues"), "In cross 2,") and not tab.has_text(css(".clues"), "its rays")
+  tab.click("Pot {pot + 1}: Purple crown")
+  expect tab.has_text(css(".close-up"), "Ground: white Rays: white Rim: pink Tips: purple")
+}
+
 test "the chain isn't called mapped while its whites are out of order" {
   var garden = known_garden()
   fill_the_fence(edit garden)
