@@ -66,6 +66,19 @@ test "a crown's clue doesn't say that its white rays are purple" {
   expect tab.has_text(css(".close-up"), "Ground: white Rays: white Rim: pink Tips: purple")
 }
 
+test "the regions that a clue names have its two pigments, in every flower that gives one" {
+  bloom = looks.wanted.filter(it => looks.pattern(it) is :star | :crown)[each(0..6)]
+  clue = Clue { earlier: bloom.rim, later: bloom.tip, reason: :held_back, cross: 0 }
+  regions = [
+    (" ground", bloom.field),
+    (" rays", bloom.ray),
+    (" rim", bloom.rim),
+    (" tips", bloom.tip),
+  ]
+  named = regions.filter(((word, _)) => explain(clue).contains(word))
+  expect named.map(((_, pigment)) => pigment) == [clue.earlier, clue.later]
+}
+
 test "the chain isn't called mapped while its whites are out of order" {
   var garden = known_garden()
   fill_the_fence(edit garden)
