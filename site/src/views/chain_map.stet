@@ -79,7 +79,8 @@ fn explain(clue: Clue) -> Text {
   later = looks.pigment_label(clue.later, true).lower_ascii()
   sight = match clue.reason {
     :fell_back => "both parents showed {later}, and a seedling stopped at {earlier.lower_ascii()}"
-    :held_back => "a {earlier.lower_ascii()} petal went on to {later} only in its rays"
+    :held_back =>
+      "a flower stopped at {earlier.lower_ascii()} in its rim, and went on to {later} at its tips"
   }
 
   "{earlier} comes before {later}. In cross {clue.cross + 1}, {sight}."

@@ -49,8 +49,9 @@ test "a crown alone shows both switches, and that pink comes before its tips" {
   tab = open_garden(garden)
   expect tab.count(css(".switch-note")) == 2
   tab.click("1 clue to the order")
-  expect tab.texts(css(".clues li"))
-    .has("Pink comes before purple. In cross 2, a pink petal went on to purple only in its rays.")
+  expect tab.texts(css(".clues li")).has(
+    "Pink comes before purple. In cross 2, a flower stopped at pink in its rim, and went on to purple at its tips."
+  )
 }
 
 test "a crown's clue doesn't say that its white rays are purple" {
@@ -63,7 +64,8 @@ test "a crown's clue doesn't say that its white rays are purple" {
   tab.click("1 clue to the order")
   expect tab.has_text(css(".clues"), "In cross 2,") and not tab.has_text(css(".clues"), "its rays")
   tab.click("Pot {pot + 1}: Purple crown")
-  expect tab.has_text(css(".close-up"), "Ground: white Rays: white Rim: pink Tips: purple")
+  expect tab.texts(css(".portrait"))[1]
+    == "Pot {pot + 1} Ground: white Rays: white Rim: pink Tips: purple"
 }
 
 test "the regions that a clue names have its two pigments, in every flower that gives one" {
