@@ -52,6 +52,20 @@ test "a white whose seedlings glow differently puts two breaks in order" {
   expect tab.has_text(css(".clues"), "Icy glow comes before amber glow. In cross 7,")
 }
 
+test "under the lamp, a glow that neither parent has is a surprise" {
+  var garden = nearly_sorted()
+  hybrid = keep_with(edit garden, Bloom.plain(:purple))
+  raise(edit garden, hybrid, hybrid, luck: 4)
+  amber = keep_with(edit garden, Bloom.plain(:amber))
+  raise(edit garden, vega, moon)
+  raise(edit garden, hybrid, amber)
+  tab = open_garden(garden)
+  expect tab.has_text(css(".verdict"), "No surprises here")
+  tab.click("Moth lamp")
+  expect tab.has_text(css(".tally"), "Icy glow")
+  expect tab.has_text(css(".verdict"), "Some look like neither parent.")
+}
+
 // Counts all that is painted or labeled with a glow, even where it doesn't show.
 fn count_glows(tab: BrowserTab) -> Int {
   marks: List<Text> = [
