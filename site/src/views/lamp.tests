@@ -2,7 +2,9 @@ import json
 import test_tabs { BrowserTab, css }
 import ../playing { grow, open_garden, tally, white }
 import ../rules/garden { Garden }
-import ../rules/helpers { crane, frost, keep_with, known_garden, lace, moon, raise, shell, vega }
+import ../rules/helpers {
+  crane, frost, keep, keep_with, known_garden, lace, moon, raise, shell, vega,
+}
 import ../rules/packets { Break }
 import ../rules/petals { Bloom }
 
@@ -64,6 +66,26 @@ test "under the lamp, a glow that neither parent has is a surprise" {
   tab.click("Moth lamp")
   expect tab.has_text(css(".tally"), "Icy glow")
   expect tab.has_text(css(".verdict"), "Some look like neither parent.")
+}
+
+test "by day or by lamp, the verdict is a surprise just when the tally has a look of its own" {
+  set_time_limit(120s)
+  var garden = nearly_sorted()
+  hybrid = keep_with(edit garden, Bloom.plain(:purple))
+  raise(edit garden, vega, moon)
+  raise(edit garden, hybrid, hybrid, luck: 4)
+  names = List.filled_by(16, pot => keep(edit garden, pot).label())
+  tab = open_garden(garden)
+  if each(false, true) { tab.click("Moth lamp") }
+  for name in names {
+    grow(tab, name, "Aoi")
+    parents = [name, "Aoi"].map(it => tab.attribute("Take pollen from {it}", "aria-description"))
+    is_surprise = tally(tab).any(line => not parents.any(look => line.cut(' ').1 == look))
+    expect tab.has_text(
+      css(".verdict"),
+      if is_surprise { "neither parent" } else { "No surprises" },
+    )
+  }
 }
 
 // Counts all that is painted or labeled with a glow, even where it doesn't show.
