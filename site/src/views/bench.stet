@@ -108,10 +108,12 @@ fn verdict(record: Record) -> Text {
 }
 
 fn surprise(record: Record) -> Text {
-  expected = [looks.label(record.mother.bloom), looks.label(record.father.bloom)]
-  if record.blooms.all(bloom => expected.has(looks.label(bloom))) {
+  expected = [look_of(record.mother.bloom), look_of(record.father.bloom)]
+  if record.blooms.all(bloom => expected.has(look_of(bloom))) {
     return "No surprises here, though a seedling can carry what it doesn't show. Press one for a closer look."
   }
 
   "Some look like neither parent. Each seed gets one copy of every gene from each side, so hidden copies can meet."
 }
+
+fn look_of(bloom: Bloom) -> Text { looks.label(bloom, is_lamp_on: game.is_lamp_on) }
