@@ -1,7 +1,9 @@
+import json
 import test_tabs { css }
 import ../playing { grow, open_garden, open_known_garden, pollinate }
 import ../rules/breeder { fill_the_fence }
-import ../rules/helpers { known_garden }
+import ../rules/garden { Cross }
+import ../rules/helpers { known_garden, lace, pod, vega }
 
 with test_tabs
 
@@ -43,6 +45,21 @@ test "the close-up can't peek at a pot that hasn't bloomed" {
   tab.click("Pot 3: Purple")
   tab.click("Next pot")
   expect tab.texts(css(".portrait b")) == ["Moon", "Pot 9", "Shell"]
+}
+
+test "the close-up can't peek at a tray that was sown while its tab slept" {
+  tab = open_known_garden()
+  pollinate(tab, "Moon", "Shell")
+  tab.click("Water them all")
+  tab.click("Stake pot 3")
+  tab.click("Pot 3: Purple")
+  expect tab.is_visible(css(".close-up"))
+
+  // A tab that wakes hears of the tipping out and the sowing as one change.
+  var garden = known_garden()
+  expect garden.sow(Cross { mother: lace, father: vega, pod: pod(2) })
+  tab.store(:local, "garden", json.encode(garden))
+  expect tab.is_visible("Water pot 3") and not tab.is_visible(css(".close-up"))
 }
 
 test "the close-up names the pigment of each region" {

@@ -1,5 +1,5 @@
 import json
-import test_tabs { BrowserTab, css }
+import test_tabs { BrowserTab, css, open_tab }
 import ../playing { grow, open_garden, tally, white }
 import ../rules/garden { Garden }
 import ../rules/helpers {
@@ -149,4 +149,16 @@ test "a new garden's lamp arrives switched off" {
   tab.store(:local, "garden", json.encode(nearly_sorted()))
   grow(tab, "Vega", "Moon")
   expect not tab.is_checked("Moth lamp") and tally(tab) == ["16 White"]
+}
+
+test "a new garden's lamp arrives switched off, even if another tab started over" {
+  tab = open_garden(nearly_sorted())
+  grow(tab, "Vega", "Moon")
+  tab.click("Moth lamp")
+  other = open_tab("/")
+  other.click("New garden")
+  other.click("Start over")
+  tab.store(:local, "garden", json.encode(nearly_sorted()))
+  grow(tab, "Vega", "Moon")
+  expect not tab.is_checked("Moth lamp") and tab.has_text(css(".guide"), "lends you her moth lamp")
 }
