@@ -1,6 +1,9 @@
-// The rules are handed their luck, so only the page can show that it's fresh each time.
+// What only the page can show: that its luck is fresh each time, and that it follows other tabs.
+import json
 import test_tabs { BrowserTab, css, open_tab }
-import ./playing { grow, open_known_garden, pollinate, saved_garden }
+import ./playing { grow, open_garden, open_known_garden, pollinate, saved_garden }
+import ./rules/breeder { finish_the_notebook }
+import ./rules/helpers { known_garden, lace, moon, raise, shell, vega }
 import ./rules/packets { Packet }
 import ./rules/petals { Pigment }
 
@@ -61,4 +64,29 @@ test "starting over shuffles the breaks" {
   }
 
   expect deals.size >= 5
+}
+
+test "whatever a tab was in the middle of, other tabs' gardens look as they do in a fresh tab" {
+  set_time_limit(120s)
+  var sorted = known_garden()
+  finish_the_notebook(edit sorted)
+  var first = copy sorted, unsorted = known_garden()
+  raise(edit first, moon, shell)
+  for _ in first.crosses { raise(edit unsorted, lace, vega, luck: 2) }
+
+  tab = open_garden(first)
+  tab.click(
+    each(
+      "Take pollen from Moon",
+      "Moth lamp",
+      "Pot 3: Purple",
+      "Show cross {sorted.crosses.size}: {sorted.records()[sorted.crosses.size - 1].title()}",
+    )
+  )
+  for at, garden in [unsorted, sorted] {
+    tab.store(:local, "garden", json.encode(garden))
+    fresh = open_tab("/", browser: "fresh {at}")
+    fresh.store(:local, "garden", json.encode(garden))
+    expect tab.screen() == fresh.screen()
+  }
 }
