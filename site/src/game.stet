@@ -38,22 +38,32 @@ pub live is_lamp_on = @has_lamp and @is_switch_on
 
 pub fn switch_lamp(is_on: Bool) { @is_switch_on = is_on }
 
+// The lamp goes back switched off, whichever tab starts over.
+task return_lamp {
+  run while not @has_lamp
+
+  switch_lamp(false)
+}
+
 // The plant whose pollen is on the brush.
 pub var pollen: PlantId? = none
 
 // A past cross that has been brought back to the bench, in place of the latest.
 var revisited: Size? = none
 
-// The cross that's on the bench. It has a tray until all its pots have bloomed.
-pub data Showing { cross: Size, record: Record, tray: Tray? }
+// The cross that's on the bench. It has a tray until all its pots have bloomed. Its pod tells it
+// from another with the same number, as after a tray is tipped out.
+pub data Showing { cross: Size, pod: Pod, record: Record, tray: Tray? }
 
 pub fn Showing.growth(self, pot: Pot) -> Growth { @tray.map(it => it.pots[pot]) else :blooming }
 
-pub live showing: Showing? = if @current.coming_record() is some(record) {
-  Showing { cross: @records.size, record, tray: @current.sowing?.tray }
+pub live showing: Showing? = if (@current.sowing, @current.coming_record())
+    is (some(sowing), some(record)) {
+  Showing { cross: @records.size, pod: sowing.cross.pod, record, tray: sowing.tray }
 } else {
   cross: Int = @revisited else (@records.size - 1)
-  @records.get(cross).map(record => Showing { cross, record, tray: none })
+  @records.get(cross)
+    .map(record => Showing { cross, pod: @current.crosses[cross].pod, record, tray: none })
 }
 
 fn fresh_luck() -> Rng { random.new(Random.bytes(8).load_le64(0)) }
@@ -75,7 +85,6 @@ pub action start_over() {
   if not is_sure { return }
   @saved.set(new_garden())
   tidy_up()
-  switch_lamp(false)
 }
 
 // The brush takes pollen from the first flower that it touches, and leaves it on the second.

@@ -18,7 +18,7 @@ pub view Bench() {
         <Heading cross={showing.cross} record={showing.record}/>
         <LampSwitch/>
       </header>
-      <SeedTray key={showing.cross} showing={showing}/>
+      <SeedTray key={(showing.cross, showing.pod)} showing={showing}/>
       if showing.tray is some(tray) {
         <Chores tray={tray}/>
       } else {
