@@ -30,6 +30,16 @@ test "a plant that's put away leaves the brush too, and comes back under its own
   expect tab.texts(css(".homegrown b")) == ["Aoi"]
 }
 
+test "a plant that's put away can be found again among its look-alikes" {
+  tab = open_known_garden()
+  grow(tab, "Moon", "Shell")
+  tab.click("Keep pot 11")
+  tab.click("Put away Aoi")
+  tab.reload()
+  tab.click(css(".keep", text: "Aoi"))
+  expect tab.texts(css(".homegrown b")) == ["Aoi"]
+}
+
 test "putting one plant away leaves another's pollen on the brush" {
   tab = open_known_garden()
   grow(tab, "Moon", "Shell")
