@@ -1,5 +1,7 @@
+import random
 import test_tabs { css }
 import ../playing { grow, open_known_garden, tally }
+import ../rules/plants { PlantId }
 
 with test_tabs
 
@@ -48,4 +50,34 @@ test "putting one plant away leaves another's pollen on the brush" {
   tab.click("Take pollen from Aoi")
   tab.click("Put away Hana")
   expect tab.is_visible("Pollinate Aoi")
+}
+
+test "every plant that was ever kept is named on its own pot, on the shelf or off it" {
+  set_time_limit(120s)
+  var rng = random.new(each(0..3))
+  tab = open_known_garden()
+  trays = ["Show cross 1: Moon × Shell", "Show cross 2: Moon × Crane"]
+  grow(tab, "Moon", "Shell")
+  grow(tab, "Moon", "Crane")
+  var names = List.filled(2, List<Text>.filled(16, "Keep"))
+  var is_kept = [[false; 16]; 2], count = 0
+  for _ in 0..20 {
+    (cross, pot) = (rng.below(2), rng.below(4))
+    tab.click(trays[cross])
+    if is_kept[cross][pot] and rng.chance(0.5) {
+      tab.click("Put away {names[cross][pot]}")
+    } else {
+      tab.click("Keep pot {pot + 1}")
+    }
+
+    is_kept[cross][pot] = not is_kept[cross][pot]
+    if names[cross][pot] == "Keep" {
+      names[cross][pot] = PlantId.kept(count).label()
+      count += 1
+    }
+
+    expect tab.texts(css(".keep")) == names[cross]
+    expect tab.attribute("Keep pot {pot + 1}", "aria-pressed") == "{is_kept[cross][pot]}"
+    expect tab.texts(css(".homegrown b")).has(names[cross][pot]) == is_kept[cross][pot]
+  }
 }
