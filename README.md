@@ -13,7 +13,7 @@ It's a page of HTML and SVG, written in Stet. Stet's pages are experimental, and
 
 1. **Pollinate.** Press a flower to take its pollen, and then another, or the same one. Escape cleans the brush.
 2. **Tend.** Water the sixteen pots and then stake them: one at a time, with a sweep of the mouse, or all at once.
-3. **Compare and keep.** Press a bloom to see it beside its parents. A seedling that you keep can be crossed, and climbs the fence if its look is new. Any past tray can be brought back.
+3. **Compare and keep.** Press a bloom to see it beside its parents. A seedling that you keep can be crossed, and climbs the fence if its look is new. Any past tray can be brought back. A plant that you put away leaves its name on its pot, where a press fetches it again.
 4. **Read the notebook.** It groups the plants that share a break, and puts the pigments in order. Sorting all six packets earns a moth lamp, which tells the whites apart.
 
 The line under the fence says what to do next, and each post has a hint. The garden is saved in the browser, and a new one shuffles the breaks.

@@ -80,17 +80,21 @@ fn chore_of_sweep(growth: Growth, press: PointerEvent) -> Chore? {
   if press.button == 0 and not press.touch { chore_for(growth) } else { none }
 }
 
+// A plant's name stays on its pot when it's put away, so that it can be told from its look-alikes.
 view KeepButton(seedling: Seedling, bloom: Bloom) {
-  kept = game.shelved.first_where(it => it.seedling == seedling)
+  kept = game.kept.first_where(it => it.seedling == seedling)
+  name = kept.map(it => it.plant.id.label())
+  is_on_shelf = kept?.is_on_shelf else false
 
   <button
     class="plain keep"
     class.new={game.still_wanted.has(bloom)}
     aria-label="Keep pot {seedling.pot + 1}"
-    aria-pressed={kept is not none}
-    on.click={game.set_on_shelf(seedling, kept is none)}
+    aria-description={name}
+    aria-pressed={is_on_shelf}
+    on.click={game.set_on_shelf(seedling, not is_on_shelf)}
   >
-    {kept.map(it => it.plant.id.label()) else "Keep"}
+    {name else "Keep"}
   </button>
 }
 
