@@ -7,7 +7,7 @@ import ./packets { Break, Breaks, Packet }
 import ./petals
 import ./plants { Plant, PlantId, Record }
 import ./pods { Pod, Pot, seeds_in_a_pod }
-import ./tray { Chore, Tray }
+import ./tray { Chore, Growth, Tray }
 
 pub data Cross { mother: PlantId, father: PlantId, pod: Pod }
 pub data Sowing { cross: Cross, tray: Tray }
@@ -45,6 +45,9 @@ pub type Garden {
   }
   // Nothing that a gardener does rewrites a finished cross, or changes a plant's genes.
   claim every method { keeps_the_past(old self, self) }
+  // Only tending records a cross, and only keeping changes the plants or the shelf.
+  claim every method except [tend] { @crosses == old @crosses }
+  claim every method except [set_on_shelf] { @kept == old @kept }
 
 spec fn keeps_the_past(was: Garden, now: Garden) -> Bool {
   now.breaks == was.breaks
@@ -115,10 +118,13 @@ pub fn Garden.tend(edit self, pot: Pot, chore: Chore) {
   // Only the cross in the tray is ever recorded, and just once.
   claim if old @sowing is some(was) {
     if @sowing is some(now) {
-      now.cross == was.cross and @crosses == old @crosses and not now.tray.is_in_bloom()
+      now.cross == was.cross
+        and @crosses == old @crosses
+        and now.tray.is_after(was.tray, pot, chore)
+        and not now.tray.is_in_bloom()
     } else {
       @crosses == old @crosses + [was.cross]
-        and every other: Pot { other == pot or was.tray.pots[other] == :blooming }
+        and Tray { pots: [Growth.blooming; seeds_in_a_pod] }.is_after(was.tray, pot, chore)
     }
   } else {
     identical(self, old self)
@@ -134,7 +140,11 @@ pub fn Garden.tend(edit self, pot: Pot, chore: Chore) {
   }
 }
 
-pub fn Garden.tip_out(edit self) { @sowing = none }
+pub fn Garden.tip_out(edit self) {
+  claim @sowing is none
+
+  @sowing = none
+}
 
 // Puts a seedling on the shelf, or takes it off. One that comes back is the same plant as before.
 pub fn Garden.set_on_shelf(edit self, seedling: Seedling, is_on_shelf: Bool) {
@@ -142,6 +152,8 @@ pub fn Garden.set_on_shelf(edit self, seedling: Seedling, is_on_shelf: Bool) {
   claim every other: Seedling {
     other == seedling or @is_shelved(other) == (old self).is_shelved(other)
   }
+
+  claim @sowing == old @sowing
 
   cross = @crosses.get(seedling.cross) else return
   if @kept.find_where(plant => plant.seedling == seedling) is some(index) {
