@@ -21,6 +21,7 @@ pub live records = @current.records()
 
 live notes = Notes(@records)
 pub live sorting = @notes.sorting
+pub live packet_crosses = @notes.packet_crosses
 pub live question = @notes.question
 pub live whites = @notes.whites
 pub live clues = @notes.clues

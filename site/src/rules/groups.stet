@@ -98,6 +98,18 @@ pub fn is_between_packets(record: Record) -> Bool {
 
 // What came of each pair of different packets, however often and whichever way it was crossed.
 pub fn packet_crosses(records: [Record]) -> Map<(Packet, Packet), Finding> {
+  claim every pair, it in result {
+    any record in records { is_cross_of(pair, record) and finding(record) == it }
+  }
+
+  claim every record in records {
+    every a: Packet {
+      every b: Packet {
+        if Int(a) < Int(b) and is_cross_of((a, b), record) { result.has((a, b)) }
+      }
+    }
+  }
+
   var found = Map<(Packet, Packet), Finding>()
   for record in records {
     (:packet(a), :packet(b)) = (record.mother.id, record.father.id) else continue
@@ -107,6 +119,12 @@ pub fn packet_crosses(records: [Record]) -> Map<(Packet, Packet), Finding> {
   }
 
   found
+}
+
+pub spec fn is_cross_of(pair: (Packet, Packet), record: Record) -> Bool {
+  (a, b) = (PlantId.packet(pair.0), PlantId.packet(pair.1))
+  parents = (record.mother.id, record.father.id)
+  a != b and (parents == (a, b) or parents == (b, a))
 }
 
 // Two packets, one from each group, made color. Only packets count, since letters are given by

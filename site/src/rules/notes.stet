@@ -1,13 +1,14 @@
-// All that the notebook works out from the records. The page takes it from here and nowhere else,
-// so that `truth.notes_are_true` is about what a gardener is shown.
+// What the notebook works out from the records. The page takes it from here, so that truth.stet is
+// about what a gardener is shown. Only the two notes on switch genes are left to chain_map.stet.
 import ./chain { Clue }
-import ./groups { Sorting }
+import ./groups { Finding, Sorting }
 import ./packets { Packet }
 import ./petals { Pigment }
 import ./plants { Record }
 
 pub data Notes {
   sorting: Sorting,
+  packet_crosses: Map<(Packet, Packet), Finding>,
   question: (Packet, Packet)?,
   has_lamp: Bool,
   whites: List<Pigment>,
@@ -36,6 +37,7 @@ pub fn Notes.new(records: [Record]) -> Notes {
   has_lamp = sorting.is_finished()
   clues = chain.clues(records, has_lamp)
   Notes {
+    packet_crosses: groups.packet_crosses(records),
     question: sorting.open_question(records),
     whites: chain.whites(records, sorting),
     stages: chain.stages(chain.pigments_seen(records, sorting), clues),

@@ -75,6 +75,26 @@ pub proof fn notes_are_true(garden: Garden) {
   }
 }
 
+// Two packets are joined by a line just when they've been crossed, and the line says truly whether
+// they share a break.
+pub proof fn lines_are_true(garden: Garden, a: Packet, b: Packet) {
+  spec records = garden.records()
+  spec lines = Notes(records).packet_crosses
+  claim (lines.has((a, b)) or lines.has((b, a)))
+    == any record in records { groups.is_cross_of((a, b), record) }
+
+  spec is_shared = garden.break_of(a) == garden.break_of(b)
+  claim if lines.get((a, b)) is some(line) {
+    line == if is_shared { :same_break } else { :repaired }
+  }
+
+  prove every at, record in records {
+    if groups.is_cross_of((a, b), record) { groups.is_all_white(record) == is_shared }
+  } by {
+    packet_cross_is_true(garden, records, at)
+  }
+}
+
 // What the bench says of a cross between two whites is true.
 pub proof fn findings_are_true(garden: Garden, at: Size) {
   require at < garden.crosses.size

@@ -1,6 +1,5 @@
 // The six packets in a ring, with a line for each pair that has been crossed.
 import ../game
-import ../rules/groups
 import ../rules/packets { Packet }
 import ./flower { Petals, polar }
 
@@ -11,7 +10,7 @@ fn position(packet: Packet) -> (F64, F64) {
 
 pub view CrossWeb() {
   <svg class="web" viewBox="-160 -78 320 156" role="img" aria-label="The crosses between packets">
-    for pair, finding in groups.packet_crosses(game.records) key "{pair.0.name} {pair.1.name}" {
+    for pair, finding in game.packet_crosses key "{pair.0.name} {pair.1.name}" {
       (from, to) = (position(pair.0), position(pair.1))
       <line class={finding.name} x1={from.0} y1={from.1} x2={to.0} y2={to.1}/>
     }
