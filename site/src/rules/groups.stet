@@ -242,7 +242,11 @@ fn distinct_founders(records: [Record]) -> List<Packet> {
 // letters already, and until then it's loose.
 pub data Sorting { lettered: List<Group>, loose: List<Group> }
 
-pub fn letter(index: Size) -> Text { "{Char(u8('A' + index))}" }
+pub fn letter(index: Size) -> Text {
+  claim if index < 3 { result == ["A", "B", "C"][index] }
+
+  "{Char(u8('A' + index))}"
+}
 
 pub fn sort_out(records: [Record]) -> Sorting {
   // The notebook groups plants only when the recorded crosses support it.
@@ -293,12 +297,23 @@ pub fn Sorting.is_finished(self) -> Bool { @loose.is_empty() }
 
 // The letters of the breaks that a plant is known to have.
 pub fn Sorting.letters_of(self, id: PlantId) -> Text {
+  claim if @lettered.size <= 3 { result == @first_letters_of(id, @lettered.size) }
+
   var letters = ""
   for index, group in @lettered {
+    invariant if @lettered.size <= 3 { letters == @first_letters_of(id, index) }
+
     if group.has(id) { letters += letter(index) }
   }
 
   letters
+}
+
+// A garden has three letters at most, as `truth.notes_are_true` shows.
+spec fn Sorting.first_letters_of(self, id: PlantId, count: Int) -> Text {
+  (if count > 0 and @lettered[0].has(id) { "A" } else { "" })
+    + (if count > 1 and @lettered[1].has(id) { "B" } else { "" })
+    + (if count > 2 and @lettered[2].has(id) { "C" } else { "" })
 }
 
 // Two packets whose cross would tell the notebook something new.
