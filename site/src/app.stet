@@ -9,6 +9,19 @@ import ./views/notebook { Notebook }
 import ./views/scene { Scene }
 import ./views/shelf { Shelf }
 
+// A garden is cleared only after a yes. All else that saves is one of `Garden`'s moves, which keep
+// its past.
+claim before game.clear_garden() { dialog.confirm returned true }
+
+claim never uses Storage.set except [
+  game.clear_garden,
+  game.sow,
+  game.tend,
+  game.tend_all,
+  game.tip_out,
+  game.set_on_shelf,
+]
+
 view Page() {
   <div class="light page" on.keydown.escape={game.clean_brush()}>
     <FlowerShapes/>

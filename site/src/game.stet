@@ -84,9 +84,11 @@ pub action start_over() {
     is_destructive: true,
   )
   if not is_sure { return }
-  @saved.set(new_garden())
+  clear_garden()
   tidy_up()
 }
+
+fn clear_garden() { @saved.set(new_garden()) }
 
 // The brush takes pollen from the first flower that it touches, and leaves it on the second.
 pub fn touch_with_brush(plant: PlantId) {
