@@ -9,6 +9,14 @@ It's a page of HTML and SVG, written in Stet. Stet's pages are experimental, and
     stet prove          # proves the claims
     stet release        # writes the site to site/dist
 
+## Questions for the owner
+
+The spec is silent on these.
+
+- **Should tipping out ask first?** One press drops the growing tray for good, even if a rare flower has bloomed in it. It could ask once any pot has bloomed.
+- **Should a homegrown white help to set packets apart?** Today only crosses between packets earn letters. If Moon's white seedling makes purple with Shell, the notebook still asks about Moon and Shell, and its chain has purple but no white.
+- **Is the save safe enough?** A browser that's killed can lose its last minute of play, and a save that's set aside is kept under "garden.unread", where the page can't fetch it. Sturdier storage would mean moving everyone's save.
+
 ## How to play
 
 1. **Pollinate.** Press a flower to take its pollen, and then another, or the same one. Escape cleans the brush.
@@ -32,7 +40,8 @@ These hold in every garden, played or read from a save, whatever the luck of its
 
 - **Every seed gets one copy of each gene from each parent.** Between them, the two seeds of a pair get both of each parent's copies.
 - **A kept plant has the genes of the seed in its pot,** and blooms as it did there. Its parents came from earlier crosses, so all descent goes back to the packets.
-- **Sowing, tending and keeping never rewrite a finished cross,** or change a plant's genes. A cross is recorded once, and not before its last pot is tended.
+- **Sowing, tending and keeping never rewrite a finished cross,** or change a plant's genes. Only keeping changes the shelf, and it leaves the tray alone.
+- **A cross is recorded once, just when each of its pots has been watered and then staked.** A chore changes no pot but its own, and a tray that's tipped out leaves no record.
 - **Each of the three breaks is dealt to one, two or three packets.**
 - **A petal region makes a pigment if, and only if, every step up to it works there.** No switch gets a region past a broken step.
 - **A post on the fence has a vine just when a plant with its look has been kept.**
@@ -40,14 +49,19 @@ These hold in every garden, played or read from a save, whatever the luck of its
 **The notebook,** though it sees only blooms
 
 - **It groups plants only when recorded crosses support it.** From each member, a trail of all-white crosses leads through packets to the group's first packet. A group also leaves out no white plant that had an all-white tray with one of its packets.
-- **The plants in a group really do share a break, and different letters mean different breaks.**
+- **The plants in a group really do share a break, and different letters mean different breaks.** A plant wears the letters of just the lettered groups that it's in.
+- **Two packets are joined by a line just when they've been crossed,** and the line is right about whether they share a break.
 - **Its questions end, and the lamp is lent, just when all six packets have letters.** There are then three letters.
 - **It never has the chain in a wrong order.** Each clue was seen in the cross that it names, and is true. No clue orders the whites before the lamp.
 - **The chain has each color that has bloomed and each letter's white, and nothing else.** That white is the pigment just before the letter's broken step.
 - **When it finds that two whites share a break, or that they repaired each other, it's right.**
 - **Working it out always ends, and never panics.** That leaves out running out of memory or stack, and its one recursion goes six calls deep.
 
-The proofs stop at values. `notes_are_true` in truth.stet is about `Notes(garden.records())`, which is what game.stet hands to the views. That it does so, and the words and drawings that the views make of it, are only tested.
+**The page**
+
+- **Starting over clears the garden only after a yes in a dialog.** Nothing else can save, but for five small functions in game.stet that sow, tend, tip out and keep. That those make only their own moves is tested.
+
+Otherwise the proofs stop at values. truth.stet is about `Notes(garden.records())`, which is what game.stet hands to the views. That it does so, and the words and drawings that the views make of it, are only tested. So are the notebook's two notes on switch genes.
 
 ## What's checked as the page runs
 
@@ -60,7 +74,7 @@ A save is checked each time that it's read. It's set aside, with a notice, if it
 - That the notebook finds the clues that are there, and leaves an order open just until they settle it.
 - That nothing on the page tells the whites apart before the lamp.
 - That the game can be finished. A gardener who follows the hints fills the fence in forty shuffled gardens, and maps the whole chain in one.
-- All that the page draws and says, its handlers, asking before it starts over, saving, two tabs at once, and reading a save from the first release.
+- All that the page draws and says, its handlers, sweeps and taps, saving, two tabs at once, and reading a save from the first release.
 
 ## The code
 
