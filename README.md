@@ -40,7 +40,7 @@ These hold in every garden, played or read from a save, whatever the luck of its
 
 - **Every seed gets one copy of each gene from each parent.** Between them, the two seeds of a pair get both of each parent's copies.
 - **A kept plant has the genes of the seed in its pot,** and blooms as it did there. Its parents came from earlier crosses, so all descent goes back to the packets.
-- **Sowing, tending and keeping never rewrite a finished cross,** or change a plant's genes. Only keeping changes the shelf, and it leaves the tray alone.
+- **Sowing, tending and keeping never rewrite a finished cross,** or change a plant's genes. Only keeping and putting away change the shelf, and they leave the tray alone.
 - **A cross is recorded once, just when each of its pots has been watered and then staked.** A chore changes no pot but its own, and a tray that's tipped out leaves no record.
 - **Each of the three breaks is dealt to one, two or three packets.**
 - **A petal region makes a pigment if, and only if, every step up to it works there.** No switch gets a region past a broken step.
