@@ -9,14 +9,6 @@ It's a page of HTML and SVG, written in Stet. Stet's pages are experimental, and
     stet prove          # proves the claims
     stet release        # writes the site to site/dist
 
-## Questions for the owner
-
-The spec is silent on these.
-
-- **Should tipping out ask first?** One press drops the growing tray for good, even if a rare flower has bloomed in it. It could ask once any pot has bloomed.
-- **Should a homegrown white help to set packets apart?** Today only crosses between packets earn letters. If Moon's white seedling makes purple with Shell, the notebook still asks about Moon and Shell, and its chain has purple but no white.
-- **Is the save safe enough?** A browser that's killed can lose its last minute of play, and a save that's set aside is kept under "garden.unread", where the page can't fetch it. Sturdier storage would mean moving everyone's save.
-
 ## How to play
 
 1. **Pollinate.** Press a flower to take its pollen, and then another, or the same one. Escape cleans the brush.
@@ -25,6 +17,26 @@ The spec is silent on these.
 4. **Read the notebook.** It groups the plants that share a break, and puts the pigments in order. Sorting all six packets earns a moth lamp, which tells the whites apart.
 
 The line under the fence says what to do next, and each post has a hint. The garden is saved in the browser, and a new one shuffles the breaks.
+
+## What the notebook knows of each plant
+
+All of this comes from recorded blooms alone, so it's the same with the lamp on or off, and an old save gets it from its past crosses.
+
+- **Traits.** A plant *shows* the color of its tips, and its pattern. A crown shows both rim and star, and a white shows nothing. A plant *hides* pink, crimson, purple, rim or star when it doesn't show it, but a parent does, or a seedling in one of its finished crosses, kept or not. Nothing else counts, so it may carry more than its card lists.
+- **A plant's page** opens from the book on its card, and leaves the brush alone. It gives the earliest cross that proves each hidden trait, the crosses that the plant was a parent in, and its family tree back to its grandparents. Press a relative for its page, or a cross for its tray. A plant that was put away can be put back from there.
+- **The forecast.** With pollen on the brush, each card has the fence's looks that the cross is known to be able to give, in gold if they're still wanted. Those are the looks that the two plants have bloomed together, either way round, and those for which all of these hold:
+  - Both show or hide each trait that the look shows, blue aside.
+  - One has tips of the look's color, or of a later one.
+  - If the look shows no rim, one is colored and shows no rim.
+  - If the look isn't pink and shows no star, one has tips past pink and shows no star.
+- **A bare post's hint** names a pair on the shelf whose forecast has its look, if there is one. Packets count, and a plant may pair with itself. It's a pair that shows the most of the look's traits, counting both parents. Its button sows that cross and cleans the brush, unless the tray is full.
+- **The filter** narrows the homegrown plants to those that show or hide every chosen trait, and says how many are left out. The packets always stay, and so does the plant whose pollen is on the brush. A reload or a new garden clears it.
+
+## Limits
+
+- **Tipping out doesn't ask.** One press drops the growing tray for good, even if a rare flower has bloomed in it.
+- **Only crosses between packets earn letters.** If Moon's white seedling makes purple with Shell, the notebook still asks about Moon and Shell, and its chain has purple but no white.
+- **The save is only as safe as the browser keeps it.** A browser that's killed can lose its last minute of play, and a save that's set aside is kept under "garden.unread", where the page can't fetch it.
 
 ## The species, with spoilers
 
