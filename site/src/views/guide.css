@@ -16,6 +16,20 @@
 
 .guide.dusting { background: #ffdd75; color: var(--ink); }
 
+.fetch {
+  display: inline-block;
+  min-height: 1.6rem;
+  margin-left: 0.25rem;
+  padding: 0.1rem 0.7rem;
+  border-radius: 1rem;
+  background: var(--pollen);
+  color: var(--ink);
+  font: 700 0.85rem var(--font-sans);
+  cursor: pointer;
+}
+
+.fetch:focus-visible { outline-color: #fff; }
+
 @media (max-width: 720px) {
   .guide { min-height: 3.75rem; font-size: 0.98rem; }
 }

@@ -5,11 +5,30 @@ import ../rules/looks
 import ../rules/petals { Pigment }
 import ../rules/plants { PlantId }
 
+// `tray` is a past cross that the advice offers to fetch.
+data Advice { words: Text, tray: Size? = none }
+
 pub view Guide() {
-  <p class="guide" class.dusting={game.pollen is not none} role="status">{advice()}</p>
+  Advice { words, tray } = advice()
+
+  <p class="guide" class.dusting={game.pollen is not none} role="status">
+    <span>
+      {words}
+      if tray is some(cross) {
+        " "
+        <button class="plain fetch" on.click={game.revisit(cross)}>"Fetch that tray"</button>
+      }
+    </span>
+  </p>
 }
 
-fn advice() -> Text {
+fn advice() -> Advice {
+  if advice_at_hand() is some(words) { return Advice { words } }
+  unclaimed_look() else Advice { words: next_cross() }
+}
+
+// The brush, the bench and a new lamp all come before a look back or another cross.
+fn advice_at_hand() -> Text? {
   if game.pollen is some(father) { return brush_advice(father) }
   showing =
     game.showing else return "Touch the flower on any packet to load your brush with its pollen."
@@ -26,7 +45,7 @@ fn advice() -> Text {
     return "Something new for the fence! Keep a seedling that has a gold label."
   }
 
-  unclaimed_look() else next_cross()
+  none
 }
 
 fn brush_advice(father: PlantId) -> Text {
@@ -38,10 +57,11 @@ fn brush_advice(father: PlantId) -> Text {
   }
 }
 
-fn unclaimed_look() -> Text? {
+fn unclaimed_look() -> Advice? {
   for cross, record in game.records {
     bloom = record.blooms.first_where(it => game.still_wanted.has(it)) else continue
-    return "The fence still wants the {looks.label(bloom).lower_ascii()} from cross {cross + 1}. Find it under Past crosses."
+    words = "The fence still wants the {looks.label(bloom).lower_ascii()} from cross {cross + 1}."
+    return Advice { words, tray: cross }
   }
 
   none

@@ -27,3 +27,14 @@ test "the guide leads a newcomer from the first touch to the second generation" 
   grow(tab, "Aoi", "Moon")
   expect says(tab, "13 posts are still bare.")
 }
+
+test "the guide's button fetches the tray that has a wanted look" {
+  tab = open_known_garden()
+  grow(tab, "Moon", "Crane")
+  grow(tab, "Moon", "Shell")
+  expect not tab.is_visible("Fetch that tray")
+  grow(tab, "Moon", "Vega")
+  tab.press_in("Fetch that tray", "enter")
+  expect tab.is_visible("Cross 2: Moon × Shell") and tab.is_focused(css("#bench"))
+  expect says(tab, "Something new for the fence!") and not tab.is_visible("Fetch that tray")
+}
