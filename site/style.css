@@ -12,6 +12,7 @@
   --moss: #d3e2c4;
   --leaf: #4c8a4f;
   --pollen: #f5bd1f;
+  --night: linear-gradient(#2d1d5c, #131230);
   scroll-padding-top: 4.5rem;
 }
 

@@ -4,13 +4,13 @@ import extra/data_table
 import ../game
 import ../rules/looks
 import ../rules/petals { Bloom }
-import ./flower { Flower }
+import ./flower { LitPetals }
 
 pub data Entry { number: Int, parents: Text, blooms: Text }
 pub Entry is fields.Fields
 
 fn in_words(blooms: [Bloom]) -> Text {
-  looks.tally(blooms).map(it => "{it.count} {it.label}").join(", ")
+  looks.tally(blooms, is_lamp_on: game.is_lamp_on).map(it => "{it.count} {it.label}").join(", ")
 }
 
 pub view CrossLog() {
@@ -52,9 +52,14 @@ pub view CrossLog() {
 view Blooms(entry: Entry) {
   record = game.records.get(entry.number - 1) else return
 
-  <span class="blooms" role="img" aria-label={entry.blooms}>
-    for kind in looks.tally(record.blooms) {
-      <span><Flower bloom={kind.example}/>"{kind.count}"</span>
+  <span class="blooms" class.night={game.is_lamp_on} role="img" aria-label={entry.blooms}>
+    for kind in looks.tally(record.blooms, is_lamp_on: game.is_lamp_on) {
+      <span>
+        <svg viewBox="-50 -50 100 100">
+          <LitPetals bloom={kind.example} is_lamp_on={game.is_lamp_on}/>
+        </svg>
+        "{kind.count}"
+      </span>
     }
   </span>
 }

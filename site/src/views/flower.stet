@@ -95,6 +95,17 @@ pub view Petals(bloom: Bloom, is_lamp_on: Bool = false) {
   <use href="#petal-shading"/>
 }
 
+// Petals for a place that goes dark under the lamp, where a white glows and a color is dimmed.
+pub view LitPetals(bloom: Bloom, is_lamp_on: Bool) {
+  <g
+    class.glowing={is_lamp_on and bloom.is_white()}
+    class.dim={is_lamp_on and not bloom.field.is_white()}
+    color={paint(bloom.tip, is_lamp_on)}
+  >
+    <Petals bloom={bloom} is_lamp_on={is_lamp_on}/>
+  </g>
+}
+
 // A flower by itself, which is as wide as its parent's `--flower` says.
 pub view Flower(bloom: Bloom, is_lamp_on: Bool = false) {
   <svg class="flower" viewBox="-50 -50 100 100" aria-hidden="true">

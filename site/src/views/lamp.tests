@@ -40,6 +40,38 @@ test "the lamp comes once the packets are sorted, and only then do whites differ
   expect tally(tab) == ["16 White"]
 }
 
+test "under the lamp, Past crosses and the ring of packets glow as the tray does" {
+  tab = open_garden(nearly_sorted())
+  grow(tab, "Vega", "Moon")
+  grow(tab, "Moon", "Moon")
+  row = ".log tbody tr:first-child .blooms"
+  tab.click("Moth lamp")
+  expect tally(tab) == ["16 Amber glow"]
+    and tab.attribute(css(row), "aria-label") == "16 Amber glow"
+  expect tab.attribute(css("{row}.night .glowing .tip"), "fill") == "#ffcd57"
+  for (packet, glow) in [("moon", "#ffcd57"), ("frost", "#b0ff7d"), ("lace", "#b5f4ff")] {
+    expect tab.attribute(css(".ring.night [data-packet={packet}] .glowing .tip"), "fill") == glow
+  }
+
+  tab.click("Moth lamp")
+  expect tab.attribute(css(row), "aria-label") == "16 White"
+  expect tab.attribute(css("{row} .tip"), "fill") == white
+  expect tab.count(css(`.web .tip[fill="` + white + `"]`)) == 6
+  expect tab.count(css(".night, .glowing, .dim")) == 0
+}
+
+test "under the lamp, a past cross counts each of its glows apart" {
+  var garden = nearly_sorted()
+  hybrid = keep_with(edit garden, Bloom.plain(:purple))
+  raise(edit garden, vega, moon)
+  raise(edit garden, hybrid, hybrid, luck: 4)
+  tab = open_garden(garden)
+  tab.click("Moth lamp")
+  row = ".log tbody tr:first-child .blooms"
+  expect tab.attribute(css(row), "aria-label") == tally(tab).join(", ")
+  expect tab.count(css("{row} span")) == tally(tab).size and tab.count(css("{row} .glowing")) == 2
+}
+
 test "a white whose seedlings glow differently puts two breaks in order" {
   var garden = nearly_sorted()
   hybrid = keep_with(edit garden, Bloom.plain(:purple))

@@ -6,8 +6,6 @@ svg { display: block; width: 100%; overflow: visible; --delay: calc(var(--pot, 0
 .stem { fill: none; stroke: #5c9a50; stroke-width: 2; stroke-linecap: round; }
 .seed-leaf { fill: #6db257; }
 .drops { stroke: #4aa3e0; stroke-width: 2.4; stroke-linecap: round; opacity: 0; }
-.glowing { filter: drop-shadow(0 0 9px currentColor); }
-.dim { filter: brightness(0.7); }
 
 @media (prefers-reduced-motion: no-preference) {
   .drops { animation: rain 0.4s var(--delay) ease-in; }

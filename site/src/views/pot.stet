@@ -2,7 +2,7 @@
 import ../game
 import ../rules/petals { Bloom }
 import ../rules/tray { Growth }
-import ./flower { Leaf, Petals, paint }
+import ./flower { Leaf, LitPetals }
 
 pub view PottedPlant(growth: Growth, bloom: Bloom) {
   <svg viewBox="0 0 72 124" aria-hidden="true">
@@ -42,13 +42,6 @@ view Vine(bloom: Bloom) {
     <Leaf x={32} y={76} angle={-104} scale={0.8}/>
   </g>
   <g transform="translate(36 36) scale(0.7)">
-    <g
-      class="opening"
-      class.glowing={game.is_lamp_on and bloom.is_white()}
-      class.dim={game.is_lamp_on and not bloom.field.is_white()}
-      color={paint(bloom.tip, game.is_lamp_on)}
-    >
-      <Petals bloom={bloom} is_lamp_on={game.is_lamp_on}/>
-    </g>
+    <g class="opening"><LitPetals bloom={bloom} is_lamp_on={game.is_lamp_on}/></g>
   </g>
 }

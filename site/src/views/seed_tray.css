@@ -9,7 +9,7 @@
   user-select: none;
 }
 
-.tray.night { border-color: #4a3a35; background: linear-gradient(#2d1d5c, #131230); --leaf: #2c5550; }
+.tray.night { border-color: #4a3a35; background: var(--night); --leaf: #2c5550; }
 .tray li { margin: 0; }
 
 /* Room is left for the labels, so that nothing jumps under the pointer when the tray blooms. */
