@@ -46,17 +46,24 @@ p { margin: 0; }
   font: 700 0.72rem var(--font-sans);
 }
 
+/* The panels space themselves, so that the log's row takes no room until there is a log. */
 .workspace {
   display: grid;
-  grid-template-columns: 19rem minmax(0, 1fr) 22rem;
-  gap: 1rem;
+  grid-template:
+    "shelf bench notebook" auto
+    "shelf log notebook" 1fr / 19rem minmax(0, 1fr) 22rem;
+  column-gap: 1rem;
   align-items: start;
   max-width: 96rem;
   margin: 0 auto;
-  padding: 1rem;
+  padding: 1rem 1rem 0;
 }
 
-.middle { display: grid; gap: 1rem; }
+.workspace > .panel { margin-bottom: 1rem; }
+.shelf { grid-area: shelf; }
+#bench { grid-area: bench; }
+.notebook { grid-area: notebook; }
+.log { grid-area: log; }
 
 .panel {
   display: flex;
@@ -79,9 +86,14 @@ p { margin: 0; }
 }
 
 @media (max-width: 1180px) {
-  .workspace { grid-template-columns: 19rem minmax(0, 1fr); }
+  .workspace {
+    grid-template:
+      "shelf bench" auto
+      "shelf log" 1fr
+      "notebook notebook" auto / 19rem minmax(0, 1fr);
+  }
 }
 
 @media (max-width: 720px) {
-  .workspace { grid-template-columns: minmax(0, 1fr); padding: 0.6rem; }
+  .workspace { grid-template: "shelf" "bench" "notebook" "log" / minmax(0, 1fr); padding: 0.6rem 0.6rem 0; }
 }

@@ -34,11 +34,9 @@ view Page() {
     }
     <main class="workspace">
       <Shelf/>
-      <div class="middle">
-        <Bench/>
-        if not game.records.is_empty() { <CrossLog/> }
-      </div>
+      <Bench/>
       <Notebook/>
+      if not game.records.is_empty() { <CrossLog/> }
     </main>
     <dialog.ConfirmDialog/>
     <toasts.ToastList/>

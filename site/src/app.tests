@@ -70,6 +70,16 @@ test "a finished garden fits a small phone" {
   expect not tab.overflows_horizontally(css("html"))
 }
 
+test "the notebook comes before Past crosses on a phone, and the log is under the bench elsewhere" {
+  tab = open_known_garden()
+  grow(tab, "Moon", "Shell")
+  for (width, above) in [(390, ".notebook"), (900, "#bench"), (1400, "#bench")] {
+    tab.resize(width, 800)
+    (upper, log) = (tab.bounding_box(css(above)), tab.bounding_box(css(".log")))
+    expect log.x == upper.x and (log.y - upper.y - upper.height).round() == 16.0
+  }
+}
+
 test "no run of stray presses breaks the page" {
   set_time_limit(5m)
   tab = open_known_garden()

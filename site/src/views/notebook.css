@@ -9,7 +9,3 @@
 .leaf { display: flex; flex-direction: column; gap: 0.5rem; }
 .groups li { display: flex; align-items: baseline; gap: 0.5rem; margin: 0.2rem 0; }
 .groups small { font-size: 0.72rem; white-space: nowrap; }
-
-@media (max-width: 1180px) {
-  .notebook { grid-column: 1 / -1; }
-}

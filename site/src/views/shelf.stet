@@ -9,7 +9,7 @@ import ./flower { Leaf, Petals }
 
 pub view Shelf() {
   <section
-    class="panel"
+    class="panel shelf"
     class.dusting={game.pollen is not none}
     aria-label="Your plants"
     tabindex="-1"
