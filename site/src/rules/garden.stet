@@ -180,6 +180,8 @@ pub fn Garden.packet_plant(self, packet: Packet) -> Plant {
   @plant(:packet(packet))
 }
 
+pub fn Garden.packet_plants(self) -> List<Plant> { Packet.all.map(packet => @packet_plant(packet)) }
+
 pub data KeptPlant { plant: Plant, seedling: Seedling, is_on_shelf: Bool }
 
 pub fn Garden.kept_plants(self) -> List<KeptPlant> {

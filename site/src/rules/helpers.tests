@@ -1,8 +1,11 @@
 import random
 import ./garden { Cross, Garden, Seedling }
+import ./looks
+import ./packets { Packet }
 import ./petals { Bloom }
 import ./plants { PlantId }
 import ./pods { Pod }
+import ./profiles { Profile }
 
 pub const moon = PlantId.packet(:moon)
 pub const shell = PlantId.packet(:shell)
@@ -37,4 +40,58 @@ pub fn keep(edit garden: Garden, pot: Int) -> PlantId {
 pub fn keep_with(edit garden: Garden, bloom: Bloom) -> PlantId {
   pot = garden.records()[garden.crosses.size - 1].blooms.find(bloom)
   keep(edit garden, pot else panic("no seedling of the latest cross has that bloom"))
+}
+
+// Makes forty crosses. Some of the parents are packets, and the rest are seedlings of any age.
+pub fn played(seed: u32) -> Garden {
+  var rng = random.new(seed)
+  var garden = Garden(packets.deal(edit rng))
+  packet_ids = Packet.all.map(it => PlantId.packet(it))
+  var plants = copy packet_ids
+  for _ in 0..40 {
+    pool = if rng.chance(0.4) { copy packet_ids } else { copy plants }
+    mother = pool[rng.below(pool.size)]
+    father = if rng.chance(0.3) { mother } else { pool[rng.below(pool.size)] }
+    raise(edit garden, mother, father, luck: rng.below(1_000_000))
+    plants.push(keep(edit garden, rng.below(16)))
+  }
+
+  garden
+}
+
+pub const aoi = PlantId.kept(0)
+pub const hana = PlantId.kept(1)
+pub const kiku = PlantId.kept(2)
+pub const momo = PlantId.kept(3)
+pub const sora = PlantId.kept(4)
+pub const ume = PlantId.kept(5)
+
+// Each of these crosses is raised in turn, and a seedling with its look is kept.
+const family: List<(PlantId, PlantId, Bloom?)> = [
+  (moon, lace, Bloom.plain(:purple)),  // Aoi
+  (aoi, aoi, looks.rim(:purple)),  // Hana
+  (moon, shell, Bloom.plain(:purple)),  // Kiku
+  (kiku, kiku, Bloom.plain(:pink)),  // Momo
+  (momo, hana, Bloom.plain(:purple)),  // Sora
+  (lace, hana, none),
+  (frost, hana, Bloom.plain(:blue)),  // Ume
+]
+
+// The known garden, after this many of that family's crosses.
+pub fn family_garden(crosses: Size) -> Garden {
+  var garden = known_garden()
+  for (mother, father, look) in family[..crosses] {
+    raise(edit garden, mother, father)
+    if look is some(bloom) { _ = keep_with(edit garden, bloom) }
+  }
+
+  garden
+}
+
+pub fn profiles_in(garden: Garden) -> List<Profile> {
+  profiles.of_plants(garden.packet_plants(), garden.kept_plants(), garden.records())
+}
+
+pub fn profile_in(garden: Garden, id: PlantId) -> Profile {
+  profiles_in(garden).first_where(it => it.plant.id == id) else panic("there's no such plant")
 }

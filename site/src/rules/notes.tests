@@ -1,27 +1,7 @@
 // The notebook, in gardens that were played at random.
 import json
-import random
 import ./garden { Garden }
-import ./helpers { keep, raise }
-import ./packets
-import ./plants { PlantId }
-
-// Makes forty crosses. Some of the parents are packets, and the rest are seedlings of any age.
-fn played(seed: u32) -> Garden {
-  var rng = random.new(seed)
-  var garden = Garden(packets.deal(edit rng))
-  packet_ids = Packet.all.map(it => PlantId.packet(it))
-  var plants = copy packet_ids
-  for _ in 0..40 {
-    pool = if rng.chance(0.4) { copy packet_ids } else { copy plants }
-    mother = pool[rng.below(pool.size)]
-    father = if rng.chance(0.3) { mother } else { pool[rng.below(pool.size)] }
-    raise(edit garden, mother, father, luck: rng.below(1_000_000))
-    plants.push(keep(edit garden, rng.below(16)))
-  }
-
-  garden
-}
+import ./helpers { played }
 
 test "whatever is played can be saved and read back" (seed: u32) {
   garden = played(seed)

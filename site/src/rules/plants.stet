@@ -29,3 +29,6 @@ pub data Plant { id: PlantId, bloom: Bloom }
 pub data Record { mother: Plant, father: Plant, blooms: List<Bloom> }
 
 pub fn Record.title(self) -> Text { "{@mother.id.label()} × {@father.id.label()}" }
+
+pub fn Record.parents(self) -> [Plant; 2] { [@mother, @father] }
+pub fn Record.has_parent(self, id: PlantId) -> Bool { @mother.id == id or @father.id == id }
