@@ -9,6 +9,7 @@ import ./rules/notes { Notes }
 import ./rules/packets
 import ./rules/plants { PlantId, Record }
 import ./rules/pods { Pod, Pot, seeds_in_a_pod }
+import ./rules/profiles
 import ./rules/tray { Chore, Growth, Tray }
 
 // Each visitor gets a puzzle of their own, which is saved with their first cross.
@@ -28,10 +29,14 @@ pub live clues = @notes.clues
 pub live stages = @notes.stages
 
 pub live kept = @current.kept_plants()
-pub live shelved = @kept.filter(it => it.is_on_shelf)
 pub live fence = looks.fence(@kept)
 pub live posts_grown = @fence.count(post => post.climber is not none)
 pub live still_wanted = @fence.filter(post => post.climber is none).map(post => post.wants)
+
+live packet_plants = @current.packet_plants()
+live all_profiles = profiles.of_plants(@packet_plants, @kept, @records)
+pub live packet_profiles = @all_profiles.filter(it => it.seedling is none)
+pub live homegrown = @all_profiles.filter(it => it.seedling is not none and it.is_on_shelf)
 
 pub live has_lamp = @notes.has_lamp
 var is_switch_on = false

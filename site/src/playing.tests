@@ -32,3 +32,11 @@ pub fn saved_garden(tab: BrowserTab) -> Garden {
   text = tab.stored(:local, "garden") else panic("no garden has been saved")
   json.try_decode<Garden>(text) else panic("the saved garden can't be read")
 }
+
+// What a plant's card tells a screen reader.
+pub fn description(tab: BrowserTab, name: Str) -> Text {
+  tab.attribute(css(card(name)), "aria-description") else panic("the card has no description")
+}
+
+// The selector of a plant's card, whether or not there's pollen on the brush.
+pub fn card(name: Str) -> Text { ".plant[aria-label$=\" {name}\"]" }

@@ -22,7 +22,7 @@ test "an old tray comes back to the bench, until the next cross is sown" {
   tab.click("Show cross 1: Moon × Shell")
   expect tally(tab) == ["16 Purple"]
   tab.click("Keep pot 5")
-  expect tab.texts(css(".homegrown li")) == ["Aoi Purple Moon × Shell"]
+  expect tab.texts(css(".homegrown .caption")) == ["Aoi Purple Moon × Shell"]
 
   pollinate(tab, "Lace", "Shell")
   tab.click("Show cross 1: Moon × Shell")

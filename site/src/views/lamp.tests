@@ -1,6 +1,6 @@
 import json
 import test_tabs { BrowserTab, css, open_tab }
-import ../playing { grow, open_garden, tally, white }
+import ../playing { description, grow, open_garden, tally, white }
 import ../rules/garden { Garden }
 import ../rules/helpers {
   crane, frost, keep, keep_with, known_garden, lace, moon, raise, shell, vega,
@@ -111,7 +111,7 @@ test "by day or by lamp, the verdict is a surprise just when the tally has a loo
   if each(false, true) { tab.click("Moth lamp") }
   for name in names {
     grow(tab, name, "Aoi")
-    parents = [name, "Aoi"].map(it => tab.attribute("Take pollen from {it}", "aria-description"))
+    parents = [name, "Aoi"].map(it => "{description(tab, it).cut('.').0}")
     is_surprise = tally(tab).any(line => not parents.any(look => line.cut(' ').1 == look))
     expect tab.has_text(
       css(".verdict"),

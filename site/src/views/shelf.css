@@ -1,10 +1,11 @@
-.plants { display: grid; grid-template-columns: repeat(auto-fill, minmax(4.8rem, 1fr)); gap: 0.5rem; }
+.plants { display: grid; gap: 0.5rem; }
 .plants li { position: relative; margin: 0; }
 
 .plant {
   display: flex;
   flex-direction: column;
   align-items: center;
+  justify-content: start;
   gap: 0;
   width: 100%;
   height: 100%;
@@ -15,17 +16,34 @@
   text-align: center;
 }
 
-.plant svg { width: 100%; max-width: 5.5rem; }
+.plant > svg { width: 100%; max-width: 5.5rem; }
 .plant .seal { position: absolute; top: 0.15rem; left: 0.15rem; border: 1px solid #d9c48a; }
+.notes { font-size: 0.74rem; }
 .plant b { font-family: var(--font-heading); }
+
+.packets { grid-template-columns: repeat(3, minmax(0, 1fr)); }
 
 /* A packet is a paper envelope, with its flap folded down. */
 .packets .plant {
-  padding-top: 1.1rem;
+  padding: 1.1rem 0.15rem 0.15rem;
   border-radius: 4px 4px 8px 8px;
   background: linear-gradient(#2f3567 0.7rem, #d9c48a 0 0.78rem, #454d8c 0);
   color: #fff;
 }
+
+/* What's known of it is written on a label, which is pasted below its name. */
+.packets .notes {
+  flex: 1;
+  width: 100%;
+  margin-top: 0.15rem;
+  padding: 0.1rem 0.05rem 0.2rem;
+  border-radius: 2px 2px 6px 6px;
+  background: #fbf6e6;
+  color: var(--ink);
+  font-size: 0.68rem;
+}
+
+.packets .plant > svg { max-width: 4.4rem; }
 
 section { outline: none; }
 .plant { cursor: pointer; transition: translate 0.15s, box-shadow 0.15s; }
@@ -33,9 +51,31 @@ section { outline: none; }
 .dusting .plant { cursor: url(/brush.svg) 3 3, copy; }
 .plant.giving { box-shadow: 0 0 0 3px var(--pollen), 0 0 16px 3px var(--pollen); }
 
-.homegrown { max-height: 28rem; margin: -0.5rem; padding: 0.5rem; overflow-y: auto; scrollbar-width: thin; }
-.homegrown small { font-size: 0.72rem; }
-.homegrown .parents { color: var(--soft-ink); font-size: 0.66rem; }
+.homegrown {
+  grid-template-columns: repeat(auto-fill, minmax(14rem, 1fr));
+  max-height: 30rem;
+  margin: -0.5rem;
+  padding: 0.5rem;
+  overflow-y: auto;
+  scrollbar-width: thin;
+}
+
+/* A homegrown plant has more to say, so its words stand beside its flower. */
+.homegrown .plant {
+  display: grid;
+  grid-template-columns: 3.9rem minmax(0, 1fr);
+  align-content: start;
+  align-items: start;
+  column-gap: 0.5rem;
+  padding: 0.35rem 0.3rem;
+  text-align: left;
+}
+
+.homegrown .plant > svg { grid-row: span 2; }
+.homegrown .plant > .caption { padding-right: 1.6rem; }
+.homegrown b { margin-right: 0.15rem; }
+.homegrown small { font-size: 0.76rem; }
+.homegrown .parents { display: block; color: var(--soft-ink); font-size: 0.68rem; }
 
 .put-away {
   position: absolute;
@@ -55,6 +95,7 @@ section { outline: none; }
 }
 
 @media (max-width: 720px) {
-  .packets { grid-template-columns: repeat(6, minmax(0, 1fr)); gap: 0.25rem; font-size: 0.85rem; }
-  .homegrown { max-height: 19rem; }
+  .packets { font-size: 0.85rem; }
+  .packets .plant > svg { max-width: 3.25rem; }
+  .homegrown { max-height: 22rem; }
 }

@@ -1,11 +1,10 @@
 // The plants that can be crossed.
 import icons { Icon }
 import ../game
-import ../rules/garden { KeptPlant }
 import ../rules/looks
-import ../rules/packets { Packet }
-import ../rules/plants { Plant }
+import ../rules/profiles { Profile }
 import ./flower { Leaf, Petals }
+import ./hides { Hides, hides_in_words }
 
 pub view Shelf() {
   <section
@@ -20,40 +19,47 @@ pub view Shelf() {
         <button class="small" on.click={game.clean_brush()}>"Clean the brush"</button>
       }
     </header>
+    <p class="aside">"A plant may hide more than your crosses have proved so far."</p>
     <h3>"Six packets"</h3>
     <ul class="bare plants packets">
-      for packet in Packet.all {
-        <li><PlantButton plant={game.current.packet_plant(packet)}/></li>
+      for profile in game.packet_profiles key profile.plant.id.label() {
+        <li><PlantButton profile={profile}/></li>
       }
     </ul>
     <h3>"Homegrown"</h3>
-    if game.shelved.is_empty() {
+    if game.homegrown.is_empty() {
       <p class="aside">"Seedlings that you keep will stand here, ready to be crossed."</p>
     } else {
       <ul class="bare plants homegrown">
-        for kept in game.shelved.reversed() key kept.plant.id.label() { <Homegrown kept={kept}/> }
+        for profile in game.homegrown.reversed() key profile.plant.id.label() {
+          <Homegrown profile={profile}/>
+        }
       </ul>
     }
   </section>
 }
 
-view Homegrown(kept: KeptPlant) {
+view Homegrown(profile: Profile) {
+  seedling = profile.seedling else return
+
   <li>
-    <PlantButton plant={kept.plant}>
-      <small>{looks.label(kept.plant.bloom, is_lamp_on: game.is_lamp_on)}</small>
-      <small class="parents">{game.records[kept.seedling.cross].title()}</small>
+    <PlantButton profile={profile}>
+      " "
+      <small>{looks.label(profile.plant.bloom, is_lamp_on: game.is_lamp_on)}</small>
+      <small class="parents">{game.records[seedling.cross].title()}</small>
     </PlantButton>
     <button
       class="plain put-away"
-      aria-label="Put away {kept.plant.id.label()}"
-      on.click={game.set_on_shelf(kept.seedling, false)}
+      aria-label="Put away {profile.plant.id.label()}"
+      on.click={game.set_on_shelf(seedling, false)}
     >
       <Icon name={icons.x}/>
     </button>
   </li>
 }
 
-view PlantButton(plant: Plant, children: view()) {
+view PlantButton(profile: Profile, children: view()) {
+  plant = profile.plant
   name = plant.id.label()
   letters = game.sorting.letters_of(plant.id)
 
@@ -61,7 +67,7 @@ view PlantButton(plant: Plant, children: view()) {
     class="plain plant"
     class.giving={game.pollen == plant.id}
     aria-label={if game.pollen is none { "Take pollen from {name}" } else { "Pollinate {name}" }}
-    aria-description={looks.label(plant.bloom, is_lamp_on: game.is_lamp_on)}
+    aria-description={description(profile)}
     on.click={game.touch_with_brush(plant.id)}
   >
     <svg viewBox="-62 -54 124 112" aria-hidden="true">
@@ -69,8 +75,13 @@ view PlantButton(plant: Plant, children: view()) {
       <Leaf x={26} y={22} angle={118} scale={1.25}/>
       <Petals bloom={plant.bloom} is_lamp_on={game.is_lamp_on}/>
     </svg>
-    <b>{name}</b>
-    children()
+    <span class="caption"><b>{name}</b>children()</span>
+    <span class="notes"><Hides profile={profile}/></span>
     if not letters.is_empty() { <span class="seal">{letters}</span> }
   </button>
+}
+
+// What a card says, for someone who can't see it.
+fn description(profile: Profile) -> Text {
+  "{looks.label(profile.plant.bloom, is_lamp_on: game.is_lamp_on)}. {hides_in_words(profile)}."
 }

@@ -12,7 +12,8 @@ test "kept seedlings stand on the shelf, newest first, and can be crossed" {
   grow(tab, "Vega", "Crane")
   expect tab.attribute("Keep pot 2", "aria-pressed") == "false"
   tab.click("Keep pot 9")
-  expect tab.texts(css(".homegrown li")) == ["Hana White Vega × Crane", "Aoi Purple Moon × Shell"]
+  expect tab.texts(css(".homegrown .caption"))
+    == ["Hana White Vega × Crane", "Aoi Purple Moon × Shell"]
 
   // Aoi hides Moon's break, which is Hana's too, and gives it to half of its seeds.
   grow(tab, "Aoi", "Hana")
