@@ -6,6 +6,7 @@ import ./views/cross_log { CrossLog }
 import ./views/flower { FlowerShapes }
 import ./views/guide { Guide }
 import ./views/notebook { Notebook }
+import ./views/plant_page { PlantPage }
 import ./views/scene { Scene }
 import ./views/shelf { Shelf }
 
@@ -38,6 +39,7 @@ view Page() {
       <Notebook/>
       if not game.records.is_empty() { <CrossLog/> }
     </main>
+    <PlantPage/>
     <dialog.ConfirmDialog/>
     <toasts.ToastList/>
   </div>

@@ -9,7 +9,7 @@ import ./rules/notes { Notes }
 import ./rules/packets
 import ./rules/plants { PlantId, Record }
 import ./rules/pods { Pod, Pot, seeds_in_a_pod }
-import ./rules/profiles
+import ./rules/profiles { Profile }
 import ./rules/tray { Chore, Growth, Tray }
 
 // Each visitor gets a puzzle of their own, which is saved with their first cross.
@@ -38,6 +38,8 @@ live all_profiles = profiles.of_plants(@packet_plants, @kept, @records)
 pub live packet_profiles = @all_profiles.filter(it => it.seedling is none)
 pub live homegrown = @all_profiles.filter(it => it.seedling is not none and it.is_on_shelf)
 
+pub fn profile_of(id: PlantId) -> Profile? { @all_profiles.first_where(it => it.plant.id == id) }
+
 pub live has_lamp = @notes.has_lamp
 var is_switch_on = false
 pub live is_lamp_on = @has_lamp and @is_switch_on
@@ -53,6 +55,12 @@ task return_lamp {
 
 // The plant whose pollen is on the brush.
 pub var pollen: PlantId? = none
+
+// The plant whose page is open.
+pub var opened: PlantId? = none
+
+pub fn open_page(plant: PlantId) { @opened = plant }
+pub fn close_page() { @opened = none }
 
 // A past cross that has been brought back to the bench, in place of the latest.
 var revisited: Size? = none
@@ -115,11 +123,13 @@ fn say_tray_is_full() {
 pub fn revisit(cross: Size) {
   if @current.sowing is not none { return say_tray_is_full() }
   @revisited = cross
+  close_page()
   Window.focus("bench")
 }
 
 fn tidy_up() {
   clean_brush()
+  close_page()
   @revisited = none
 }
 

@@ -40,7 +40,7 @@ pub view CrossLog() {
           >
             {entry.parents}
           </button>
-          "blooms" => <Blooms entry={entry}/>
+          "blooms" => <Blooms cross={entry.number - 1}/>
           else => "{entry.number}"
         }
       }
@@ -49,10 +49,15 @@ pub view CrossLog() {
   </section>
 }
 
-view Blooms(entry: Entry) {
-  record = game.records.get(entry.number - 1) else return
+pub view Blooms(cross: Int) {
+  record = game.records.get(cross) else return
 
-  <span class="blooms" class.night={game.is_lamp_on} role="img" aria-label={entry.blooms}>
+  <span
+    class="blooms"
+    class.night={game.is_lamp_on}
+    role="img"
+    aria-label={in_words(record.blooms)}
+  >
     for kind in looks.tally(record.blooms, is_lamp_on: game.is_lamp_on) {
       <span>
         <svg viewBox="-50 -50 100 100">

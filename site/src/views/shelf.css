@@ -72,22 +72,37 @@ section { outline: none; }
 }
 
 .homegrown .plant > svg { grid-row: span 2; }
-.homegrown .plant > .caption { padding-right: 1.6rem; }
+.homegrown :is(.caption, .notes) { padding-right: 1.6rem; }
 .homegrown b { margin-right: 0.15rem; }
 .homegrown small { font-size: 0.76rem; }
 .homegrown .parents { display: block; color: var(--soft-ink); font-size: 0.68rem; }
 
-.put-away {
+.corner {
   position: absolute;
   top: 0;
   right: 0;
   display: grid;
   place-items: center;
-  width: 1.5rem;
-  height: 1.5rem;
+  width: 1.9rem;
+  height: 1.9rem;
   min-height: 0;
+  border-radius: 50%;
   color: var(--soft-ink);
   cursor: pointer;
+}
+
+.corner:hover { background: #fff; color: var(--ink); }
+.put-away { top: 2rem; }
+
+.packets .open-page {
+  top: 0.05rem;
+  right: 0.05rem;
+  width: 1.6rem;
+  height: 1.6rem;
+  border: 1px solid #d9c48a;
+  background: #fbf6e6;
+  color: var(--ink);
+  font-size: 0.8rem;
 }
 
 @media (hover: hover) {

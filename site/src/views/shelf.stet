@@ -2,6 +2,7 @@
 import icons { Icon }
 import ../game
 import ../rules/looks
+import ../rules/plants { PlantId }
 import ../rules/profiles { Profile }
 import ./flower { Leaf, Petals }
 import ./hides { Hides, hides_in_words }
@@ -23,7 +24,7 @@ pub view Shelf() {
     <h3>"Six packets"</h3>
     <ul class="bare plants packets">
       for profile in game.packet_profiles key profile.plant.id.label() {
-        <li><PlantButton profile={profile}/></li>
+        <li><PlantButton profile={profile}/><PageButton id={profile.plant.id}/></li>
       }
     </ul>
     <h3>"Homegrown"</h3>
@@ -48,14 +49,23 @@ view Homegrown(profile: Profile) {
       <small>{looks.label(profile.plant.bloom, is_lamp_on: game.is_lamp_on)}</small>
       <small class="parents">{game.records[seedling.cross].title()}</small>
     </PlantButton>
+    <PageButton id={profile.plant.id}/>
     <button
-      class="plain put-away"
+      class="plain corner put-away"
       aria-label="Put away {profile.plant.id.label()}"
       on.click={game.set_on_shelf(seedling, false)}
     >
       <Icon name={icons.x}/>
     </button>
   </li>
+}
+
+view PageButton(id: PlantId) {
+  label = "Open {id.label()}'s page"
+
+  <button class="plain corner open-page" aria-label={label} title={label} on.click={game.open_page(id)}>
+    <Icon name={icons.book_open}/>
+  </button>
 }
 
 view PlantButton(profile: Profile, children: view()) {

@@ -1,0 +1,100 @@
+// All that the notebook knows of one plant.
+import icons { Icon }
+import widgets/dialog
+import ../game
+import ../rules/looks
+import ../rules/plants { PlantId }
+import ../rules/profiles { Hidden, Profile }
+import ../rules/traits
+import ./cross_log { Blooms }
+import ./flower { Flower }
+import ./hides { TraitTag }
+
+pub view PlantPage() {
+  profile = game.profile_of(game.opened else return) else return
+  name = profile.plant.id.label()
+
+  <dialog.Dialog class="plant-page" aria-label="{name}'s page" on.close={game.close_page()}>
+    <Heading key={name} profile={profile}/>
+    <HiddenTraits profile={profile}/>
+    <OwnCrosses id={profile.plant.id}/>
+  </dialog.Dialog>
+}
+
+view Heading(profile: Profile) {
+  plant = profile.plant
+
+  <header tabindex="-1" autofocus>
+    <div class="portrait"><Flower bloom={plant.bloom} is_lamp_on={game.is_lamp_on}/></div>
+    <div class="titles">
+      <h2>{plant.id.label()}</h2>
+      <p class="look">{looks.label(plant.bloom, is_lamp_on: game.is_lamp_on)}</p>
+      if plant.id is :packet(packet) { <p class="aside">"Its packet says, “{packet.note}”"</p> }
+      if profile.seedling is some(seedling) {
+        <p class="aside">"From pot {seedling.pot + 1} of " <CrossLink cross={seedling.cross}/></p>
+        if not profile.is_on_shelf {
+          <button class="primary small" on.click={game.set_on_shelf(seedling, true)}>
+            "Put back on the shelf"
+          </button>
+        }
+      }
+    </div>
+    <button class="ghost icon" aria-label="Close" on.click={game.close_page()}>
+      <Icon name={icons.x}/>
+    </button>
+  </header>
+}
+
+view HiddenTraits(profile: Profile) {
+  name = profile.plant.id.label()
+
+  <section>
+    <h3>"What it hides"</h3>
+    if profile.hidden.is_empty() {
+      <p class="jotting">"Nothing is proved yet, but {name} may carry more than it shows."</p>
+    } else {
+      <ul class="bare proofs">
+        for hidden in profile.hidden {
+          <li>
+            <b><TraitTag kind={hidden.kind}/></b>
+            " "
+            <span>"{how_known(hidden)}, in " <CrossLink cross={hidden.cross}/></span>
+          </li>
+        }
+      </ul>
+      <p class="jotting">"{name} may carry more than this."</p>
+    }
+  </section>
+}
+
+fn how_known(hidden: Hidden) -> Text {
+  if hidden.witness == :seedling { return "showed in a seedling" }
+  parents = game.records[hidden.cross].parents().filter(it => traits.shows(it.bloom, hidden.kind))
+  match parents {
+    [a, b] if a.id != b.id => "came from its parents {a.id.label()} and {b.id.label()}"
+    else => "came from its parent {parents[0].id.label()}"
+  }
+}
+
+view OwnCrosses(id: PlantId) {
+  <section>
+    <h3>"Its crosses"</h3>
+    if game.records.any(record => record.has_parent(id)) {
+      <ul class="bare own-crosses">
+        for cross, record in game.records key cross {
+          if record.has_parent(id) {
+            <li><CrossLink cross={cross}/><Blooms cross={cross}/></li>
+          }
+        }
+      </ul>
+    } else {
+      <p class="aside">"{id.label()} hasn't been a parent yet."</p>
+    }
+  </section>
+}
+
+view CrossLink(cross: Size) {
+  <button class="link" on.click={game.revisit(cross)}>
+    "cross {cross + 1}, {game.records[cross].title()}"
+  </button>
+}
