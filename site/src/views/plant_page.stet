@@ -7,6 +7,7 @@ import ../rules/plants { PlantId }
 import ../rules/profiles { Hidden, Profile }
 import ../rules/traits
 import ./cross_log { Blooms }
+import ./family_tree { FamilyTree }
 import ./flower { Flower }
 import ./hides { TraitTag }
 
@@ -17,6 +18,14 @@ pub view PlantPage() {
   <dialog.Dialog class="plant-page" aria-label="{name}'s page" on.close={game.close_page()}>
     <Heading key={name} profile={profile}/>
     <HiddenTraits profile={profile}/>
+    <section>
+      <h3>"Its family"</h3>
+      if profile.seedling is none {
+        <p class="aside">"{name} came in a packet, so it has no ancestors here."</p>
+      } else {
+        <FamilyTree profile={profile}/>
+      }
+    </section>
     <OwnCrosses id={profile.plant.id}/>
   </dialog.Dialog>
 }

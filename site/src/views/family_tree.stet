@@ -1,0 +1,50 @@
+// A plant's parents and grandparents, drawn above it with the mother on the left.
+import ../game
+import ../rules/looks
+import ../rules/plants { PlantId }
+import ../rules/profiles { Profile }
+import ./flower { Flower }
+import ./hides { Hides, hides_in_words }
+
+pub view FamilyTree(profile: Profile) {
+  <div class="tree">
+    <Parents of={profile} side="" has_grandparents={true}/>
+    <div class="relative itself"><Likeness profile={profile}/></div>
+  </div>
+}
+
+// A packet has none. `side` says whose they are, as in "mother's ".
+view Parents(of: Profile, side: Str, has_grandparents: Bool) {
+  record = game.records[(of.seedling else return).cross]
+
+  <div class="couple">
+    for (role, id) in [("mother", record.mother.id), ("father", record.father.id)] key role {
+      parent = game.profile_of(id) else continue
+      <div class="branch">
+        if has_grandparents {
+          <Parents of={parent} side="{role}'s " has_grandparents={false}/>
+        }
+        <Relative profile={parent} role="{side}{role}"/>
+      </div>
+    }
+  </div>
+}
+
+view Relative(profile: Profile, role: Str) {
+  look = looks.label(profile.plant.bloom, is_lamp_on: game.is_lamp_on)
+
+  <button
+    class="plain relative"
+    aria-label="{profile.plant.id.label()}, its {role}"
+    aria-description="{look}. {hides_in_words(profile)}."
+    on.click={game.open_page(profile.plant.id)}
+  >
+    <Likeness profile={profile}/>
+  </button>
+}
+
+view Likeness(profile: Profile) {
+  <Flower bloom={profile.plant.bloom} is_lamp_on={game.is_lamp_on}/>
+  <b>{profile.plant.id.label()}</b>
+  <Hides profile={profile}/>
+}

@@ -1,0 +1,46 @@
+import test_tabs { BrowserTab, css }
+import ../playing { open_garden }
+import ../rules/helpers { family_garden }
+
+with test_tabs
+
+fn parents(tab: BrowserTab) -> List<Text> { tab.texts(css(".tree > .couple > .branch > button")) }
+
+fn grandparents(tab: BrowserTab, side: Int) -> List<Text> {
+  tab.texts(css(".tree > .couple > .branch:nth-child({side}) .couple button"))
+}
+
+test "a tree goes back to the grandparents and no further, with what each hides" {
+  tab = open_garden(family_garden(5))
+  tab.click("Open Sora's page")
+  expect tab.texts(css(".itself")) == ["Sora hides pink rim"]
+  expect parents(tab) == ["Momo hides purple", "Hana hides ?"]
+  expect grandparents(tab, 1) == ["Kiku hides pink", "Kiku hides pink"]
+  expect grandparents(tab, 2) == ["Aoi hides rim", "Aoi hides rim"]
+}
+
+test "a packet has no ancestors, on its own page or in a tree" {
+  tab = open_garden(family_garden(7))
+  tab.click("Open Ume's page")
+  expect parents(tab) == ["Frost hides purple", "Hana hides ?"]
+  expect grandparents(tab, 1).is_empty() and grandparents(tab, 2).size == 2
+  tab.click("Aoi, its father's mother")
+  expect parents(tab) == ["Moon hides purple", "Lace hides purple rim"]
+  tab.click("Moon, its mother")
+  expect tab.is_visible("Moon came in a packet, so it has no ancestors here.")
+  expect not tab.is_visible(css(".tree"))
+}
+
+test "a relative that was put away has a page, which puts it back on the shelf" {
+  tab = open_garden(family_garden(5))
+  tab.click("Put away Hana")
+  tab.click("Open Sora's page")
+  expect not tab.is_visible("Put back on the shelf")
+  tab.press_in("Hana, its father", "enter")
+  expect tab.texts(css(".plant-page h2")) == ["Hana"] and tab.is_focused(css(".plant-page header"))
+  tab.press_in("Put back on the shelf", "enter")
+  expect not tab.is_visible("Put back on the shelf") and tab.is_focused(css(".plant-page header"))
+  tab.press("escape")
+  expect tab.texts(css(".homegrown b")) == ["Sora", "Momo", "Kiku", "Hana", "Aoi"]
+  expect tab.is_focused("Open Sora's page")
+}
