@@ -95,3 +95,8 @@ pub fn profiles_in(garden: Garden) -> List<Profile> {
 pub fn profile_in(garden: Garden, id: PlantId) -> Profile {
   profiles_in(garden).first_where(it => it.plant.id == id) else panic("there's no such plant")
 }
+
+// The traits in a look's name. A white has only "white".
+pub fn named_in(bloom: Bloom) -> List<Text> {
+  looks.label(bloom).lower_ascii().replace("crown", "rim star").words().list().map(it => "{it}")
+}

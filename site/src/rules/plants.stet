@@ -32,3 +32,7 @@ pub fn Record.title(self) -> Text { "{@mother.id.label()} × {@father.id.label()
 
 pub fn Record.parents(self) -> [Plant; 2] { [@mother, @father] }
 pub fn Record.has_parent(self, id: PlantId) -> Bool { @mother.id == id or @father.id == id }
+
+pub fn Record.is_cross_of(self, a: PlantId, b: PlantId) -> Bool {
+  (@mother.id == a and @father.id == b) or (@mother.id == b and @father.id == a)
+}

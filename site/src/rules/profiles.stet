@@ -17,6 +17,10 @@ pub data Profile { plant: Plant, seedling: Seedling?, is_on_shelf: Bool, hidden:
 
 pub fn Profile.hides(self, kind: Trait) -> Bool { @hidden.any(it => it.kind == kind) }
 
+pub fn Profile.shows_or_hides(self, kind: Trait) -> Bool {
+  shows(@plant.bloom, kind) or @hides(kind)
+}
+
 // The packets' profiles, and then those of every plant that was ever kept.
 pub fn of_plants(packets: [Plant], kept: [KeptPlant], records: [Record]) -> List<Profile> {
   packets.map(plant => profile(plant, none, true, records))

@@ -1,7 +1,7 @@
 import ./garden { Cross, Garden }
 import ./helpers {
-  aoi, family_garden, frost, hana, keep_with, kiku, known_garden, lace, momo, moon, played, pod,
-  profile_in, profiles_in, raise, shell, sora, ume,
+  aoi, family_garden, frost, hana, keep_with, kiku, known_garden, lace, momo, moon, named_in,
+  played, pod, profile_in, profiles_in, raise, shell, sora, ume,
 }
 import ./looks
 import ./petals { Bloom }
@@ -48,11 +48,6 @@ test "parents and seedlings prove a trait, and the earliest proof is the one tha
   expect hidden_in(garden, ume) == ["purple: parent in 7", "rim: parent in 7"]
   expect hidden_in(garden, frost) == ["purple: seedling in 7"]
   expect hidden_in(garden, hana).is_empty()
-}
-
-// The traits in a look's name. "White" has none.
-fn named_in(bloom: Bloom) -> List<Text> {
-  looks.label(bloom).lower_ascii().replace("crown", "rim star").words().list().map(it => "{it}")
 }
 
 test "a plant hides just what the names of its parents and seedlings add to its own" (seed: u32) {

@@ -1,0 +1,65 @@
+import ./garden { Garden }
+import ./helpers {
+  aoi, family_garden, hana, lace, moon, named_in, played, profile_in, profiles_in, shell, sora, ume,
+}
+import ./plants { Plant, PlantId }
+
+fn names(garden: Garden, a: PlantId, b: PlantId) -> List<Text> {
+  of_cross(profile_in(garden, a), profile_in(garden, b), garden.records())
+    .map(it => looks.label(it))
+}
+
+test "two whites forecast only what they have bloomed together, either way round" {
+  garden = family_garden(1)
+  expect names(garden, moon, lace) == ["Purple"] and names(garden, lace, moon) == ["Purple"]
+  expect names(garden, aoi, moon) == ["Purple"]
+  expect names(garden, each(moon, shell), moon).is_empty()
+}
+
+test "a look with no rim needs a colored parent with no rim" {
+  expect names(family_garden(2), hana, hana) == ["Purple rim"]
+  expect names(family_garden(2), aoi, hana) == ["Purple", "Purple rim"]
+  garden = family_garden(6)
+  expect names(garden, sora, lace) == ["Purple", "Purple rim"]
+  expect names(garden, hana, lace) == ["Purple rim"] and names(garden, lace, lace).is_empty()
+}
+
+test "hidden traits combine, in looks that have never bloomed" {
+  garden = family_garden(7)
+  expect names(garden, sora, sora) == ["Pink", "Purple", "Pink rim", "Purple rim"]
+  expect names(garden, ume, ume) == ["Purple", "Blue", "Purple rim", "Blue rim"]
+}
+
+// The README's rule, worked on the names of looks.
+fn forecast_by_name(a: Profile, b: Profile, records: [Record]) -> List<Bloom> {
+  colors: List<Text> = ["white", "pink", "crimson", "purple", "blue"]
+  shown = [a, b].map(it => named_in(it.plant.bloom))
+  known = [a, b].map(it => named_in(it.plant.bloom) + it.hidden.map(hidden => "{hidden.kind.name}"))
+  trays = records.filter(it => {
+    parents = [it.mother.id, it.father.id]
+    parents == [a.plant.id, b.plant.id] or parents == [b.plant.id, a.plant.id]
+  })
+
+  looks.wanted.filter(look => {
+    if trays.any(it => it.blooms.has(look)) { return true }
+    words = named_in(look)
+    from_here_on = colors[(colors.find(words[0]) else panic("it has no color"))..]
+    words.all(word => word == "blue" or known.all(it => it.has(word)))
+      and shown.any(it => from_here_on.has(it[0]))
+      and (words.has("rim") or shown.any(it => it[0] != "white" and not it.has("rim")))
+      and (words.has("pink")
+        or words.has("star")
+        or shown.any(it => colors[2..].has(it[0]) and not it.has("star")))
+  })
+}
+
+test "every forecast is the one that the looks' names give" {
+  set_time_limit(120s)
+  garden = played(u32(each(0..12)))
+  (records, everyone) = (garden.records(), profiles_in(garden))
+  for a in everyone {
+    for b in everyone {
+      expect of_cross(a, b, records) == forecast_by_name(a, b, records)
+    }
+  }
+}
