@@ -3,10 +3,12 @@ import random { Rng }
 import storage
 import widgets/dialog
 import widgets/toasts
+import ./rules/forecast
 import ./rules/garden { Cross, Garden, Seedling }
 import ./rules/looks
 import ./rules/notes { Notes }
 import ./rules/packets
+import ./rules/petals { Bloom }
 import ./rules/plants { PlantId, Record }
 import ./rules/pods { Pod, Pot, seeds_in_a_pod }
 import ./rules/profiles { Profile }
@@ -55,6 +57,13 @@ task return_lamp {
 
 // The plant whose pollen is on the brush.
 pub var pollen: PlantId? = none
+
+live pollen_giver: Profile? = if @pollen is some(id) { profile_of(id) } else { none }
+
+// What the pollen on the brush can give with this plant. It's none while the brush is clean.
+pub fn forecast_for(profile: Profile) -> List<Bloom>? {
+  forecast.of_cross(profile, try @pollen_giver, @records)
+}
 
 // The plant whose page is open.
 pub var opened: PlantId? = none

@@ -40,3 +40,7 @@ pub fn description(tab: BrowserTab, name: Str) -> Text {
 
 // The selector of a plant's card, whether or not there's pollen on the brush.
 pub fn card(name: Str) -> Text { ".plant[aria-label$=\" {name}\"]" }
+
+pub fn forecast_on(tab: BrowserTab, name: Str) -> List<Text> {
+  tab.texts(css("{card(name)} .forecast > span"))
+}

@@ -36,11 +36,12 @@
   flex: 1;
   width: 100%;
   margin-top: 0.15rem;
-  padding: 0.1rem 0.05rem 0.2rem;
+  padding: 0.1rem 0.1rem 0.2rem;
   border-radius: 2px 2px 6px 6px;
   background: #fbf6e6;
   color: var(--ink);
   font-size: 0.68rem;
+  --forecast-flow: column;
 }
 
 .packets .plant > svg { max-width: 4.4rem; }
@@ -72,7 +73,9 @@ section { outline: none; }
 }
 
 .homegrown .plant > svg { grid-row: span 2; }
-.homegrown :is(.caption, .notes) { padding-right: 1.6rem; }
+.homegrown .notes { display: contents; }
+.homegrown :is(.caption, .known) { padding-right: 1.6rem; }
+.homegrown .outlook { grid-column: 1 / -1; }
 .homegrown b { margin-right: 0.15rem; }
 .homegrown small { font-size: 0.76rem; }
 .homegrown .parents { display: block; color: var(--soft-ink); font-size: 0.68rem; }

@@ -2,9 +2,11 @@
 import icons { Icon }
 import ../game
 import ../rules/looks
+import ../rules/petals { Bloom }
 import ../rules/plants { PlantId }
 import ../rules/profiles { Profile }
 import ./flower { Leaf, Petals }
+import ./forecast_strip { ForecastStrip, forecast_in_words }
 import ./hides { Hides, hides_in_words }
 
 pub view Shelf() {
@@ -20,7 +22,13 @@ pub view Shelf() {
         <button class="small" on.click={game.clean_brush()}>"Clean the brush"</button>
       }
     </header>
-    <p class="aside">"A plant may hide more than your crosses have proved so far."</p>
+    <p class="aside">
+      if game.pollen is none {
+        "A plant may hide more than your crosses have proved so far."
+      } else {
+        "Each cross can give these looks, and maybe more. Gold ones are still wanted."
+      }
+    </p>
     <h3>"Six packets"</h3>
     <ul class="bare plants packets">
       for profile in game.packet_profiles key profile.plant.id.label() {
@@ -72,12 +80,13 @@ view PlantButton(profile: Profile, children: view()) {
   plant = profile.plant
   name = plant.id.label()
   letters = game.sorting.letters_of(plant.id)
+  forecast = game.forecast_for(profile)
 
   <button
     class="plain plant"
     class.giving={game.pollen == plant.id}
     aria-label={if game.pollen is none { "Take pollen from {name}" } else { "Pollinate {name}" }}
-    aria-description={description(profile)}
+    aria-description={description(profile, forecast)}
     on.click={game.touch_with_brush(plant.id)}
   >
     <svg viewBox="-62 -54 124 112" aria-hidden="true">
@@ -86,12 +95,17 @@ view PlantButton(profile: Profile, children: view()) {
       <Petals bloom={plant.bloom} is_lamp_on={game.is_lamp_on}/>
     </svg>
     <span class="caption"><b>{name}</b>children()</span>
-    <span class="notes"><Hides profile={profile}/></span>
+    <span class="notes">
+      <span class="known"><Hides profile={profile}/></span>
+      if forecast is some(possible) { <span class="outlook"><ForecastStrip forecast={possible}/></span> }
+    </span>
     if not letters.is_empty() { <span class="seal">{letters}</span> }
   </button>
 }
 
 // What a card says, for someone who can't see it.
-fn description(profile: Profile) -> Text {
-  "{looks.label(profile.plant.bloom, is_lamp_on: game.is_lamp_on)}. {hides_in_words(profile)}."
+fn description(profile: Profile, forecast: List<Bloom>?) -> Text {
+  look = looks.label(profile.plant.bloom, is_lamp_on: game.is_lamp_on)
+  outlook = forecast.map(it => " {forecast_in_words(it)}.") else ""
+  "{look}. {hides_in_words(profile)}.{outlook}"
 }
