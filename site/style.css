@@ -16,7 +16,7 @@
   scroll-padding-top: 4.5rem;
 }
 
-.page { min-height: 100dvh; background: #f4efe2; color: var(--ink); }
+.page { min-height: calc(100dvh + var(--room)); background: #f4efe2; color: var(--ink); }
 h2 { margin: 0; font: 700 1.3rem/1.25 var(--font-heading); }
 
 h3 {

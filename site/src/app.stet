@@ -9,6 +9,9 @@ import ./views/notebook { Notebook }
 import ./views/plant_page { PlantPage }
 import ./views/scene { Scene }
 import ./views/shelf { Shelf }
+import ./views/steady { BrowserLayout, Layout }
+
+with Layout = BrowserLayout {}
 
 // A garden is cleared only after a yes. All else that saves is one of `Garden`'s moves, which keep
 // its past.
@@ -24,7 +27,7 @@ claim never uses Storage.set except [
 ]
 
 view Page() {
-  <div class="light page" on.keydown.escape={game.clean_brush()}>
+  <div class="light page" style.--room="{steady.room}px" on.keydown.escape={game.clean_brush()}>
     <FlowerShapes/>
     <Scene/>
     <Guide/>

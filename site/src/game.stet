@@ -65,6 +65,10 @@ pub fn forecast_for(profile: Profile) -> List<Bloom>? {
   forecast.of_cross(profile, try @pollen_giver, @records)
 }
 
+pub fn pair_for(look: Bloom) -> (Profile, Profile)? {
+  forecast.best_pair(look, @all_profiles, @records)
+}
+
 // The plant whose page is open.
 pub var opened: PlantId? = none
 
@@ -121,6 +125,13 @@ pub fn touch_with_brush(plant: PlantId) {
   } else {
     @pollen = plant
   }
+}
+
+// Sows a cross that a hint has named. Returns false if the tray is full.
+pub fn sow_pair(mother: PlantId, father: PlantId) -> Bool {
+  is_tray_free = @current.sowing is none
+  if is_tray_free { sow(mother, father) } else { say_tray_is_full() }
+  is_tray_free
 }
 
 pub fn clean_brush() { @pollen = none }

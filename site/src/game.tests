@@ -1,13 +1,14 @@
 // What only the page can show: that its luck is fresh each time, and that it follows other tabs.
 import json
 import test_tabs { BrowserTab, css, open_tab }
-import ./playing { grow, open_garden, open_known_garden, pollinate, saved_garden }
+import ./playing { NoLayout, grow, open_garden, open_known_garden, pollinate, saved_garden }
 import ./rules/breeder { finish_the_notebook }
 import ./rules/helpers { known_garden, lace, moon, raise, shell, vega }
 import ./rules/packets { Packet }
 import ./rules/petals { Pigment }
+import ./views/steady { Layout }
 
-with test_tabs
+with test_tabs, Layout = NoLayout {}
 
 // Each break has a white of its own, so a garden's whites tell how its breaks were dealt.
 fn saved_deal(tab: BrowserTab) -> List<Pigment> {

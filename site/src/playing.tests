@@ -3,6 +3,14 @@ import json
 import test_tabs { BrowserTab, css, open_tab }
 import ./rules/garden { Garden }
 import ./rules/helpers
+import ./views/steady { Layout }
+
+// The simulated browser has no layout to measure.
+pub data NoLayout {}
+
+pub NoLayout is Layout {
+  fn top_of(self, _selector: Str) -> F64? { none }
+}
 
 pub const white = "#fffefa"
 pub const purple = "#7a35c2"
@@ -39,7 +47,7 @@ pub fn description(tab: BrowserTab, name: Str) -> Text {
 }
 
 // The selector of a plant's card, whether or not there's pollen on the brush.
-pub fn card(name: Str) -> Text { ".plant[aria-label$=\" {name}\"]" }
+pub fn card(name: Str) -> Text { "[data-plant='{name}']" }
 
 pub fn forecast_on(tab: BrowserTab, name: Str) -> List<Text> {
   tab.texts(css("{card(name)} .forecast > span"))

@@ -5,11 +5,34 @@ import ./looks
 import ./petals { Bloom, Pigment }
 import ./plants { Record }
 import ./profiles { Profile }
-import ./traits { can_be_hidden, shows }
+import ./traits { Trait, can_be_hidden, shows }
 
 pub fn of_cross(a: Profile, b: Profile, records: [Record]) -> List<Bloom> {
   together = records.filter(record => record.is_cross_of(a.plant.id, b.plant.id))
   looks.wanted.filter(look => can_give(a, b, look, together))
+}
+
+// Of the pairs on the shelf whose forecast has this look, one that shows the most of its traits.
+pub fn best_pair(look: Bloom, everyone: [Profile], records: [Record]) -> (Profile, Profile)? {
+  shelf = everyone.filter(it => it.is_on_shelf)
+  scores = shelf.map(it => traits_in_common(it.plant.bloom, look))
+  with_look = records.filter(record => record.blooms.has(look))
+  var best: (Profile, Profile)? = none, most = -1
+  for first, a in shelf {
+    for second in first..shelf.size {
+      score = scores[first] + scores[second]
+      if score > most and can_give(a, shelf[second], look, with_look) {
+        best = (a, shelf[second])
+        most = score
+      }
+    }
+  }
+
+  best
+}
+
+fn traits_in_common(bloom: Bloom, look: Bloom) -> Int {
+  Trait.all.count(kind => shows(look, kind) and shows(bloom, kind))
 }
 
 fn can_give(a: Profile, b: Profile, look: Bloom, records: [Record]) -> Bool {

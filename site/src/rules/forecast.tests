@@ -63,3 +63,34 @@ test "every forecast is the one that the looks' names give" {
     }
   }
 }
+
+test "a hint's pair is on the shelf and can give the look, and no such pair shows more of it" {
+  set_time_limit(120s)
+  var garden = played(u32(each(0..12)))
+  for at, it in garden.kept_plants() {
+    if at % 4 == 0 { garden.set_on_shelf(it.seedling, false) }
+  }
+
+  (records, everyone) = (garden.records(), profiles_in(garden))
+  shelf = everyone.filter(it => it.is_on_shelf)
+  var most = Map<Bloom, Int>()
+  for a in shelf {
+    for b in shelf {
+      for look in of_cross(a, b, records) {
+        most[look] = max(most.get(look) else 0, words_shared(a, b, look))
+      }
+    }
+  }
+
+  for look in looks.wanted {
+    pair = best_pair(look, everyone, records)
+    expect pair.map(((a, b)) => words_shared(a, b, look)) == most.get(look)
+    if pair is some((a, b)) {
+      expect shelf.has(a) and shelf.has(b) and of_cross(a, b, records).has(look)
+    }
+  }
+}
+
+fn words_shared(a: Profile, b: Profile, look: Bloom) -> Int {
+  (named_in(a.plant.bloom) + named_in(b.plant.bloom)).count(word => named_in(look).has(word))
+}

@@ -68,11 +68,11 @@ pub const ume = PlantId.kept(5)
 
 // Each of these crosses is raised in turn, and a seedling with its look is kept.
 const family: List<(PlantId, PlantId, Bloom?)> = [
-  (moon, lace, Bloom.plain(:purple)),  // Aoi
-  (aoi, aoi, looks.rim(:purple)),  // Hana
+  (moon, lace, Bloom.plain(:purple)),   // Aoi
+  (aoi, aoi, looks.rim(:purple)),       // Hana
   (moon, shell, Bloom.plain(:purple)),  // Kiku
-  (kiku, kiku, Bloom.plain(:pink)),  // Momo
-  (momo, hana, Bloom.plain(:purple)),  // Sora
+  (kiku, kiku, Bloom.plain(:pink)),     // Momo
+  (momo, hana, Bloom.plain(:purple)),   // Sora
   (lace, hana, none),
   (frost, hana, Bloom.plain(:blue)),  // Ume
 ]

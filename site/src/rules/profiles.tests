@@ -4,7 +4,6 @@ import ./helpers {
   played, pod, profile_in, profiles_in, raise, shell, sora, ume,
 }
 import ./looks
-import ./petals { Bloom }
 
 fn proofs_in(profile: Profile) -> List<Text> {
   profile.hidden.map(it => "{it.kind.name}: {it.witness.name} in {it.cross + 1}")

@@ -1,8 +1,11 @@
 import test_tabs { css, open_tab }
-import ../playing { grow, open_garden, open_known_garden, pollinate, purple, tally, white }
+import ../playing {
+  NoLayout, grow, open_garden, open_known_garden, pollinate, purple, tally, white,
+}
 import ../rules/helpers { keep, known_garden, lace, moon, raise, shell, vega }
+import ./steady { Layout }
 
-with test_tabs
+with test_tabs, Layout = NoLayout {}
 
 test "two whites make purple or white, and the tally counts what the pots show" {
   tab = open_known_garden()

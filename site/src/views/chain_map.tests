@@ -1,9 +1,10 @@
 import test_tabs { css }
-import ../playing { grow, open_garden }
+import ../playing { NoLayout, grow, open_garden }
 import ../rules/breeder { fill_the_fence }
 import ../rules/helpers { crane, frost, keep, keep_with, known_garden, lace, raise, shell, vega }
+import ./steady { Layout }
 
-with test_tabs
+with test_tabs, Layout = NoLayout {}
 
 test "the map leaves an order open until a cross settles it" {
   var garden = known_garden()

@@ -1,11 +1,12 @@
 import json
 import test_tabs { css }
-import ../playing { grow, open_garden, open_known_garden, pollinate }
+import ../playing { NoLayout, grow, open_garden, open_known_garden, pollinate }
 import ../rules/breeder { fill_the_fence }
 import ../rules/garden { Cross }
 import ../rules/helpers { known_garden, lace, pod, vega }
+import ./steady { Layout }
 
-with test_tabs
+with test_tabs, Layout = NoLayout {}
 
 test "the close-up puts each pot's own bloom between its parents" {
   tab = open_known_garden()

@@ -1,7 +1,8 @@
 import test_tabs { css }
-import ../playing { grow, open_known_garden, pollinate, tally }
+import ../playing { NoLayout, grow, open_known_garden, pollinate, tally }
+import ./steady { Layout }
 
-with test_tabs
+with test_tabs, Layout = NoLayout {}
 
 test "the log lists each cross with its blooms, newest first, and can be searched by look" {
   tab = open_known_garden()

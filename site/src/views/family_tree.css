@@ -29,7 +29,7 @@
   --flower: 2.4rem;
 }
 
-.relative b { font: 700 0.92rem/1.3 var(--font-heading); }
+b { font: 700 0.92rem/1.3 var(--font-heading); }
 button.relative { cursor: pointer; }
 button.relative:hover { background: var(--moss); }
 .itself { background: none; box-shadow: inset 0 0 0 2px #8fae7c; }

@@ -43,7 +43,7 @@ view Relative(profile: Profile, role: Str) {
   </button>
 }
 
-view Likeness(profile: Profile) {
+pub view Likeness(profile: Profile) {
   <Flower bloom={profile.plant.bloom} is_lamp_on={game.is_lamp_on}/>
   <b>{profile.plant.id.label()}</b>
   <Hides profile={profile}/>

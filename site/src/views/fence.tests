@@ -1,9 +1,10 @@
 import test_tabs { css }
-import ../playing { grow, open_known_garden, purple, white }
+import ../playing { NoLayout, grow, open_known_garden, purple, white }
 import ../rules/genes { Gene }
 import ../rules/packets { Packet }
+import ./steady { Layout }
 
-with test_tabs
+with test_tabs, Layout = NoLayout {}
 
 test "a new look climbs its post when it's kept, and stays when its plant is put away" {
   tab = open_known_garden()

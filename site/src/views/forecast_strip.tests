@@ -1,8 +1,9 @@
 import test_tabs { css }
-import ../playing { card, description, forecast_on, open_garden, purple, white }
+import ../playing { NoLayout, card, description, forecast_on, open_garden, purple, white }
 import ../rules/helpers { family_garden }
+import ./steady { Layout }
 
-with test_tabs
+with test_tabs, Layout = NoLayout {}
 
 test "every card has a forecast, just while there's pollen on the brush" {
   tab = open_garden(family_garden(1))

@@ -1,7 +1,8 @@
 import test_tabs { BrowserTab, css }
-import ../playing { grow, open_known_garden }
+import ../playing { NoLayout, grow, open_known_garden }
+import ./steady { Layout }
 
-with test_tabs
+with test_tabs, Layout = NoLayout {}
 
 fn says(tab: BrowserTab, words: Str) -> Bool { tab.has_text(css(".guide"), words) }
 

@@ -1,8 +1,9 @@
 import test_tabs { BrowserTab, css }
-import ../playing { card, description, grow, open_garden, open_known_garden, pollinate }
+import ../playing { NoLayout, card, description, grow, open_garden, open_known_garden, pollinate }
 import ../rules/helpers { family_garden }
+import ./steady { Layout }
 
-with test_tabs
+with test_tabs, Layout = NoLayout {}
 
 fn hidden_on(tab: BrowserTab, name: Str) -> List<Text> { tab.texts(css("{card(name)} .trait")) }
 

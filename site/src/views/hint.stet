@@ -2,7 +2,8 @@
 import widgets/dialog
 import ../game
 import ../rules/looks { Pattern, Post }
-import ../rules/petals { Pigment }
+import ../rules/petals { Bloom, Pigment }
+import ./family_tree { Likeness }
 import ./flower { Flower }
 
 table color_hint(color: Pigment) -> Str {
@@ -41,8 +42,27 @@ pub view Hint(post: Post, on.close) {
           "What needs two copies skips a generation. Cross the plants that hide it, keep a seedling, "
           "and pollinate that one with itself."
         </p>
+        <Pair look={post.wants} on.sow={on.close()}/>
       }
-      <button on.click={on.close()}>"Close"</button>
+      <button autofocus on.click={on.close()}>"Close"</button>
     </div>
   </dialog.Dialog>
+}
+
+view Pair(look: Bloom, on.sow) {
+  (mother, father) = game.pair_for(look) else return
+  title = "{mother.plant.id.label()} × {father.plant.id.label()}"
+
+  <div class="pair">
+    <p class="jotting">"{title} can give it."</p>
+    <div class="parent"><Likeness profile={mother}/></div>
+    <span class="sign" aria-hidden="true">"×"</span>
+    <div class="parent"><Likeness profile={father}/></div>
+    <button
+      class="primary"
+      on.click={if game.sow_pair(mother.plant.id, father.plant.id) { on.sow() }}
+    >
+      "Sow {title}"
+    </button>
+  </div>
 }

@@ -1,14 +1,15 @@
 import json
 import test_tabs { BrowserTab, css, open_tab }
-import ../playing { description, grow, open_garden, tally, white }
+import ../playing { NoLayout, description, grow, open_garden, tally, white }
 import ../rules/garden { Garden }
 import ../rules/helpers {
   crane, frost, keep, keep_with, known_garden, lace, moon, raise, shell, vega,
 }
 import ../rules/packets { Break }
 import ../rules/petals { Bloom }
+import ./steady { Layout }
 
-with test_tabs
+with test_tabs, Layout = NoLayout {}
 
 fn nearly_sorted() -> Garden {
   var garden = known_garden()

@@ -1,8 +1,9 @@
 import test_tabs { css }
-import ../playing { grow, open_garden, open_known_garden, pollinate }
+import ../playing { NoLayout, grow, open_garden, open_known_garden, pollinate }
 import ../rules/helpers { crane, frost, keep, known_garden, lace, moon, raise, shell, vega }
+import ./steady { Layout }
 
-with test_tabs
+with test_tabs, Layout = NoLayout {}
 
 test "the notebook waits for the last pot before it groups two plants" {
   tab = open_known_garden()

@@ -1,11 +1,11 @@
 import json
 import test_tabs { BrowserTab, css }
-import ../playing { open_garden, open_known_garden, pollinate }
+import ../playing { NoLayout, open_garden, open_known_garden, pollinate }
 import ../rules/helpers { aoi, family_garden, hana, keep_with, kiku, known_garden, raise }
-import ../rules/looks
 import ../rules/petals { Bloom }
+import ./steady { Layout }
 
-with test_tabs
+with test_tabs, Layout = NoLayout {}
 
 fn proofs(tab: BrowserTab) -> List<Text> { tab.texts(css(".proofs li")) }
 

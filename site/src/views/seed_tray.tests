@@ -1,8 +1,9 @@
 import random
 import test_tabs { BrowserTab, css }
-import ../playing { open_known_garden, pollinate, saved_garden }
+import ../playing { NoLayout, open_known_garden, pollinate, saved_garden }
+import ./steady { Layout }
 
-with test_tabs
+with test_tabs, Layout = NoLayout {}
 
 const outside = css("#bench-title")
 

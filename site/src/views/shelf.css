@@ -52,14 +52,8 @@ section { outline: none; }
 .dusting .plant { cursor: url(/brush.svg) 3 3, copy; }
 .plant.giving { box-shadow: 0 0 0 3px var(--pollen), 0 0 16px 3px var(--pollen); }
 
-.homegrown {
-  grid-template-columns: repeat(auto-fill, minmax(14rem, 1fr));
-  max-height: 30rem;
-  margin: -0.5rem;
-  padding: 0.5rem;
-  overflow-y: auto;
-  scrollbar-width: thin;
-}
+#scroller { max-height: 30rem; margin: -0.5rem; overflow-y: auto; scrollbar-width: thin; }
+.homegrown { grid-template-columns: repeat(auto-fill, minmax(14rem, 1fr)); padding: 0.5rem; }
 
 /* A homegrown plant has more to say, so its words stand beside its flower. */
 .homegrown .plant {
@@ -115,5 +109,5 @@ section { outline: none; }
 @media (max-width: 720px) {
   .packets { font-size: 0.85rem; }
   .packets .plant > svg { max-width: 3.25rem; }
-  .homegrown { max-height: 22rem; }
+  #scroller { max-height: 22rem; }
 }

@@ -8,6 +8,7 @@ import ../rules/profiles { Profile }
 import ./flower { Leaf, Petals }
 import ./forecast_strip { ForecastStrip, forecast_in_words }
 import ./hides { Hides, hides_in_words }
+import ./steady
 
 pub view Shelf() {
   <section
@@ -39,11 +40,13 @@ pub view Shelf() {
     if game.homegrown.is_empty() {
       <p class="aside">"Seedlings that you keep will stand here, ready to be crossed."</p>
     } else {
-      <ul class="bare plants homegrown">
-        for profile in game.homegrown.reversed() key profile.plant.id.label() {
-          <Homegrown profile={profile}/>
-        }
-      </ul>
+      <div id="scroller">
+        <ul class="bare plants homegrown">
+          for profile in game.homegrown.reversed() key profile.plant.id.label() {
+            <Homegrown profile={profile}/>
+          }
+        </ul>
+      </div>
     }
   </section>
 }
@@ -71,7 +74,12 @@ view Homegrown(profile: Profile) {
 view PageButton(id: PlantId) {
   label = "Open {id.label()}'s page"
 
-  <button class="plain corner open-page" aria-label={label} title={label} on.click={game.open_page(id)}>
+  <button
+    class="plain corner open-page"
+    aria-label={label}
+    title={label}
+    on.click={game.open_page(id)}
+  >
     <Icon name={icons.book_open}/>
   </button>
 }
@@ -84,10 +92,14 @@ view PlantButton(profile: Profile, children: view()) {
 
   <button
     class="plain plant"
+    data-plant={name}
     class.giving={game.pollen == plant.id}
     aria-label={if game.pollen is none { "Take pollen from {name}" } else { "Pollinate {name}" }}
     aria-description={description(profile, forecast)}
-    on.click={game.touch_with_brush(plant.id)}
+    on.click={
+      if game.pollen is none { steady.hold_still("[data-plant='{name}']") }
+      game.touch_with_brush(plant.id)
+    }
   >
     <svg viewBox="-62 -54 124 112" aria-hidden="true">
       <Leaf x={-24} y={24} angle={-128} scale={1.45}/>
@@ -97,7 +109,9 @@ view PlantButton(profile: Profile, children: view()) {
     <span class="caption"><b>{name}</b>children()</span>
     <span class="notes">
       <span class="known"><Hides profile={profile}/></span>
-      if forecast is some(possible) { <span class="outlook"><ForecastStrip forecast={possible}/></span> }
+      if forecast is some(possible) {
+        <span class="outlook"><ForecastStrip forecast={possible}/></span>
+      }
     </span>
     if not letters.is_empty() { <span class="seal">{letters}</span> }
   </button>

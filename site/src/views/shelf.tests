@@ -1,9 +1,10 @@
 import random
 import test_tabs { css }
-import ../playing { grow, open_known_garden, tally }
+import ../playing { NoLayout, grow, open_known_garden, tally }
 import ../rules/plants { PlantId }
+import ./steady { Layout }
 
-with test_tabs
+with test_tabs, Layout = NoLayout {}
 
 test "kept seedlings stand on the shelf, newest first, and can be crossed" {
   tab = open_known_garden()

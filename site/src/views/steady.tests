@@ -1,0 +1,23 @@
+import test_tabs { css, wait }
+import ../playing { card, open_garden }
+import ../rules/helpers { family_garden }
+
+with test_tabs
+
+test "a flower stays under the brush as the forecasts appear, so a second press selfs it" {
+  set_time_limit(120s)
+  (width, height) = each((1400, 1200), (360, 700))
+  (crosses, name) = each((0, "Vega"), (2, "Aoi"), (7, "Ume"), (7, "Aoi"))
+  tab = open_garden(family_garden(crosses))
+  tab.resize(width, height)
+  tab.point_at(css(card(name)), 30, 30)
+  wait(1s)
+  top = tab.bounding_box(css(card(name))).y
+  tab.pointer_down()
+  tab.pointer_up()
+  expect tab.is_visible(css(".forecast"))
+  expect (tab.bounding_box(css(card(name))).y - top).abs() <= 1.0
+  tab.pointer_down()
+  tab.pointer_up()
+  expect tab.texts(css("#bench-title")) == ["Cross {crosses + 1}: {name} × {name}"]
+}
