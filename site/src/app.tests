@@ -1,8 +1,9 @@
 import json
 import test_tabs { css, open_tab }
-import ./playing { grow, open_garden, open_known_garden, tally }
+import ./playing { NoLayout, grow, open_garden, open_known_garden, tally }
 import ./rules/breeder { fill_the_fence }
 import ./rules/helpers { keep, known_garden, moon, raise, shell }
+import ./views/steady { Layout }
 
 with test_tabs
 
@@ -12,7 +13,7 @@ test "a new garden has six packets, and nothing tells their whites apart" {
   expect tab.count(css(`.packets use[fill="#fffefa"]`)) == 6 * 4
 }
 
-test "a first visit's puzzle is still the same after a reload" {
+test "a first visit's puzzle is still the same after a reload" with Layout = NoLayout {} {
   tab = open_tab("/")
   grow(tab, "Moon", "Frost")
   first = tally(tab)
@@ -20,7 +21,8 @@ test "a first visit's puzzle is still the same after a reload" {
   expect tab.is_visible("Cross 1: Moon × Frost") and tally(tab) == first
 }
 
-test "starting over asks first, and then clears everything, even the brush" {
+test "starting over asks first, and then clears everything, even the brush"
+    with Layout = NoLayout {} {
   tab = open_known_garden()
   grow(tab, "Moon", "Shell")
   tab.click("Keep pot 1")
@@ -36,7 +38,8 @@ test "starting over asks first, and then clears everything, even the brush" {
   expect tab.is_visible("Cross 1: Lace × Vega")
 }
 
-test "a save with a missing parent, impossible genes or a missing break is set aside, with a notice" {
+test "a save with a missing parent, impossible genes or a missing break is set aside, with a notice"
+    with Layout = NoLayout {} {
   var garden = known_garden()
   raise(edit garden, moon, shell)
   aoi = keep(edit garden, 0)
@@ -54,7 +57,7 @@ test "a save with a missing parent, impossible genes or a missing break is set a
   expect tab.is_visible("Cross 1: Moon × Moon") and not tab.is_visible(css(".alert"))
 }
 
-test "the garden can still be played when the browser can't save it" {
+test "the garden can still be played when the browser can't save it" with Layout = NoLayout {} {
   tab = open_known_garden()
   tab.set_storage_full(true)
   grow(tab, "Moon", "Shell")
