@@ -21,6 +21,11 @@ pub fn Profile.shows_or_hides(self, kind: Trait) -> Bool {
   shows(@plant.bloom, kind) or @hides(kind)
 }
 
+// The plants that pass the filter. The one whose pollen is on the brush always does.
+pub fn narrowed(plants: [Profile], chosen: [Trait], pollen: PlantId?) -> List<Profile> {
+  plants.filter(it => pollen == it.plant.id or chosen.all(kind => it.shows_or_hides(kind)))
+}
+
 // The packets' profiles, and then those of every plant that was ever kept.
 pub fn of_plants(packets: [Plant], kept: [KeptPlant], records: [Record]) -> List<Profile> {
   packets.map(plant => profile(plant, none, true, records))

@@ -52,7 +52,14 @@ section { outline: none; }
 .dusting .plant { cursor: url(/brush.svg) 3 3, copy; }
 .plant.giving { box-shadow: 0 0 0 3px var(--pollen), 0 0 16px 3px var(--pollen); }
 
-#scroller { max-height: 30rem; margin: -0.5rem; overflow-y: auto; scrollbar-width: thin; }
+#scroller {
+  max-height: 30rem;
+  margin: -0.25rem -0.5rem -0.5rem;
+  overflow-y: auto;
+  border-radius: 14px;
+  scrollbar-width: thin;
+}
+
 .homegrown { grid-template-columns: repeat(auto-fill, minmax(14rem, 1fr)); padding: 0.5rem; }
 
 /* A homegrown plant has more to say, so its words stand beside its flower. */

@@ -5,10 +5,12 @@ import ../rules/looks
 import ../rules/petals { Bloom }
 import ../rules/plants { PlantId }
 import ../rules/profiles { Profile }
+import ../rules/traits { Trait }
 import ./flower { Leaf, Petals }
 import ./forecast_strip { ForecastStrip, forecast_in_words }
 import ./hides { Hides, hides_in_words }
 import ./steady
+import ./trait_filter { TraitFilter }
 
 pub view Shelf() {
   <section
@@ -37,18 +39,27 @@ pub view Shelf() {
       }
     </ul>
     <h3>"Homegrown"</h3>
-    if game.homegrown.is_empty() {
-      <p class="aside">"Seedlings that you keep will stand here, ready to be crossed."</p>
-    } else {
-      <div id="scroller">
-        <ul class="bare plants homegrown">
-          for profile in game.homegrown.reversed() key profile.plant.id.label() {
-            <Homegrown profile={profile}/>
-          }
-        </ul>
-      </div>
-    }
+    // A garden is known by its first cross, so a new one clears the filter, whichever tab began it.
+    <HomegrownPlants key={game.current.crosses.first()}/>
   </section>
+}
+
+view HomegrownPlants() {
+  var chosen = List<Trait>()
+  live listed = profiles.narrowed(game.homegrown, @chosen, game.pollen)
+
+  if game.homegrown.is_empty() {
+    <p class="aside">"Seedlings that you keep will stand here, ready to be crossed."</p>
+  } else {
+    <TraitFilter chosen={edit @chosen} left_out={game.homegrown.size - @listed.size}/>
+    <div id="scroller">
+      <ul class="bare plants homegrown">
+        for profile in @listed.reversed() key profile.plant.id.label() {
+          <Homegrown profile={profile}/>
+        }
+      </ul>
+    </div>
+  }
 }
 
 view Homegrown(profile: Profile) {
