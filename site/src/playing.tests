@@ -1,5 +1,6 @@
 // Steps that the page tests share.
 import json
+import page { Rect }
 import test_tabs { BrowserTab, css, open_tab }
 import ./rules/garden { Garden }
 import ./rules/helpers
@@ -9,7 +10,7 @@ import ./views/steady { Layout }
 pub data NoLayout {}
 
 pub NoLayout is Layout {
-  fn top_of(self, _selector: Str) -> F64? { none }
+  fn box_of(self, _selector: Str) -> Rect? { none }
 }
 
 pub const white = "#fffefa"

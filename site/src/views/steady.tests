@@ -21,3 +21,11 @@ test "a flower stays under the brush as the forecasts appear, so a second press 
   tab.pointer_up()
   expect tab.texts(css("#bench-title")) == ["Cross {crosses + 1}: {name} × {name}"]
 }
+
+test "holding a flower still doesn't scroll the newest plant out of its list" {
+  tab = open_garden(family_garden(7))
+  tab.resize(1400, 1200)
+  tab.click("Take pollen from Sora")
+  tab.press("escape")
+  expect tab.bounding_box(css(".homegrown")).y == tab.bounding_box(css("#scroller")).y
+}
