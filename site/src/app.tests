@@ -71,6 +71,11 @@ test "a finished garden fits a small phone" {
   tab = open_garden(garden)
   tab.resize(340, 700)
   expect not tab.overflows_horizontally(css("html"))
+  tab.click("Take pollen from Ren")
+  expect not tab.overflows_horizontally(css("html"))
+  expect not tab.overflows_horizontally(css("#scroller"))
+  tab.click("Open Ren's page")
+  expect not tab.overflows_horizontally(css(".plant-page"))
 }
 
 test "the notebook comes before Past crosses on a phone, and the log is under the bench elsewhere" {

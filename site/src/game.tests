@@ -80,6 +80,7 @@ test "whatever a tab was in the middle of, other tabs' gardens look as they do i
     each(
       "Take pollen from Moon",
       "Moth lamp",
+      "Open Aoi's page",
       "Pot 3: Purple",
       "Show cross {sorted.crosses.size}: {sorted.records()[sorted.crosses.size - 1].title()}",
     )

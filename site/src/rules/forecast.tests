@@ -1,4 +1,4 @@
-import ./garden { Garden }
+import ./garden { Garden, KeptPlant }
 import ./helpers {
   aoi, family_garden, hana, lace, moon, named_in, played, profile_in, profiles_in, shell, sora, ume,
 }
@@ -93,4 +93,39 @@ test "a hint's pair is on the shelf and can give the look, and no such pair show
 
 fn words_shared(a: Profile, b: Profile, look: Bloom) -> Int {
   (named_in(a.plant.bloom) + named_in(b.plant.bloom)).count(word => named_in(look).has(word))
+}
+
+fn by_day(bloom: Bloom) -> Bloom {
+  if bloom.is_white() { Bloom.plain(:ice) } else { bloom }
+}
+
+fn seen_by_day(plant: Plant) -> Plant { Plant { ..plant, bloom: by_day(plant.bloom) } }
+
+test "making every white the same changes no hidden trait, forecast or hint" {
+  set_time_limit(120s)
+  garden = played(u32(each(0..12)))
+  (records, everyone) = (garden.records(), profiles_in(garden))
+  day_records = records.map(it => Record {
+    mother: seen_by_day(it.mother),
+    father: seen_by_day(it.father),
+    blooms: it.blooms.map(by_day),
+  })
+
+  by_daylight = profiles.of_plants(
+    garden.packet_plants().map(seen_by_day),
+    garden.kept_plants().map(it => KeptPlant { ..it, plant: seen_by_day(it.plant) }),
+    day_records,
+  )
+  for first, a in everyone {
+    expect by_daylight[first].hidden == a.hidden
+    for second, b in everyone {
+      expect of_cross(by_daylight[first], by_daylight[second], day_records)
+        == of_cross(a, b, records)
+    }
+  }
+
+  for look in looks.wanted {
+    expect best_pair(look, by_daylight, day_records).map(((a, b)) => (a.plant.id, b.plant.id))
+      == best_pair(look, everyone, records).map(((a, b)) => (a.plant.id, b.plant.id))
+  }
 }

@@ -3,7 +3,8 @@ import test_tabs { BrowserTab, css, open_tab }
 import ../playing { NoLayout, description, grow, open_garden, tally, white }
 import ../rules/garden { Garden }
 import ../rules/helpers {
-  crane, frost, keep, keep_with, known_garden, lace, moon, raise, shell, vega,
+  crane, family_garden, frost, hana, ume, keep, keep_with, known_garden, lace, moon, raise, shell,
+  vega,
 }
 import ../rules/packets { Break }
 import ../rules/petals { Bloom }
@@ -59,6 +60,28 @@ test "under the lamp, Past crosses and the ring of packets glow as the tray does
   expect tab.attribute(css("{row} .tip"), "fill") == white
   expect tab.count(css(`.web .tip[fill="` + white + `"]`)) == 6
   expect tab.count(css(".night, .glowing, .dim")) == 0
+}
+
+test "no hidden trait or forecast changes with the lamp" {
+  var garden = family_garden(7)
+  for (mother, father) in [
+    (hana, ume),
+    (moon, crane),
+    (moon, vega),
+    (shell, lace),
+    (moon, frost),
+    (shell, frost),
+    (moon, moon),
+  ] {
+    raise(edit garden, mother, father)
+  }
+
+  tab = open_garden(garden)
+  tab.click("Take pollen from Ume")
+  by_day = tab.texts(css(".notes"))
+  expect by_day[6] == "hides purple rim Purple Blue Purple rim Blue rim"
+  tab.click("Moth lamp")
+  expect tally(tab) == ["16 Amber glow"] and tab.texts(css(".notes")) == by_day
 }
 
 test "under the lamp, a past cross counts each of its glows apart" {
@@ -152,9 +175,21 @@ test "until the lamp is earned, the page is the same whichever step each group i
     tab = open_garden(garden)
     tab.click("Keep pot 1")
     tab.click("Pot 2: White")
-    screens.add(tab.screen())
+    var seen = tab.screen()
     expect count_glows(tab) == 0
+    for steps in [
+      ["Close", "Take pollen from Moon"],
+      ["Clean the brush", "Open Aoi's page"],
+      ["Close", "Purple: still wanted"],
+    ] {
+      for step in steps { tab.click(step) }
 
+      seen += tab.screen()
+      expect count_glows(tab) == 0
+    }
+
+    screens.add(seen)
+    expect tab.is_visible("Sow Moon × Shell")
     tab.click("Close")
     grow(tab, "Vega", "Moon")
     expect count_glows(tab) > 0
