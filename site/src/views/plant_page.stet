@@ -92,7 +92,7 @@ view OwnCrosses(id: PlantId) {
       <ul class="bare own-crosses">
         for cross, record in game.records key cross {
           if record.has_parent(id) {
-            <li><CrossLink cross={cross}/><Blooms cross={cross}/></li>
+            <li><CrossLink cross={cross} word="Cross"/><Blooms cross={cross}/></li>
           }
         }
       </ul>
@@ -102,8 +102,8 @@ view OwnCrosses(id: PlantId) {
   </section>
 }
 
-view CrossLink(cross: Size) {
+view CrossLink(cross: Size, word: Str = "cross") {
   <button class="link" on.click={game.revisit(cross)}>
-    "cross {cross + 1}, {game.records[cross].title()}"
+    "{word} {cross + 1}, {game.records[cross].title()}"
   </button>
 }

@@ -48,22 +48,22 @@ test "a page with nothing on it says so" {
 
 test "a page lists the crosses that its plant was a parent in, on either side" {
   tab = open_garden(family_garden(6))
-  (name, second) = each(("Moon", "cross 3, Moon × Shell"), ("Lace", "cross 6, Lace × Hana"))
+  (name, second) = each(("Moon", "Cross 3, Moon × Shell"), ("Lace", "Cross 6, Lace × Hana"))
   tab.click("Open {name}'s page")
-  expect tab.texts(css(".own-crosses button")) == ["cross 1, Moon × Lace", second]
+  expect tab.texts(css(".own-crosses button")) == ["Cross 1, Moon × Lace", second]
   expect tab.attribute(css(".own-crosses li:first-child .blooms"), "aria-label") == "16 Purple"
 }
 
 test "pressing a cross brings its tray to the bench, unless one is growing there" {
   tab = open_garden(family_garden(5))
   tab.click("Open Moon's page")
-  tab.click("cross 3, Moon × Shell")
+  tab.click("Cross 3, Moon × Shell")
   expect tab.is_visible("Cross 3: Moon × Shell") and not tab.is_visible(css(".plant-page"))
   expect tab.is_focused(css("#bench"))
 
   pollinate(tab, "Vega", "Crane")
   tab.click("Open Moon's page")
-  tab.click("cross 3, Moon × Shell")
+  tab.click("Cross 3, Moon × Shell")
   expect tab.has_text(css(".toast"), "The tray is full.") and tab.is_visible(css(".plant-page"))
   expect tab.texts(css("#bench-title")) == ["Cross 6: Vega × Crane"]
 }
