@@ -268,6 +268,6 @@ pub proof fn kept_plants_are_their_seeds(garden: Garden) {
   }
 }
 
-spec fn Garden.seed_in(self, cross: Cross, pot: Pot) -> Genome? {
+pub spec fn Garden.seed_in(self, cross: Cross, pot: Pot) -> Genome? {
   cross.pod.seed(try @genome(cross.mother), try @genome(cross.father), pot)
 }
