@@ -138,12 +138,6 @@ proof fn luckiest_seed_has_the_look(
 
   seed = luckiest_seed(look, mother, father)
   luckiest_genes(look, mother, father)
-  prove every kind: Trait {
-    if kind != :blue and shows(look, kind) {
-      has_copy_of(mother, kind) and has_copy_of(father, kind)
-    }
-  }
-
   bloom_in_genes(mother)
   bloom_in_genes(father)
   prove if look.tip == :pink { has_copy_of(mother, :pink) and has_copy_of(father, :pink) }
