@@ -1,5 +1,6 @@
 import widgets/dialog
 import widgets/toasts
+import widgets/tooltips
 import ./game
 import ./views/bench { Bench }
 import ./views/cross_log { CrossLog }
@@ -45,5 +46,6 @@ view Page() {
     <PlantPage/>
     <dialog.ConfirmDialog/>
     <toasts.ToastList/>
+    <tooltips.Tooltips/>
   </div>
 }

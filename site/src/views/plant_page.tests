@@ -1,5 +1,5 @@
 import json
-import test_tabs { BrowserTab, css }
+import test_tabs { BrowserTab, css, wait }
 import ../playing { NoLayout, open_garden, open_known_garden, pollinate }
 import ../rules/helpers { aoi, family_garden, hana, keep_with, kiku, known_garden, raise }
 import ../rules/petals { Bloom }
@@ -87,4 +87,11 @@ test "a page closes when another tab starts over, and stays closed" {
     tab.store(:local, "garden", json.encode(garden))
     expect not tab.is_visible(css(".plant-page"))
   }
+}
+
+test "the book on a card says what it opens" {
+  tab = open_known_garden()
+  tab.hover("Open Moon's page")
+  wait(1s)
+  expect tab.is_visible("Family and crosses")
 }

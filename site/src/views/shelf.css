@@ -121,3 +121,7 @@ section { outline: none; }
   .packets .plant > svg { max-width: 3.25rem; }
   #scroller { max-height: 22rem; }
 }
+
+@media (600px <= width <= 720px) {
+  .packets { grid-template-columns: repeat(6, minmax(0, 1fr)); }
+}

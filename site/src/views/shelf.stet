@@ -83,12 +83,10 @@ view Homegrown(profile: Profile) {
 }
 
 view PageButton(id: PlantId) {
-  label = "Open {id.label()}'s page"
-
   <button
     class="plain corner open-page"
-    aria-label={label}
-    title={label}
+    aria-label="Open {id.label()}'s page"
+    data-tip="Family and crosses"
     on.click={game.open_page(id)}
   >
     <Icon name={icons.book_open}/>
