@@ -62,8 +62,12 @@ section { outline: none; }
 
 .homegrown { grid-template-columns: repeat(auto-fill, minmax(14rem, 1fr)); padding: 0.5rem; }
 
-/* A forecast adds several flowers to every card, so only the cards in sight are laid out. */
-.homegrown li { content-visibility: auto; contain-intrinsic-height: auto 4.3rem; overflow-clip-margin: 1.25rem; }
+/* A forecast adds several flowers to every card, so those far down a long shelf wait to be seen. */
+.homegrown li:nth-child(n + 33) {
+  content-visibility: auto;
+  contain-intrinsic-height: auto 4.3rem;
+  overflow-clip-margin: 1.25rem;
+}
 
 /* A homegrown plant has more to say, so its words stand beside its flower. */
 .homegrown .plant {

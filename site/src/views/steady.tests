@@ -1,6 +1,6 @@
 import test_tabs { BrowserTab, css, wait }
 import ../playing { card, open_garden }
-import ../rules/breeder { fill_the_fence }
+import ../rules/breeder { fill_the_fence, finish_the_notebook }
 import ../rules/helpers { family_garden, known_garden }
 
 with test_tabs
@@ -32,6 +32,7 @@ test "so does one that's far down a long shelf" {
   set_time_limit(120s)
   var garden = known_garden()
   fill_the_fence(edit garden)
+  finish_the_notebook(edit garden)
   name = each("Oto", "Hana")
   tab = open_garden(garden)
   press_twice(tab, name)
