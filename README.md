@@ -15,6 +15,7 @@ It's a page of HTML and SVG, written in Stet. Stet's pages are experimental, and
 2. **Tend.** Water the sixteen pots and then stake them: one at a time, with a sweep of the mouse, or all at once.
 3. **Compare and keep.** Press a bloom to see it beside its parents. A seedling that you keep can be crossed, and climbs the fence if its look is new. Any past tray can be brought back. A plant that you put away leaves its name on its pot, where a press fetches it again.
 4. **Read the notebook.** It groups the plants that share a break, and puts the pigments in order. Sorting all six packets earns a moth lamp, which tells the whites apart.
+5. **Plan.** Each card lists what its plant hides, and with pollen on the brush, what that cross can give.
 
 The line under the fence says what to do next, and each post has a hint. The garden is saved in the browser, and a new one shuffles the breaks.
 
@@ -30,7 +31,9 @@ All of this comes from recorded blooms alone, so it's the same with the lamp on 
   - If the look shows no rim, one is colored and shows no rim.
   - If the look isn't pink and shows no star, one has tips past pink and shows no star.
 - **A bare post's hint** names a pair on the shelf whose forecast has its look, if there is one. Packets count, and a plant may pair with itself. It's a pair that shows the most of the look's traits, counting both parents. Its button sows that cross and cleans the brush, unless the tray is full.
-- **The filter** narrows the homegrown plants to those that show or hide every chosen trait, and says how many are left out. The packets always stay, and so does the plant whose pollen is on the brush. A reload or a new garden clears it.
+- **The filter** narrows the homegrown plants to those that show or hide every chosen trait, and says how many are left out. The packets always stay, and so does the plant whose pollen is on the brush. A reload or a new garden clears it, even one that another tab began.
+
+A card that has nothing proved says "hides ?". Forecasts make the cards taller, so the page scrolls to keep the flower that was pressed under the brush. A move in another tab closes a plant's page, as it cleans the brush.
 
 ## Limits
 
@@ -69,11 +72,20 @@ These hold in every garden, played or read from a save, whatever the luck of its
 - **When it finds that two whites share a break, or that they repaired each other, it's right.**
 - **Working it out always ends, and never panics.** That leaves out running out of memory or stack, and its one recursion goes six calls deep.
 
+**Traits, forecasts and hints,** though they too see only blooms
+
+- **A plant really has a copy of each trait that it's said to hide.**
+- **A forecast look really can bloom from those two plants:** some fall of the coins gives a seed with just that look. It may still miss a whole tray.
+- **A plant is said to hide just what its parents and its finished crosses prove,** each with the earliest cross that does, and whether a parent or a seedling showed it. A white shows no trait.
+- **A forecast has just the fence's looks that the rule above gives.**
+- **A hint finds a pair just when one on the shelf has that look in its forecast.** The pair is such a one, and no other shows more of the look's traits.
+- **The filter keeps just the plants that show or hide every chosen trait,** and the one whose pollen is on the brush.
+
 **The page**
 
 - **Starting over clears the garden only after a yes in a dialog.** Nothing else can save, but for five small functions in game.stet that sow, tend, tip out and keep. That those make only their own moves is tested.
 
-Otherwise the proofs stop at values. truth.stet is about `Notes(garden.records())`, which is what game.stet hands to the views. That it does so, and the words and drawings that the views make of it, are only tested. So are the notebook's two notes on switch genes.
+Otherwise the proofs stop at values. truth.stet is about `Notes(garden.records())`, and trait_truth.stet about the garden's `profiles.of_plants`, which are what game.stet hands to the views. That it does so, and the words and drawings that the views make of them, are only tested. That includes the family tree, a plant's list of crosses, which parent a page names, the gold marks, the count of plants left out, and the notebook's two notes on switch genes.
 
 ## What's checked as the page runs
 
@@ -84,14 +96,14 @@ A save is checked each time that it's read. It's set aside, with a notice, if it
 - Luck: Mendel's odds for every gene in every pot, that no two coins are tied, that every deal can come up, and that each pod and each new garden gets fresh luck.
 - That a packet is in just one group and keeps its letter, that the notebook asks nothing that it has been told, and that its questions sort a garden in twelve crosses at most.
 - That the notebook finds the clues that are there, and leaves an order open just until they settle it.
-- That nothing on the page tells the whites apart before the lamp.
+- That nothing on the page tells the whites apart before the lamp, and that making every white the same changes no hidden trait, forecast or hint.
 - That the game can be finished. A gardener who follows the hints fills the fence in forty shuffled gardens, and maps the whole chain in one.
 - All that the page draws and says, its handlers, sweeps and taps, saving, two tabs at once, and reading a save from the first release.
 
 ## The code
 
-- site/src/rules/ has the rules, with no vars or views. Start at genes.stet and petals.stet. garden.stet keeps the genes private, groups.stet and chain.stet are the notebook's reasoning, notes.stet joins them for the page, and truth.stet states that against the genes. The lemmas are in proofs/ there.
-- site/src/game.stet has the state, and site/src/views/ has the views, each with its styles and tests beside it.
+- site/src/rules/ has the rules, with no vars or views. Start at genes.stet and petals.stet. garden.stet keeps the genes private, groups.stet and chain.stet are the notebook's reasoning, notes.stet joins them for the page, and truth.stet states that against the genes. traits.stet, profiles.stet and forecast.stet say what a plant shows, hides and can give, and trait_truth.stet states those against the genes. The lemmas are in proofs/ there.
+- site/src/game.stet has the state, and site/src/views/ has the views, each with its styles and tests beside it. Taking pollen measures the page, which needs Chromium, so a test that isn't about layout says `with Layout = NoLayout {}`.
 - saved/ records the layout of a saved garden. A save holds each pod's coin tosses and works out its seeds again, so changing a packet's genes would spoil old saves. site/src/rules/old_save.json is one that has to go on being read.
 
-The page uses Stet's look, icons, dialog, toasts and data_table. It leaves out tabs, since both halves of the notebook should be seen to change after a cross, and tooltips, since a post's hint has a picture and has to open for a finger.
+The page uses Stet's look, icons, dialog, toasts, tooltips and data_table. A post's hint isn't a tooltip, since it has a picture and has to open for a finger. The page leaves out tabs, since both halves of the notebook should be seen to change after a cross; tree_view, which draws an outline to fold, where a family tree is a picture that branches upward; and combobox's MultiSelect, since the filter's six traits fit in sight and need no typing.
