@@ -13,15 +13,23 @@ It's a page of HTML and SVG, written in Stet. Stet's pages are experimental, and
 
 1. **Pollinate.** Press a flower to take its pollen, and then another, or the same one. Escape cleans the brush.
 2. **Tend.** Water the sixteen pots and then stake them: one at a time, with a sweep of the mouse, or all at once.
-3. **Compare and keep.** Press a bloom to see it beside its parents. A seedling that you keep can be crossed, and climbs the fence if its look is new. Any past tray can be brought back. A plant that you put away leaves its name on its pot, where a press fetches it again.
+3. **Compare and keep.** Press a bloom to see it beside its parents. Each pot has its Keep button as soon as it blooms. A seedling that you keep can be crossed, and climbs the fence if its look is new. Any past tray can be brought back. A plant that you put away leaves its name on its pot, where a press fetches it again.
 4. **Read the notebook.** It groups the plants that share a break, and puts the pigments in order. Sorting all six packets earns a moth lamp, which tells the whites apart.
 5. **Plan.** Each card lists what its plant hides, and with pollen on the brush, what that cross can give.
 
 The line under the fence says what to do next, and each post has a hint. The garden is saved in the browser, and a new one shuffles the breaks.
 
+## Keeping from a tray that's still growing
+
+- **A seedling that's kept early is a plant like any other,** with its name, card, page, family tree and vine, and what it hides from its parents. Pressing its cross on its page just goes to the bench, while that cross is growing.
+- **The rest waits for the last pot.** Only then does the cross join Past crosses and the notebook, count toward what its parents hide, and free the tray for the brush.
+- **Keeping early changes nothing in the end.** It leaves the same garden as finishing the tray first, and then keeping the same pots in the same order.
+- **A pot that hasn't bloomed can't be kept,** and gives away nothing about its flower.
+- **Tipping out a tray spares the plants that were kept from it,** even those that were put away. The cross still isn't recorded, and the next one takes its number, so they're said to be from "a tray that was tipped out". They keep their parents, and what they hide from them.
+
 ## What the notebook knows of each plant
 
-All of this comes from recorded blooms alone, so it's the same with the lamp on or off, and an old save gets it from its past crosses.
+All of this comes from recorded blooms and each plant's parents alone, so it's the same with the lamp on or off, and an old save gets it from its past crosses.
 
 - **Traits.** A plant *shows* the color of its tips, and its pattern. A crown shows both rim and star, and a white shows nothing. A plant *hides* pink, crimson, purple, rim or star when it doesn't show it, but a parent does, or a seedling in one of its finished crosses, kept or not. Nothing else counts, so it may carry more than its card lists.
 - **A plant's page** opens from the book on its card, and leaves the brush alone. It gives the earliest cross that proves each hidden trait, the crosses that the plant was a parent in, and its family tree back to its grandparents. Press a relative for its page, or a cross for its tray. A plant that was put away can be put back from there.
@@ -37,7 +45,8 @@ A card that has nothing proved says "hides ?". Forecasts make the cards taller, 
 
 ## Limits
 
-- **Tipping out doesn't ask.** One press drops the growing tray for good, even if a rare flower has bloomed in it.
+- **Tipping out doesn't ask.** One press drops the growing tray for good, even if a rare flower has bloomed in it and hasn't been kept.
+- **A forecast can hint at the colors' order** before the notebook has settled it, since "a later one" goes by the true chain.
 - **Only crosses between packets earn letters.** If Moon's white seedling makes purple with Shell, the notebook still asks about Moon and Shell, and its chain has purple but no white.
 - **The save is only as safe as the browser keeps it.** A browser that's killed can lose its last minute of play, and a save that's set aside is kept under "garden.unread", where the page can't fetch it.
 
