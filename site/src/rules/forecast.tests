@@ -1,4 +1,4 @@
-import ./garden { Garden, KeptPlant }
+import ./garden { Garden, KeptPlant, Origin }
 import ./helpers {
   aoi, family_garden, hana, lace, moon, named_in, played, profile_in, profiles_in, shell, sora, ume,
 }
@@ -68,7 +68,7 @@ test "a hint's pair is on the shelf and can give the look, and no such pair show
   set_time_limit(120s)
   var garden = played(u32(each(0..12)))
   for at, it in garden.kept_plants() {
-    if at % 4 == 0 { garden.set_on_shelf(it.seedling, false) }
+    if at % 4 == 0 { garden.set_on_shelf(it.origin.seedling, false) }
   }
 
   (records, everyone) = (garden.records(), profiles_in(garden))
@@ -113,7 +113,15 @@ test "making every white the same changes no hidden trait, forecast or hint" {
 
   by_daylight = profiles.of_plants(
     garden.packet_plants().map(seen_by_day),
-    garden.kept_plants().map(it => KeptPlant { ..it, plant: seen_by_day(it.plant) }),
+    garden.kept_plants().map(it => KeptPlant {
+      ..it,
+      plant: seen_by_day(it.plant),
+      origin: Origin {
+        ..it.origin,
+        mother: seen_by_day(it.origin.mother),
+        father: seen_by_day(it.origin.father),
+      },
+    }),
     day_records,
   )
   for first, a in everyone {

@@ -182,20 +182,32 @@ pub fn Garden.packet_plant(self, packet: Packet) -> Plant {
 
 pub fn Garden.packet_plants(self) -> List<Plant> { Packet.all.map(packet => @packet_plant(packet)) }
 
-pub data KeptPlant { plant: Plant, seedling: Seedling, is_on_shelf: Bool }
+// Where a kept plant came from. It names the parents, since its cross may have no record.
+pub data Origin { seedling: Seedling, mother: Plant, father: Plant }
+
+pub fn Origin.title(self) -> Text { plants.title(@mother, @father) }
+
+fn Garden.origin(self, seedling: Seedling) -> Origin {
+  require seedling.cross < @crosses.size
+
+  cross = @crosses[seedling.cross]
+  Origin { seedling, mother: @plant(cross.mother), father: @plant(cross.father) }
+}
+
+pub data KeptPlant { plant: Plant, origin: Origin, is_on_shelf: Bool }
 
 pub fn Garden.kept_plants(self) -> List<KeptPlant> {
   claim result.size == @kept.size
   claim every index, it in result {
     it.plant.id == :kept(index)
-      and it.seedling == @kept[index].seedling
+      and it.origin.seedling == @kept[index].seedling
       and it.is_on_shelf == @kept[index].is_on_shelf
       and @genome(it.plant.id).map(petals.bloom) == it.plant.bloom
   }
 
   List.filled_by(@kept.size, index => KeptPlant {
     plant: @plant(:kept(index)),
-    seedling: @kept[index].seedling,
+    origin: @origin(@kept[index].seedling),
     is_on_shelf: @kept[index].is_on_shelf,
   })
 }
@@ -260,12 +272,22 @@ pub spec fn Garden.has_records(self, records: [Record]) -> Bool {
 // A kept plant is the seed of its own cross's parents, and blooms as it did in its pot.
 pub proof fn kept_plants_are_their_seeds(garden: Garden) {
   claim every it in garden.kept_plants() {
-    (at, pot) = (it.seedling.cross, it.seedling.pot)
+    (at, pot) = (it.origin.seedling.cross, it.origin.seedling.pot)
     at < garden.crosses.size
       and garden.seed_in(garden.crosses[at], pot) is some(seed)
       and garden.genome(it.plant.id) == seed
+      and garden.is_true_origin(it.origin, seed)
       and it.plant.bloom == garden.records()[at].blooms[pot]
   }
+}
+
+// An origin shows the blooms of two plants that these genes came from.
+pub spec fn Garden.is_true_origin(self, origin: Origin, genome: Genome) -> Bool {
+  mother = @genome(origin.mother.id) else return false
+  father = @genome(origin.father.id) else return false
+  origin.mother.bloom == petals.bloom(mother)
+    and origin.father.bloom == petals.bloom(father)
+    and genome.is_child_of(mother, father)
 }
 
 pub spec fn Garden.seed_in(self, cross: Cross, pot: Pot) -> Genome? {

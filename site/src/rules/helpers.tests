@@ -34,7 +34,10 @@ pub fn raise(edit garden: Garden, mother: PlantId, father: PlantId, luck: Int = 
 pub fn keep(edit garden: Garden, pot: Int) -> PlantId {
   seedling = Seedling { cross: garden.crosses.size - 1, pot }
   garden.set_on_shelf(seedling, true)
-  :kept(garden.kept_plants().find_where(it => it.seedling == seedling) else panic("it wasn't kept"))
+  :kept(
+    garden.kept_plants().find_where(it => it.origin.seedling == seedling)
+      else panic("it wasn't kept")
+  )
 }
 
 pub fn keep_with(edit garden: Garden, bloom: Bloom) -> PlantId {

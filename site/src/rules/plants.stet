@@ -28,9 +28,9 @@ pub data Plant { id: PlantId, bloom: Bloom }
 // What is written down once all the seedlings of a cross have bloomed.
 pub data Record { mother: Plant, father: Plant, blooms: List<Bloom> }
 
-pub fn Record.title(self) -> Text { "{@mother.id.label()} × {@father.id.label()}" }
+pub fn title(mother: Plant, father: Plant) -> Text { "{mother.id.label()} × {father.id.label()}" }
+pub fn Record.title(self) -> Text { title(@mother, @father) }
 
-pub fn Record.parents(self) -> [Plant; 2] { [@mother, @father] }
 pub fn Record.has_parent(self, id: PlantId) -> Bool { @mother.id == id or @father.id == id }
 
 pub fn Record.is_cross_of(self, a: PlantId, b: PlantId) -> Bool {

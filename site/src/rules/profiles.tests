@@ -6,7 +6,11 @@ import ./helpers {
 import ./looks
 
 fn proofs_in(profile: Profile) -> List<Text> {
-  profile.hidden.map(it => "{it.kind.name}: {it.witness.name} in {it.cross + 1}")
+  own_cross = profile.origin?.seedling.cross
+  profile.hidden.map(it => match it.witness {
+    :parent => "{it.kind.name}: parent in {(own_cross else panic("a packet has no parents")) + 1}"
+    :seedling(cross) => "{it.kind.name}: seedling in {cross + 1}"
+  })
 }
 
 fn hidden_in(garden: Garden, id: PlantId) -> List<Text> { proofs_in(profile_in(garden, id)) }
@@ -54,7 +58,7 @@ test "a plant hides just what the names of its parents and seedlings add to its 
   records = garden.records()
   for it in profiles_in(garden) {
     var seen = Map<Text, Text>()
-    if it.seedling is some(seedling) {
+    if it.origin?.seedling is some(seedling) {
       record = records[seedling.cross]
       for word in named_in(record.mother.bloom) + named_in(record.father.bloom) {
         seen[word] = "{word}: parent in {seedling.cross + 1}"

@@ -67,7 +67,7 @@ test "the close-up names the pigment of each region" {
   // The breeder's last keep is a blue crown.
   var garden = known_garden()
   fill_the_fence(edit garden)
-  pot = garden.kept_plants().last()?.seedling.pot else panic("nothing was kept")
+  pot = garden.kept_plants().last()?.origin.seedling.pot else panic("nothing was kept")
   tab = open_garden(garden)
   tab.click("Pot {pot + 1}: Blue crown")
   expect tab.texts(css(".portrait"))[1]

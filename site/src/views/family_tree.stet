@@ -15,10 +15,10 @@ pub view FamilyTree(profile: Profile) {
 
 // A packet has none. `side` says whose they are, as in "mother's ".
 view Parents(of: Profile, side: Str, has_grandparents: Bool) {
-  record = game.records[(of.seedling else return).cross]
+  origin = of.origin else return
 
   <div class="couple">
-    for (role, id) in [("mother", record.mother.id), ("father", record.father.id)] key role {
+    for (role, id) in [("mother", origin.mother.id), ("father", origin.father.id)] key role {
       parent = game.profile_of(id) else continue
       <div class="branch">
         if has_grandparents {

@@ -28,10 +28,10 @@ pub view Hint(post: Post, on.close) {
       <Flower bloom={post.wants}/>
       <h2>{name}</h2>
       if post.climber is some(kept) {
-        cross = kept.seedling.cross
+        cross = kept.origin.seedling.cross
         <p>
           <b>
-            "{kept.plant.id.label()} climbs here, from cross {cross + 1}, {game.records[cross].title()}."
+            "{kept.plant.id.label()} climbs here, from cross {cross + 1}, {kept.origin.title()}."
           </b>
         </p>
       }

@@ -2,10 +2,11 @@
 import icons { Icon }
 import widgets/dialog
 import ../game
+import ../rules/garden { Origin }
 import ../rules/looks
 import ../rules/plants { PlantId }
-import ../rules/profiles { Hidden, Profile }
-import ../rules/traits
+import ../rules/profiles { Profile }
+import ../rules/traits { Trait }
 import ./cross_log { Blooms }
 import ./family_tree { FamilyTree }
 import ./flower { Flower }
@@ -20,7 +21,7 @@ pub view PlantPage() {
     <HiddenTraits profile={profile}/>
     <section>
       <h3>"Its family"</h3>
-      if profile.seedling is none {
+      if profile.origin is none {
         <p class="aside">"{name} came in a packet, so it has no ancestors here."</p>
       } else {
         <FamilyTree profile={profile}/>
@@ -39,10 +40,10 @@ view Heading(profile: Profile) {
       <h2>{plant.id.label()}</h2>
       <p class="look">{looks.label(plant.bloom, is_lamp_on: game.is_lamp_on)}</p>
       if plant.id is :packet(packet) { <p class="aside">"Its packet says, “{packet.note}”"</p> }
-      if profile.seedling is some(seedling) {
-        <p class="aside">"From pot {seedling.pot + 1} of " <CrossLink cross={seedling.cross}/></p>
+      if profile.origin is some(origin) {
+        <p class="aside">"From pot {origin.seedling.pot + 1} of " <OriginLink origin={origin}/></p>
         if not profile.is_on_shelf {
-          <button class="primary small" on.click={game.set_on_shelf(seedling, true)}>
+          <button class="primary small" on.click={game.set_on_shelf(origin.seedling, true)}>
             "Put back on the shelf"
           </button>
         }
@@ -67,7 +68,15 @@ view HiddenTraits(profile: Profile) {
           <li>
             <b><TraitTag kind={hidden.kind}/></b>
             " "
-            <span>"{how_known(hidden)}, in " <CrossLink cross={hidden.cross}/></span>
+            <span>
+              if hidden.witness is :seedling(cross) {
+                "showed in a seedling, in "
+                <CrossLink cross={cross} title={game.records[cross].title()}/>
+              } else if profile.origin is some(origin) {
+                "came from {parents_showing(hidden.kind, origin)}, in "
+                <OriginLink origin={origin}/>
+              }
+            </span>
           </li>
         }
       </ul>
@@ -76,12 +85,11 @@ view HiddenTraits(profile: Profile) {
   </section>
 }
 
-fn how_known(hidden: Hidden) -> Text {
-  if hidden.witness == :seedling { return "showed in a seedling" }
-  parents = game.records[hidden.cross].parents().filter(it => traits.shows(it.bloom, hidden.kind))
+fn parents_showing(kind: Trait, origin: Origin) -> Text {
+  parents = [origin.mother, origin.father].filter(it => traits.shows(it.bloom, kind))
   match parents {
-    [a, b] if a.id != b.id => "came from its parents {a.id.label()} and {b.id.label()}"
-    else => "came from its parent {parents[0].id.label()}"
+    [a, b] if a.id != b.id => "its parents {a.id.label()} and {b.id.label()}"
+    else => "its parent {parents[0].id.label()}"
   }
 }
 
@@ -92,7 +100,9 @@ view OwnCrosses(id: PlantId) {
       <ul class="bare own-crosses">
         for cross, record in game.records key cross {
           if record.has_parent(id) {
-            <li><CrossLink cross={cross} word="Cross"/><Blooms cross={cross}/></li>
+            <li>
+              <CrossLink cross={cross} title={record.title()} word="Cross"/><Blooms cross={cross}/>
+            </li>
           }
         }
       </ul>
@@ -102,8 +112,10 @@ view OwnCrosses(id: PlantId) {
   </section>
 }
 
-view CrossLink(cross: Size, word: Str = "cross") {
-  <button class="link" on.click={game.revisit(cross)}>
-    "{word} {cross + 1}, {game.records[cross].title()}"
-  </button>
+view OriginLink(origin: Origin) {
+  <CrossLink cross={origin.seedling.cross} title={origin.title()}/>
+}
+
+view CrossLink(cross: Size, title: Str, word: Str = "cross") {
+  <button class="link" on.click={game.revisit(cross)}>"{word} {cross + 1}, {title}"</button>
 }

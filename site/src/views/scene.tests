@@ -33,15 +33,15 @@ test "the festival waits for the very last post" with test_tabs {
   kept = full.kept_plants()
   for at, cross in full.crosses {
     raise(edit garden, cross.mother, cross.father, luck: at)
-    for it in kept[..kept.size - 1].filter(it => it.seedling.cross == at) {
-      garden.set_on_shelf(it.seedling, true)
+    for it in kept[..kept.size - 1].filter(it => it.origin.seedling.cross == at) {
+      garden.set_on_shelf(it.origin.seedling, true)
     }
   }
 
   tab = open_garden(garden)
   expect tab.texts(css(".score")) == ["13 of 14 on the festival fence"]
   expect not tab.is_visible(css(".festival"))
-  tab.click("Keep pot {kept[kept.size - 1].seedling.pot + 1}")
+  tab.click("Keep pot {kept[kept.size - 1].origin.seedling.pot + 1}")
   expect tab.is_visible(css(".festival"))
 }
 

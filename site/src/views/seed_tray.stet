@@ -82,7 +82,7 @@ fn chore_of_sweep(growth: Growth, press: PointerEvent) -> Chore? {
 
 // A plant's name stays on its pot when it's put away, so that it can be told from its look-alikes.
 view KeepButton(seedling: Seedling, bloom: Bloom) {
-  kept = game.kept.first_where(it => it.seedling == seedling)
+  kept = game.kept.first_where(it => it.origin.seedling == seedling)
   name = kept.map(it => it.plant.id.label())
   is_on_shelf = kept?.is_on_shelf else false
 

@@ -63,19 +63,19 @@ view HomegrownPlants() {
 }
 
 view Homegrown(profile: Profile) {
-  seedling = profile.seedling else return
+  origin = profile.origin else return
 
   <li>
     <PlantButton profile={profile}>
       " "
       <small>{looks.label(profile.plant.bloom, is_lamp_on: game.is_lamp_on)}</small>
-      <small class="parents">{game.records[seedling.cross].title()}</small>
+      <small class="parents">{origin.title()}</small>
     </PlantButton>
     <PageButton id={profile.plant.id}/>
     <button
       class="plain corner put-away"
       aria-label="Put away {profile.plant.id.label()}"
-      on.click={game.set_on_shelf(seedling, false)}
+      on.click={game.set_on_shelf(origin.seedling, false)}
     >
       <Icon name={icons.x}/>
     </button>

@@ -32,18 +32,22 @@ proof fn proof_is_true(
 ) {
   require garden.has_records(records) and garden.genome(it.plant.id) == genome
   require it.agrees_with(records) and it.hidden.has(hidden)
-  require if it.seedling is some(own) {
-    own.cross < garden.crosses.size and garden.seed_in(garden.crosses[own.cross], own.pot) == genome
-  }
+  require if it.origin is some(origin) { garden.is_true_origin(origin, genome) }
 
   claim has_copy_of(genome, hidden.kind)
 
-  (kind, cross) = (hidden.kind, garden.crosses[hidden.cross])
-  if (garden.genome(cross.mother), garden.genome(cross.father)) is (some(mother), some(father)) {
-    if hidden.witness == :parent {
+  kind = hidden.kind
+  if hidden.witness is :seedling(at) {
+    cross = garden.crosses[at]
+    if (garden.genome(cross.mother), garden.genome(cross.father)) is (some(mother), some(father)) {
+      if records[at].blooms.find_where(bloom => shows(bloom, kind)) is some(pot) {
+        one_who_shows_it_has_two_copies(mother, father, cross.pod.seed(mother, father, pot), kind)
+      }
+    }
+  } else if it.origin is some(own) {
+    if (garden.genome(own.mother.id), garden.genome(own.father.id))
+        is (some(mother), some(father)) {
       one_who_shows_it_has_two_copies(mother, father, genome, kind)
-    } else if records[hidden.cross].blooms.find_where(bloom => shows(bloom, kind)) is some(pot) {
-      one_who_shows_it_has_two_copies(mother, father, cross.pod.seed(mother, father, pot), kind)
     }
   }
 }
