@@ -12,8 +12,10 @@ import ./tray { Chore, Growth, Tray }
 pub data Cross { mother: PlantId, father: PlantId, pod: Pod }
 pub data Sowing { cross: Cross, tray: Tray }
 
-// A seedling is known by its cross's place among the finished ones, and by its pot.
-pub data Seedling { cross: Size, pot: Pot }
+// A seedling is known by its pot, and by how many crosses had finished when it was sown. A cross
+// that's tipped out leaves that number to the next, so its seedlings also have its place in the
+// garden's `tipped_out`.
+pub data Seedling { cross: Size, pot: Pot, tipped_out: Size? = none }
 
 // A plant that is taken off the shelf stays in the garden, since crosses still name it.
 type Kept { seedling: Seedling, genome: Genome, is_on_shelf: Bool }
@@ -23,31 +25,41 @@ pub type Garden {
   kept: List<Kept> = [],
   pub readonly crosses: List<Cross> = [],
   pub readonly sowing: Sowing? = none,
+  // The crosses that were tipped out after a plant was kept from them.
+  tipped_out: List<Cross> = [],
 }
   claim packets.is_fair_deal(@breaks)
   claim every cross in @crosses { has_parents(@kept, cross) }
   claim if @sowing is some(sowing) { has_parents(@kept, sowing.cross) }
-  // Every kept plant is the very seed that its cross put in its pot.
+  // Every kept plant is the very seed that its cross put in its pot. If that's still in the tray,
+  // it has bloomed.
   claim every plant in @kept {
-    plant.seedling.cross < @crosses.size
-      and has_parents(@kept, @crosses[plant.seedling.cross])
-      and plant.genome
-        == seed_of(@breaks, @kept, @crosses[plant.seedling.cross], plant.seedling.pot)
+    cross_of(@crosses, @sowing, @tipped_out, plant.seedling) is some(cross)
+      and has_parents(@kept, cross)
+      and plant.genome == seed_of(@breaks, @kept, cross, plant.seedling.pot)
   }
   // A cross's parents came from earlier crosses, so every line of descent goes back to the packets.
-  claim every at, cross in @crosses {
-    is_older(@kept, cross.mother, at) and is_older(@kept, cross.father, at)
+  claim every at, cross in @crosses { has_older_parents(@kept, cross, at, none) }
+  claim if @sowing is some(sowing) { has_older_parents(@kept, sowing.cross, @crosses.size, none) }
+  claim every plant in @kept {
+    if plant.seedling.tipped_out is some(place) {
+      plant.seedling.cross <= @crosses.size
+        and place < @tipped_out.size
+        and has_older_parents(@kept, @tipped_out[place], plant.seedling.cross, place)
+    }
   }
   // One seedling is never two plants.
   // allow(slow-guard): Each plant is kept by hand, so there are a few hundred at most.
   claim every later in 0..@kept.size {
     every earlier in 0..later { @kept[earlier].seedling != @kept[later].seedling }
   }
-  // Nothing that a gardener does rewrites a finished cross, or changes a plant's genes.
+  // Nothing that a gardener does rewrites a finished cross, or changes a plant's genes or
+  // the cross that it came from.
   claim every method { keeps_the_past(old self, self) }
   // Only tending records a cross, and only keeping changes the plants or the shelf.
   claim every method except [tend] { @crosses == old @crosses }
-  claim every method except [set_on_shelf] { @kept == old @kept }
+  claim every method except [set_on_shelf, tip_out] { @kept == old @kept }
+  claim every method except [set_on_shelf] { has_same_shelf(old self, self) }
 
 spec fn keeps_the_past(was: Garden, now: Garden) -> Bool {
   now.breaks == was.breaks
@@ -55,8 +67,16 @@ spec fn keeps_the_past(was: Garden, now: Garden) -> Bool {
     and now.kept.size >= was.kept.size
     and (every at, cross in was.crosses { now.crosses[at] == cross })
     and every at, plant in was.kept {
-      now.kept[at].seedling == plant.seedling and now.kept[at].genome == plant.genome
+      seedling = now.kept[at].seedling
+      now.kept[at].genome == plant.genome
+        and (seedling.cross, seedling.pot) == (plant.seedling.cross, plant.seedling.pot)
+        and now.cross_of(seedling) == was.cross_of(plant.seedling)
     }
+}
+
+spec fn has_same_shelf(was: Garden, now: Garden) -> Bool {
+  now.kept.size == was.kept.size
+    and every at, plant in was.kept { now.kept[at].is_on_shelf == plant.is_on_shelf }
 }
 
 // A saved garden that breaks those claims isn't read.
@@ -71,8 +91,30 @@ fn has_parents(kept: [Kept], cross: Cross) -> Bool {
   has_plant(kept, cross.mother) and has_plant(kept, cross.father)
 }
 
-fn is_older(kept: [Kept], id: PlantId, cross: Size) -> Bool {
-  if id is :kept(index) { index < kept.size and kept[index].seedling.cross < cross } else { true }
+fn has_older_parents(kept: [Kept], cross: Cross, number: Size, tipped_out: Size?) -> Bool {
+  is_older(kept, cross.mother, number, tipped_out)
+    and is_older(kept, cross.father, number, tipped_out)
+}
+
+// Of the crosses that had one number, those that were tipped out came first, in their order.
+fn is_older(kept: [Kept], id: PlantId, number: Size, tipped_out: Size?) -> Bool {
+  :kept(index) = id else return true
+  seedling = kept.get(index)?.seedling else return false
+  if seedling.cross != number { return seedling.cross < number }
+  own_place = seedling.tipped_out else return false
+  if tipped_out is some(place) { own_place < place } else { true }
+}
+
+// A pot in the tray has no seedling to speak of until it blooms.
+fn cross_of(crosses: [Cross], sowing: Sowing?, tipped_out: [Cross], seedling: Seedling) -> Cross? {
+  if seedling.tipped_out is some(place) { return tipped_out.get(place) }
+  if seedling.cross != crosses.size { return crosses.get(seedling.cross) }
+  growing = try sowing
+  if growing.tray.pots[seedling.pot] == :blooming { growing.cross } else { none }
+}
+
+pub fn Garden.cross_of(self, seedling: Seedling) -> Cross? {
+  cross_of(@crosses, @sowing, @tipped_out, seedling)
 }
 
 fn genome_of(breaks: Breaks, kept: [Kept], id: PlantId) -> Genome {
@@ -140,27 +182,56 @@ pub fn Garden.tend(edit self, pot: Pot, chore: Chore) {
   }
 }
 
+// The plants that were kept from the tray stay, and its cross is put by for their sake.
 pub fn Garden.tip_out(edit self) {
   claim @sowing is none
+
+  sowing = @sowing else return
+  (number, place) = (@crosses.size, @tipped_out.size)
+  if @kept.any(plant => plant.is_from(number)) {
+    @kept = @kept.map(plant => if plant.is_from(number) {
+      Kept { ..plant, seedling: Seedling { ..plant.seedling, tipped_out: place } }
+    } else {
+      plant
+    })
+
+    @tipped_out.push(sowing.cross)
+  }
 
   @sowing = none
 }
 
+fn Kept.is_from(self, cross: Size) -> Bool {
+  @seedling.cross == cross and @seedling.tipped_out is none
+}
+
 // Puts a seedling on the shelf, or takes it off. One that comes back is the same plant as before.
 pub fn Garden.set_on_shelf(edit self, seedling: Seedling, is_on_shelf: Bool) {
-  claim @is_shelved(seedling) == (is_on_shelf and seedling.cross < @crosses.size)
+  claim @is_shelved(seedling) == (is_on_shelf and (old self).can_be_kept(seedling))
+  claim if not (old self).can_be_kept(seedling) { identical(self, old self) }
   claim every other: Seedling {
     other == seedling or @is_shelved(other) == (old self).is_shelved(other)
   }
 
   claim @sowing == old @sowing
 
-  cross = @crosses.get(seedling.cross) else return
+  cross = @cross_of(seedling) else return
   if @kept.find_where(plant => plant.seedling == seedling) is some(index) {
     @kept[index].is_on_shelf = is_on_shelf
-  } else if is_on_shelf {
+  } else if is_on_shelf and seedling.tipped_out is none {
     @kept.push(Kept { seedling, genome: seed_of(@breaks, @kept, cross, seedling.pot), is_on_shelf })
   }
+}
+
+// Any pot of a finished cross can be kept, and any that has bloomed in the tray. All that's left of
+// a tray that was tipped out is the plants that had been kept.
+spec fn Garden.can_be_kept(self, seedling: Seedling) -> Bool {
+  if seedling.tipped_out is not none {
+    return any plant in @kept { plant.seedling == seedling }
+  }
+
+  seedling.cross < @crosses.size
+    or (seedling.cross == @crosses.size and @sowing?.tray.pots[seedling.pot] == :blooming)
 }
 
 spec fn Garden.is_shelved(self, seedling: Seedling) -> Bool {
@@ -188,9 +259,9 @@ pub data Origin { seedling: Seedling, mother: Plant, father: Plant }
 pub fn Origin.title(self) -> Text { plants.title(@mother, @father) }
 
 fn Garden.origin(self, seedling: Seedling) -> Origin {
-  require seedling.cross < @crosses.size
+  require @cross_of(seedling) is some(cross) and has_parents(@kept, cross)
 
-  cross = @crosses[seedling.cross]
+  cross = @cross_of(seedling) else panic("every kept plant has a cross")
   Origin { seedling, mother: @plant(cross.mother), father: @plant(cross.father) }
 }
 
@@ -273,11 +344,21 @@ pub spec fn Garden.has_records(self, records: [Record]) -> Bool {
 pub proof fn kept_plants_are_their_seeds(garden: Garden) {
   claim every it in garden.kept_plants() {
     (at, pot) = (it.origin.seedling.cross, it.origin.seedling.pot)
-    at < garden.crosses.size
-      and garden.seed_in(garden.crosses[at], pot) is some(seed)
+    garden.cross_of(it.origin.seedling) is some(cross)
+      and (it.origin.mother.id, it.origin.father.id) == (cross.mother, cross.father)
+      and garden.seed_in(cross, pot) is some(seed)
       and garden.genome(it.plant.id) == seed
       and garden.is_true_origin(it.origin, seed)
-      and it.plant.bloom == garden.records()[at].blooms[pot]
+      and it.plant.bloom == petals.bloom(seed)
+      and if it.origin.seedling.tipped_out is none {
+        record = if at < garden.crosses.size {
+          garden.records().get(at)
+        } else {
+          garden.coming_record()
+        }
+
+        record is some(shown) and it.plant.bloom == shown.blooms[pot]
+      }
   }
 }
 

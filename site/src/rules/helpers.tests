@@ -22,12 +22,26 @@ pub fn pod(luck: Int) -> Pod {
   Pod.random(edit rng)
 }
 
-pub fn raise(edit garden: Garden, mother: PlantId, father: PlantId, luck: Int = 1) {
+// Sows a cross and waters it.
+pub fn sprout(edit garden: Garden, mother: PlantId, father: PlantId, luck: Int = 1) {
   if not garden.sow(Cross { mother, father, pod: pod(luck) }) { panic("the cross was refused") }
-  for pot in 0..16 {
-    garden.tend(pot, :water)
-    garden.tend(pot, :stake)
-  }
+  for pot in 0..16 { garden.tend(pot, :water) }
+}
+
+pub fn stake_all(edit garden: Garden) {
+  for pot in 0..16 { garden.tend(pot, :stake) }
+}
+
+pub fn raise(edit garden: Garden, mother: PlantId, father: PlantId, luck: Int = 1) {
+  sprout(edit garden, mother, father, luck: luck)
+  stake_all(edit garden)
+}
+
+// Stakes one pot of the tray, and keeps its seedling.
+pub fn keep_early(edit garden: Garden, pot: Int) {
+  seedling = Seedling { cross: garden.crosses.size, pot }
+  garden.tend(pot, :stake)
+  garden.set_on_shelf(seedling, true)
 }
 
 // Keeps a seedling of the latest cross.

@@ -1,17 +1,20 @@
 // Which saved gardens are read, and which are set aside.
 import json { Json }
-import ./garden { Cross, Garden, Seedling }
+import ./garden { Cross, Garden, Seedling, Sowing }
 import ./genes { Genome }
 import ./helpers { moon, pod, shell }
 import ./looks
 import ./packets { Break }
 import ./plants { PlantId }
+import ./tray { Growth, Tray }
 
 // A save with none of a garden's rules, as someone might write one by hand.
 data Save {
   breaks: List<Break> = [:third, :first, :third, :second, :first, :third],
   kept: List<SavedPlant> = [],
   crosses: List<Cross> = [],
+  sowing: Sowing? = none,
+  tipped_out: List<Cross> = [],
 }
 
 data SavedPlant { seedling: Seedling, genome: Genome, is_on_shelf: Bool = true }
@@ -21,8 +24,14 @@ fn Save.is_read(self) -> Bool { json.try_decode<Garden>(json.encode(self)) is no
 
 fn cross(mother: PlantId, father: PlantId) -> Cross { Cross { mother, father, pod: pod(1) } }
 
-fn first_pot_of(cross: Size, genome: Genome) -> SavedPlant {
-  SavedPlant { seedling: Seedling { cross, pot: 0 }, genome }
+fn first_pot_of(cross: Size, genome: Genome, tipped_out: Size? = none) -> SavedPlant {
+  SavedPlant { seedling: Seedling { cross, pot: 0, tipped_out }, genome }
+}
+
+fn with_first_pot(growth: Growth, cross: Cross) -> Sowing {
+  var tray = Tray {}
+  tray.pots[0] = growth
+  Sowing { cross, tray }
 }
 
 // This breeds true, so it's the seed of any cross between two plants that have it.
@@ -45,6 +54,28 @@ test "a plant can't be crossed before it was sown" {
   crosses = [cross(moon, shell), cross(mother, father)]
   expect Save { crosses, kept: [first_pot_of(0, hybrid)] }.is_read()
   expect not Save { crosses: crosses.reversed(), kept: [first_pot_of(1, hybrid)] }.is_read()
+}
+
+test "nor can one that was kept early, whether its tray is growing or was tipped out" {
+  (aoi, hana) = (PlantId.kept(0), PlantId.kept(1))
+  sowing = with_first_pot(:blooming, cross(aoi, aoi))
+  expect not Save { sowing, kept: [first_pot_of(0, flawless)] }.is_read()
+
+  kept = [0, 1].map(place => first_pot_of(0, flawless, tipped_out: place))
+  expect not Save { tipped_out: [cross(aoi, aoi)], kept: [kept[0]] }.is_read()
+  expect not Save { tipped_out: [cross(hana, hana), cross(aoi, aoi)], kept }.is_read()
+}
+
+test "a plant from the tray must have bloomed, and one from a tipped tray must have its cross" {
+  (own, aoi) = (cross(moon, shell), first_pot_of(0, hybrid))
+  growth = each(Growth.sown, :sprouted, :blooming)
+  expect Save { sowing: with_first_pot(growth, own), kept: [aoi] }.is_read()
+    == (growth == :blooming)
+  expect not Save { kept: [aoi] }.is_read()
+
+  spared = first_pot_of(0, hybrid, tipped_out: 0)
+  expect Save { tipped_out: [own], kept: [spared] }.is_read()
+  expect not Save { crosses: [own], kept: [spared] }.is_read()
 }
 
 test "one seedling can't be two plants" {
