@@ -140,9 +140,13 @@ fn say_tray_is_full() {
   toasts.show("The tray is full. Raise these seedlings first, or tip them out.")
 }
 
+// The cross that's still growing is on the bench already.
 pub fn revisit(cross: Size) {
-  if @current.sowing is not none { return say_tray_is_full() }
-  @revisited = cross
+  if cross < @records.size {
+    if @current.sowing is not none { return say_tray_is_full() }
+    @revisited = cross
+  }
+
   close_page()
   Window.focus("bench")
 }

@@ -106,6 +106,8 @@ view OwnCrosses(id: PlantId) {
           }
         }
       </ul>
+    } else if game.kept.any(it => it.origin.mother.id == id or it.origin.father.id == id) {
+      <p class="aside">"{id.label()} hasn't been a parent in a finished cross yet."</p>
     } else {
       <p class="aside">"{id.label()} hasn't been a parent yet."</p>
     }

@@ -12,7 +12,7 @@
 .tray.night { border-color: #4a3a35; background: var(--night); --leaf: #2c5550; }
 .tray li { margin: 0; }
 
-/* Room is left for the labels, so that nothing jumps under the pointer when the tray blooms. */
+/* Room is left for the labels, so that nothing jumps under the pointer when a pot blooms. */
 .tray li:not(:has(.keep)) { padding-bottom: 1.75rem; }
 
 .pot { display: block; width: 100%; height: auto; padding: 0; border-radius: 8px; cursor: pointer; }

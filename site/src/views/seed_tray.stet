@@ -61,7 +61,7 @@ pub view SeedTray(showing: Showing) {
         >
           <PottedPlant growth={growth} bloom={showing.record.blooms[pot]}/>
         </button>
-        if showing.tray is none {
+        if growth == :blooming {
           <KeepButton
             seedling={Seedling { cross: showing.cross, pot }}
             bloom={showing.record.blooms[pot]}
