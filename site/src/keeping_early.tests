@@ -1,7 +1,7 @@
 // Keeping a seedling while the rest of its tray is still growing.
 import test_tabs { BrowserTab, css, open_tab }
 import ./playing {
-  NoLayout, description, open_garden, open_known_garden, pollinate, saved_garden, tally,
+  NoLayout, description, grow, open_garden, open_known_garden, pollinate, saved_garden, tally,
 }
 import ./rules/garden { Garden }
 import ./rules/helpers {
@@ -197,4 +197,42 @@ test "two tabs keep from one growing tray, and each pot is one plant" {
   for it in [tab, other] {
     expect shelf(it) == ["Kiku", "Aoi"] and labels(it)[4] == "5 Hana"
   }
+}
+
+test "tipping out spares a kept plant, and the next cross takes the number but not the plant" {
+  tab = open_garden(garden_with_aoi())
+  tab.click("Tip out the tray")
+  tab.reload()
+  expect shelf(tab) == ["Aoi"] and score(tab) == ["1 of 14"]
+  expect not tab.is_visible(css(".tray, .log, .alert")) and tab.is_visible("New garden")
+  expect tab.is_visible("The festival is coming, and every packet you own is white.")
+
+  grow(tab, "Aoi", "Frost")
+  expect tab.is_visible("Cross 1: Aoi × Frost") and labels(tab)[2] == "3 Keep"
+  tab.click("Keep pot 3")
+  expect tab.texts(css(".homegrown .parents")) == ["Aoi × Frost", "Moon × Lace"]
+  expect description(tab, "Moon") == "White. Not known to hide anything."
+  tab.click("Purple: on the fence")
+  expect tab.is_visible("Aoi climbs here, from a tray that was tipped out, Moon × Lace.")
+}
+
+test "a plant from a tipped tray keeps its family and what it hides, and can be put back" {
+  tab = open_garden(with_aoi_selfed(family_garden(1), ["White"]))
+  stake_and_keep(tab, 1)
+  tab.click("Tip out the tray")
+  grow(tab, "Hana", "Moon")
+  tab.click("Keep pot 1")
+  tab.click("Put away Hana")
+  expect shelf(tab) == ["Kiku", "Aoi"]
+
+  tab.click("Open Kiku's page")
+  tab.click("Hana, its mother")
+  source = "a tray that was tipped out, Aoi × Aoi"
+  expect tab.texts(css(".titles .aside")) == ["From pot 1 of {source}"]
+  expect tab.texts(css(".proofs li")) == ["purple came from its parent Aoi, in {source}"]
+  expect tab.texts(css(".plant-page .link")) == ["Cross 2, Hana × Moon"]
+  expect tab.texts(css(".tree button b")) == ["Moon", "Lace", "Aoi", "Moon", "Lace", "Aoi"]
+  tab.click("Put back on the shelf")
+  tab.click("Close")
+  expect shelf(tab) == ["Kiku", "Hana", "Aoi"]
 }

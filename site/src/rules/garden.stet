@@ -258,6 +258,11 @@ pub data Origin { seedling: Seedling, mother: Plant, father: Plant }
 
 pub fn Origin.title(self) -> Text { plants.title(@mother, @father) }
 
+pub fn Origin.in_words(self) -> Text {
+  if @seedling.tipped_out is not none { return "a tray that was tipped out, {@title()}" }
+  "cross {@seedling.cross + 1}, {@title()}"
+}
+
 fn Garden.origin(self, seedling: Seedling) -> Origin {
   require @cross_of(seedling) is some(cross) and has_parents(@kept, cross)
 

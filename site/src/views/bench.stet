@@ -44,7 +44,9 @@ view Welcome() {
       <span class="sign">"="</span>
       <span class="mystery">"?"</span>
     </div>
-    <h2>"The festival is coming, and every flower you own is white."</h2>
+    // A colored plant can outlast a first tray that was tipped out.
+    owned = if game.posts_grown == 0 { "flower" } else { "packet" }
+    <h2>"The festival is coming, and every {owned} you own is white."</h2>
     <p>
       "A morning glory builds its color in a chain of steps, with a gene for each. "
       "In each of your packets one early step is broken, so the chain stops before any color appears."

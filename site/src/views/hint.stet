@@ -28,12 +28,7 @@ pub view Hint(post: Post, on.close) {
       <Flower bloom={post.wants}/>
       <h2>{name}</h2>
       if post.climber is some(kept) {
-        cross = kept.origin.seedling.cross
-        <p>
-          <b>
-            "{kept.plant.id.label()} climbs here, from cross {cross + 1}, {kept.origin.title()}."
-          </b>
-        </p>
+        <p><b>"{kept.plant.id.label()} climbs here, from {kept.origin.in_words()}."</b></p>
       }
       <p>{color_hint(post.wants.tip)}</p>
       if pattern_hint(looks.pattern(post.wants)) is some(words) { <p>{words}</p> }

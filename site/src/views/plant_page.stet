@@ -114,8 +114,13 @@ view OwnCrosses(id: PlantId) {
   </section>
 }
 
+// A tray that was tipped out can't be brought back.
 view OriginLink(origin: Origin) {
-  <CrossLink cross={origin.seedling.cross} title={origin.title()}/>
+  if origin.seedling.tipped_out is none {
+    <CrossLink cross={origin.seedling.cross} title={origin.title()}/>
+  } else {
+    {origin.in_words()}
+  }
 }
 
 view CrossLink(cross: Size, title: Str, word: Str = "cross") {

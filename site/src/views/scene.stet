@@ -11,7 +11,7 @@ pub view Scene() {
     <div class="masthead">
       <h1>"Two Whites Make " <em>"Purple"</em></h1>
       <p class="score"><b>"{game.posts_grown} of {game.fence.size}"</b>" on the festival fence"</p>
-      if game.showing is not none {
+      if game.showing is not none or not game.kept.is_empty() {
         <button class="small" on.click={game.start_over()}>"New garden"</button>
       }
     </div>
