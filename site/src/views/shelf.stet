@@ -39,8 +39,9 @@ pub view Shelf() {
       }
     </ul>
     <h3>"Homegrown"</h3>
-    // A garden is known by its first cross, so a new one clears the filter, whichever tab began it.
-    <HomegrownPlants key={game.current.crosses.first()}/>
+    // A garden is known by the cross of its first plant, so a new one clears the filter, whichever
+    // tab began it.
+    <HomegrownPlants key={game.kept.first().map(it => game.current.cross_of(it.origin.seedling))}/>
   </section>
 }
 

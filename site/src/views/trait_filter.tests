@@ -1,7 +1,10 @@
 import json
 import test_tabs { BrowserTab, css, open_tab }
-import ../playing { NoLayout, grow, open_garden }
-import ../rules/helpers { family_garden, keep, known_garden, raise, shell, vega }
+import ../playing { NoLayout, grow, open_garden, pollinate }
+import ../rules/garden { Garden }
+import ../rules/helpers {
+  family_garden, keep, keep_early, known_garden, raise, shell, sprout, vega,
+}
 import ./steady { Layout }
 
 with test_tabs, Layout = NoLayout {}
@@ -75,5 +78,32 @@ test "a tab that wakes to a new garden, which has plants already, has no filter"
   tab = open_garden(family_garden(5))
   toggle(tab, "blue")
   tab.store(:local, "garden", json.encode(garden))
+  expect listed(tab) == ["Aoi"] and chosen(tab).is_empty()
+}
+
+fn first_tray_with_a_plant() -> Garden {
+  var garden = known_garden()
+  sprout(edit garden, vega, shell)
+  keep_early(edit garden, 0)
+  garden
+}
+
+test "a filter that's set during the first cross outlasts its tray" {
+  tab = open_garden(first_tray_with_a_plant())
+  toggle(tab, "blue")
+  tab.click(each("Stake them all", "Tip out the tray"))
+  expect chosen(tab) == ["blue"]
+  grow(tab, "Moon", "Lace")
+  expect chosen(tab) == ["blue"]
+}
+
+test "a new garden clears the filter, though neither garden has finished a cross" {
+  tab = open_garden(first_tray_with_a_plant())
+  toggle(tab, "blue")
+  tab.click("New garden")
+  tab.click("Start over")
+  pollinate(tab, "Moon", "Moon")
+  for step in ["Water pot 1", "Stake pot 1", "Keep pot 1"] { tab.click(step) }
+
   expect listed(tab) == ["Aoi"] and chosen(tab).is_empty()
 }
