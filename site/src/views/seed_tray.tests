@@ -1,6 +1,8 @@
+import json
 import random
-import test_tabs { BrowserTab, css }
+import test_tabs { BoundingBox, BrowserTab, css, open_blank_tab }
 import ../playing { NoLayout, open_known_garden, pollinate, saved_garden }
+import ../rules/helpers { known_garden, lace, moon, sprout }
 import ./steady { Layout }
 
 with test_tabs, Layout = NoLayout {}
@@ -91,4 +93,40 @@ test "whatever came before, a gesture does just the chore that its first pot nee
     expect tab.is_visible(css(".close-up")) == is_close_up_wanted
     if is_close_up_wanted { tab.click("Close") }
   }
+}
+
+fn pot_places(tab: BrowserTab) -> List<BoundingBox> { tab.bounding_boxes(css(".pot")) }
+
+test "a sweep along a row stakes each pot and keeps none, and no pot moves as the buttons appear" {
+  set_time_limit(120s)
+  tab = open_sown_tray()
+  tab.click("Water them all")
+  tab.hover(pot_at(0))
+  places = pot_places(tab)
+  drag_over(tab, List.filled_by(8, pot => pot_at(pot)))
+  expect tab.count(css(".keep")) == 8 and pot_places(tab) == places
+
+  // This one strays over the buttons, and is let go on one.
+  drag_over(tab, [pot_at(8), "Keep pot 2", pot_at(9), pot_at(10), "Keep pot 9"])
+  expect tab.count(css(".keep")) == 11 and pot_places(tab) == places
+  expect saved_garden(tab).kept_plants().is_empty()
+}
+
+test "no pot moves as they're staked by finger on a phone" {
+  set_time_limit(120s)
+  var garden = known_garden()
+  sprout(edit garden, moon, lace)
+  tab = open_blank_tab()
+  tab.add_touch_screen()
+  tab.resize(each(340, 390), 800)
+  tab.store(:local, "garden", json.encode(garden))
+  tab.visit("/")
+  tab.focus(pot_at(7))
+  places = pot_places(tab)
+  for pot in 0..16 {
+    tab.tap(pot_at(pot))
+    expect tab.count(css(".keep")) == pot + 1 and pot_places(tab) == places
+  }
+
+  expect saved_garden(tab).kept_plants().is_empty()
 }
