@@ -32,4 +32,4 @@
 b { font: 700 0.92rem/1.3 var(--font-heading); }
 button.relative { cursor: pointer; }
 button.relative:hover { background: var(--moss); }
-.itself { background: none; box-shadow: inset 0 0 0 2px #8fae7c; }
+.itself { width: 9rem; padding-inline: 0.6rem; background: none; box-shadow: inset 0 0 0 2px #8fae7c; }

@@ -1,6 +1,10 @@
 import test_tabs { BrowserTab, css }
 import ../playing { open_garden }
-import ../rules/helpers { family_garden }
+import ../rules/helpers {
+  aoi, family_garden, frost, hana, keep_with, known_garden, moon, raise, vega,
+}
+import ../rules/looks
+import ../rules/petals { Bloom }
 
 with test_tabs
 
@@ -43,4 +47,25 @@ test "a relative that was put away has a page, which puts it back on the shelf" 
   tab.press("escape")
   expect tab.texts(css(".homegrown b")) == ["Sora", "Momo", "Kiku", "Hana", "Aoi"]
   expect tab.is_focused("Open Sora's page")
+}
+
+test "what a plant hides stays clear of the sides of its own box" {
+  set_time_limit(120s)
+  var garden = known_garden()
+  raise(edit garden, vega, frost)
+  _ = keep_with(edit garden, Bloom.plain(:purple))
+  raise(edit garden, aoi, aoi)
+  _ = keep_with(edit garden, looks.star(:purple))
+  raise(edit garden, hana, moon)
+  _ = keep_with(edit garden, Bloom.plain(:amber))
+  tab = open_garden(garden)
+  tab.click("Open Kiku's page")
+  expect tab.texts(css(".itself")) == ["Kiku hides purple star"]
+  for width in [1280, 340] {
+    tab.resize(width, 800)
+    box = tab.bounding_box(css(".itself"))
+    for word in tab.bounding_boxes(css(".itself .hides > span")) {
+      expect word.x - box.x >= 8.0 and box.x + box.width - word.x - word.width >= 8.0
+    }
+  }
 }
