@@ -11,3 +11,10 @@ h2 { white-space: nowrap; }
   background: var(--night);
   color: #fff;
 }
+
+/* On a phone the parents keep to one line. The numbers give up their gap, and the blooms wrap. */
+@media (max-width: 720px) {
+  .log :global(:is(th, td):nth-child(2)) { padding-left: 0.75rem; padding-right: 0; }
+  .log :global(td.wrap) { min-width: 0; }
+  .link { white-space: nowrap; }
+}

@@ -1,5 +1,6 @@
 import test_tabs { css }
-import ../playing { NoLayout, grow, open_known_garden, pollinate, tally }
+import ../playing { NoLayout, grow, open_garden, open_known_garden, pollinate, tally }
+import ../rules/helpers { family_garden, keep, moon, raise, sora }
 import ./steady { Layout }
 
 with test_tabs, Layout = NoLayout {}
@@ -38,4 +39,27 @@ test "each row counts the blooms of its own cross" {
   grow(tab, "Moon", "Crane")
   grow(tab, "Moon", "Frost")
   expect tab.texts(css(".log .blooms span")) == ["8", "8", "16"]
+}
+
+test "on a phone, each cross's parents are on one line, and the table still fits" {
+  set_time_limit(120s)
+  var garden = family_garden(7)
+  raise(edit garden, moon, sora)
+  for _ in 0..3 {
+    raise(edit garden, sora, sora)
+    for pot in 0..16 { _ = keep(edit garden, pot) }
+  }
+
+  raise(edit garden, :kept(42), :kept(42))
+  tab = open_garden(garden)
+  expect tab.is_visible("Show cross 8: Moon × Sora")
+    and tab.is_visible("Show cross 12: Midori × Midori")
+  tab.resize(1400, 800)
+  line = tab.bounding_box("Show cross 8: Moon × Sora").height
+  for width in [390, 340, 320] {
+    tab.resize(width, 800)
+    tab.scroll_by(css(".log h2"), 0, 5000)
+    expect tab.bounding_boxes(css(".log td button")).all(it => it.height == line)
+    expect not tab.overflows_horizontally(css("html, .log, .log div"))
+  }
 }
