@@ -367,6 +367,34 @@ pub proof fn kept_plants_are_their_seeds(garden: Garden) {
   }
 }
 
+// Once a pot has bloomed, it makes no difference whether it's kept before a chore or after. So each
+// early press of Keep can be moved past all the chores that follow it, to the finished tray.
+pub proof fn keeping_and_tending_commute(
+  garden: Garden,
+  seedling: Seedling,
+  is_on_shelf: Bool,
+  pot: Pot,
+  chore: Chore,
+) {
+  require garden.can_be_kept(seedling)
+  claim garden.after_keeping(seedling, is_on_shelf).after_tending(pot, chore)
+    == garden.after_tending(pot, chore).after_keeping(seedling, is_on_shelf)
+  claim garden.after_tending(pot, chore).can_be_kept(seedling)
+}
+
+// Only that proof calls these two. They make moves, so they can't be spec functions.
+fn Garden.after_keeping(self, seedling: Seedling, is_on_shelf: Bool) -> Garden {
+  var garden = copy self
+  garden.set_on_shelf(seedling, is_on_shelf)
+  garden
+}
+
+fn Garden.after_tending(self, pot: Pot, chore: Chore) -> Garden {
+  var garden = copy self
+  garden.tend(pot, chore)
+  garden
+}
+
 // An origin shows the blooms of two plants that these genes came from.
 pub spec fn Garden.is_true_origin(self, origin: Origin, genome: Genome) -> Bool {
   mother = @genome(origin.mother.id) else return false
