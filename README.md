@@ -47,6 +47,7 @@ A card that has nothing proved says "hides ?". Forecasts make the cards taller, 
 
 - **Tipping out doesn't ask.** One press drops the growing tray for good, even if a rare flower has bloomed in it and hasn't been kept.
 - **A forecast can hint at the colors' order** before the notebook has settled it, since "a later one" goes by the true chain.
+- **On a phone, the tray is below the shelf,** so a new card, or one that grows as a cross finishes, can push it down while the shelf is in sight.
 - **Only crosses between packets earn letters.** If Moon's white seedling makes purple with Shell, the notebook still asks about Moon and Shell, and its chain has purple but no white.
 - **The save is only as safe as the browser keeps it.** A browser that's killed can lose its last minute of play, and a save that's set aside is kept under "garden.unread", where the page can't fetch it.
 
@@ -63,9 +64,11 @@ These hold in every garden, played or read from a save, whatever the luck of its
 **Seeds and petals**
 
 - **Every seed gets one copy of each gene from each parent.** Between them, the two seeds of a pair get both of each parent's copies.
-- **A kept plant has the genes of the seed in its pot,** and blooms as it did there. Its parents came from earlier crosses, so all descent goes back to the packets.
-- **Sowing, tending and keeping never rewrite a finished cross,** or change a plant's genes. Only keeping and putting away change the shelf, and they leave the tray alone.
-- **A cross is recorded once, just when each of its pots has been watered and then staked.** A chore changes no pot but its own, and a tray that's tipped out leaves no record.
+- **A kept plant has the genes of the seed in its pot,** and blooms as it did there. The parents that it names are that cross's, and they came from earlier crosses, so all descent goes back to the packets. That's so whether its tray is growing, finished or tipped out.
+- **A pot in the tray can be kept just when it has bloomed.** Trying any other changes nothing.
+- **Keeping a bloomed pot before a chore or after it leaves the same garden,** and so does putting it away. Step by step, that's why keeping early ends as keeping afterward does.
+- **Sowing, tending, tipping out and keeping never rewrite a finished cross,** or change a plant's genes or the cross that it came from. Only keeping and putting away change the shelf, and they leave the tray alone.
+- **A cross is recorded once, just when each of its pots has been watered and then staked.** A chore changes no pot but its own, and a tray that's tipped out is never recorded.
 - **Each of the three breaks is dealt to one, two or three packets.**
 - **A petal region makes a pigment if, and only if, every step up to it works there.** No switch gets a region past a broken step.
 - **A post on the fence has a vine just when a plant with its look has been kept.**
@@ -85,7 +88,7 @@ These hold in every garden, played or read from a save, whatever the luck of its
 
 - **A plant really has a copy of each trait that it's said to hide.**
 - **A forecast look really can bloom from those two plants:** some fall of the coins gives a seed with just that look. It may still miss a whole tray.
-- **A plant is said to hide just what its parents and its finished crosses prove,** each with the earliest cross that does, and whether a parent or a seedling showed it. A white shows no trait.
+- **A plant is said to hide just what its parents and its finished crosses prove,** each by a parent if one showed it, and else by the earliest cross in which a seedling did. A white shows no trait.
 - **A forecast has just the fence's looks that the rule above gives.**
 - **A hint finds a pair just when one on the shelf has that look in its forecast.** The pair is such a one, and no other shows more of the look's traits.
 - **The filter keeps just the plants that show or hide every chosen trait,** and the one whose pollen is on the brush.
@@ -98,7 +101,7 @@ Otherwise the proofs stop at values. truth.stet is about `Notes(garden.records()
 
 ## What's checked as the page runs
 
-A save is checked each time that it's read. It's set aside, with a notice, if its breaks couldn't have been dealt, if a parent is missing or isn't from an earlier cross, if a kept plant isn't the seed in its pot, or if one seedling is kept twice. Coin tosses can't be checked, so someone who edits a save can choose their luck.
+A save is checked each time that it's read. It's set aside, with a notice, if its breaks couldn't have been dealt, if a parent is missing or isn't from an earlier cross, if a kept plant isn't the seed in its pot or that pot is yet to bloom, or if one seedling is kept twice. Coin tosses can't be checked, so someone who edits a save can choose their luck.
 
 ## What's only tested
 
@@ -106,6 +109,7 @@ A save is checked each time that it's read. It's set aside, with a notice, if it
 - That a packet is in just one group and keeps its letter, that the notebook asks nothing that it has been told, and that its questions sort a garden in twelve crosses at most.
 - That the notebook finds the clues that are there, and leaves an order open just until they settle it.
 - That nothing on the page tells the whites apart before the lamp, and that making every white the same changes no hidden trait, forecast or hint.
+- That a pot that hasn't bloomed gives nothing away, and that no pot moves when a Keep button appears.
 - That the game can be finished. A gardener who follows the hints fills the fence in forty shuffled gardens, and maps the whole chain in one.
 - All that the page draws and says, its handlers, sweeps and taps, saving, two tabs at once, and reading a save from the first release.
 
@@ -113,6 +117,6 @@ A save is checked each time that it's read. It's set aside, with a notice, if it
 
 - site/src/rules/ has the rules, with no vars or views. Start at genes.stet and petals.stet. garden.stet keeps the genes private, groups.stet and chain.stet are the notebook's reasoning, notes.stet joins them for the page, and truth.stet states that against the genes. traits.stet, profiles.stet and forecast.stet say what a plant shows, hides and can give, and trait_truth.stet states those against the genes. The lemmas are in proofs/ there.
 - site/src/game.stet has the state, and site/src/views/ has the views, each with its styles and tests beside it. Taking pollen measures the page, which needs Chromium, so a test that isn't about layout says `with Layout = NoLayout {}`.
-- saved/ records the layout of a saved garden. A save holds each pod's coin tosses and works out its seeds again, so changing a packet's genes would spoil old saves. site/src/rules/old_save.json is one that has to go on being read.
+- saved/ records the layout of a saved garden. A save holds each pod's coin tosses and works out its seeds again, so changing a packet's genes would spoil old saves. site/src/rules/old_save.json is one that has to go on being read. An earlier release sets aside a save that has a plant from a growing or tipped tray.
 
 The page uses Stet's look, icons, dialog, toasts, tooltips and data_table. A post's hint isn't a tooltip, since it has a picture and has to open for a finger. The page leaves out tabs, since both halves of the notebook should be seen to change after a cross; tree_view, which draws an outline to fold, where a family tree is a picture that branches upward; and combobox's MultiSelect, since the filter's six traits fit in sight and need no typing.
