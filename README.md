@@ -64,40 +64,44 @@ These hold in every garden, played or read from a save, whatever the luck of its
 **Seeds and petals**
 
 - **Every seed gets one copy of each gene from each parent.** Between them, the two seeds of a pair get both of each parent's copies.
-- **A kept plant has the genes of the seed in its pot,** and blooms as it did there. The parents that it names are that cross's, and they came from earlier crosses, so all descent goes back to the packets. That's so whether its tray is growing, finished or tipped out.
+- **A kept plant has the genes of the seed in its pot,** and blooms as it did there. It names its true parents, and its family goes back to the packets. That's so whether its tray is growing, finished or tipped out.
 - **A pot in the tray can be kept just when it has bloomed.** Trying any other changes nothing.
-- **Keeping a bloomed pot before a chore or after it leaves the same garden,** and so does putting it away. Step by step, that's why keeping early ends as keeping afterward does.
+- **Keeping a bloomed pot before a chore or after it leaves the same garden,** and so does putting it away. A chore is watering or staking one pot.
 - **Sowing, tending, tipping out and keeping never rewrite a finished cross,** or change a plant's genes or the cross that it came from. Only keeping and putting away change the shelf, and they leave the tray alone.
 - **A cross is recorded once, just when each of its pots has been watered and then staked.** A chore changes no pot but its own, and a tray that's tipped out is never recorded.
 - **Each of the three breaks is dealt to one, two or three packets.**
 - **A petal region makes a pigment if, and only if, every step up to it works there.** No switch gets a region past a broken step.
-- **A post on the fence has a vine just when a plant with its look has been kept.**
+- **A post on the fence has a vine just when a plant with its look has been kept,** even one that has since been put away.
 
-**The notebook,** though it sees only blooms
+**The notebook**
 
-- **It groups plants only when recorded crosses support it.** From each member, a trail of all-white crosses leads through packets to the group's first packet. A group also leaves out no white plant that had an all-white tray with one of its packets.
+It sees only the blooms of finished crosses. A tray that's growing or was tipped out counts for nothing here, even if a plant was kept from it.
+
+- **It groups plants only when recorded crosses support it.** A group starts with one packet. A white plant is in it just when it has had an all-white tray with one of the group's packets.
 - **The plants in a group really do share a break, and different letters mean different breaks.** A plant wears the letters of just the lettered groups that it's in.
 - **Two packets are joined by a line just when they've been crossed,** and the line is right about whether they share a break.
 - **Its questions end, and the lamp is lent, just when all six packets have letters.** There are then three letters.
 - **It never has the chain in a wrong order.** Each clue was seen in the cross that it names, and is true. No clue orders the whites before the lamp.
-- **The chain has each color that has bloomed and each letter's white, and nothing else.** That white is the pigment just before the letter's broken step.
+- **The chain has each color from a finished cross and a white for each letter, and nothing else.** A letter's white is the pigment just before its broken step.
 - **When it finds that two whites share a break, or that they repaired each other, it's right.**
-- **Working it out always ends, and never panics.** That leaves out running out of memory or stack, and its one recursion goes six calls deep.
+- **Working out the notebook never hangs or crashes,** unless the browser runs out of memory or stack.
 
-**Traits, forecasts and hints,** though they too see only blooms
+**Traits, forecasts and hints**
+
+These too see only blooms. It's proved that a white shows no trait. Reading which traits a colored flower shows is only tested.
 
 - **A plant really has a copy of each trait that it's said to hide.**
 - **A forecast look really can bloom from those two plants:** some fall of the coins gives a seed with just that look. It may still miss a whole tray.
-- **A plant is said to hide just what its parents and its finished crosses prove,** each by a parent if one showed it, and else by the earliest cross in which a seedling did. A white shows no trait.
+- **A plant is said to hide a trait just when it doesn't show it, but a parent does, or a seedling in one of its finished crosses.** Blue is never listed. The reason given is a parent if one shows it, and otherwise the earliest such cross.
 - **A forecast has just the fence's looks that the rule above gives.**
-- **A hint finds a pair just when one on the shelf has that look in its forecast.** The pair is such a one, and no other shows more of the look's traits.
+- **A hint names a pair just when some pair on the shelf has that look in its forecast.** Of those pairs, it picks one that shows the most of the look's traits.
 - **The filter keeps just the plants that show or hide every chosen trait,** and the one whose pollen is on the brush.
 
 **The page**
 
-- **Starting over clears the garden only after a yes in a dialog.** Nothing else can save, but for five small functions in game.stet that sow, tend, tip out and keep. That those make only their own moves is tested.
+- **Starting over clears the garden only after a yes in a dialog.** The only other things that write to the save are sowing, tending, tipping out, keeping and putting away. That the page makes just the move that was asked for is only tested.
 
-Otherwise the proofs stop at values. truth.stet is about `Notes(garden.records())`, and trait_truth.stet about the garden's `profiles.of_plants`, which are what game.stet hands to the views. That it does so, and the words and drawings that the views make of them, are only tested. That includes the family tree, a plant's list of crosses, which parent a page names, the gold marks, the count of plants left out, and the notebook's two notes on switch genes.
+The other proofs are about the answers that the rules work out, and not about the screen. That the page shows those answers is only tested, as are the family tree, a plant's list of crosses, which parent a page names, the gold marks, the count of plants left out, and the notebook's two notes on switch genes. Nothing proves that the page has a button for every move that the rules allow.
 
 ## What's checked as the page runs
 
