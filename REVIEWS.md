@@ -37,3 +37,44 @@ All of it was on the built page, in Chromium.
 - A double click on a card's ×, Enter pressed again and again, Escape in each dialog, and a sweep that ends on a Keep button.
 - Staking pot by pot at ten widths from 320 to 1,920 pixels. No pot moved until the last bloomed, and then only slightly, at three of the widths.
 - 200 crosses and 3,200 plants, which loaded in under two seconds and took under a second for each press.
+
+## 2027-01-08, again, at 9a15ed4
+
+This one looked where the review above didn't. It found one more bug, in the layout, and three small things for the owner to decide. The code hasn't changed, so the bug above is still open, and it's the worse of the two.
+
+### Bug: with the browser's text set to Very large, the tray is crushed on a laptop
+
+**Input.** Set Chromium's font size to 24 pixels, which its settings call Very large, and leave the zoom at 100%. Open the page at 1,280 × 720, sow Moon × Lace, water them all and stake them all.
+
+**The right answer.** The blooms are large enough to compare, and each Keep stands under its own pot. SPEC.md has the gardener "tend seedlings and compare the blooms", and someone who asks for larger text shouldn't get flowers that are too small to see. With the same setting, a narrower window of 1,180 pixels has pots that are 68 wide.
+
+**What the page did.** The bench shrank to a strip between the shelf and the notebook, and its heading ran under the notebook. Each pot was 12 pixels wide, and the eight Keep labels of a row were printed over one another. A click on the middle of pot 3's word "Keep" kept pot 4.
+
+| Window's width | Pot's width | A click on pot 3's word kept |
+|-|-|-|
+| 768 | 17 | pot 4 |
+| 1,200 | 2 | pot 8 |
+| 1,280 | 12 | pot 4 |
+| 1,366 | 23 | pot 3, though the labels overlap |
+| 1,536 | 44 | pot 3 |
+
+At Large, which is 20 pixels, the pots were as narrow as 26, but the right one was kept.
+
+### For the owner to decide
+
+- **On a phone held sideways, the close-up cuts off the seedling.** At 844 × 390 it opens scrolled to its buttons, with the top half of the middle flower out of sight. Should the three flowers fit?
+- **In a dark high-contrast theme, the notebook's ring can't be read.** With forced colors, the packets' names and the "stayed white" lines are dark purple on black. The list below it can still be read. Should the page follow such a theme?
+- **The tray can move under a Keep on larger screens too.** README.md gives that limit only for a phone. Keeping the fourteenth look pushed the tray down 102 pixels on a desktop, as the festival began. At 744 and 768 wide, a name as long as "Midori 2" moved the second row by 10. Should it hold still?
+
+### What was tried, and was right
+
+All of it was on the released build, in Chromium.
+
+- The gap that README.md names for earlier releases. A half-grown garden saved by the last release opened with Keep under just its five blooms. With that release still open in another tab, an early keep and a tipped tray lost nothing: the old tab said that it couldn't read the save, and couldn't write over it.
+- Past crosses with 120 rows: sorting, paging and sixteen searches. None told the whites apart with the lamp off.
+- The notebook's clues in eight gardens of 250 crosses, against a separate model. None was missing or false, and each named the first cross that showed it. Each region's color was right in 176 close-ups.
+- That a flower stays under the brush, at eight screen sizes, on shelves of up to about ninety plants.
+- Sowing, tending, keeping, tipping out and the dialogs by keyboard alone, and Escape with the focus on no button.
+- Double clicks and taps on the buttons that scroll the page or close a dialog. None kept, put away or tipped out anything by accident.
+- Blocked storage, which gave a notice and let play go on, dark mode, and long names at 320 pixels.
+- The Keep that fills the fence, in a garden of 1,146 crosses. With about 3,000 plants, each post's hint opened in under half a second.
