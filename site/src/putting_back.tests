@@ -1,6 +1,9 @@
 // Every plant that was ever kept is on the shelf, or can be put back there.
+import random
 import test_tabs { BrowserTab, css }
-import ./playing { NoLayout, grow, open_known_garden, pollinate }
+import ./playing { NoLayout, grow, open_garden, open_known_garden, pollinate, saved_garden }
+import ./rules/garden { Garden, KeptPlant }
+import ./rules/helpers { frost, keep, keep_early, known_garden, lace, moon, sprout, stake_all }
 import ./views/steady { Layout }
 
 with test_tabs, Layout = NoLayout {}
@@ -60,4 +63,69 @@ test "the foot names just the put-away plants that have no pot, whatever the fil
   expect shelf(tab) == ["Kiku", "Hana"] and foot(tab) == ["Aoi"]
   tab.click(css(".toggle", text: "rim"))
   expect shelf(tab).is_empty() and foot(tab) == ["Aoi"]
+}
+
+// Each tray is finished or tipped out, but for the last, which may be left growing. Plants are kept
+// and put away before and after that.
+fn garden_after_any_moves(seed: Int) -> Garden {
+  var rng = random.new(seed)
+  var garden = known_garden()
+  for _ in 0..25 {
+    kept = garden.kept_plants()
+    parents = [moon, lace, frost] + kept.map(it => it.plant.id)
+    match (rng.below(6), garden.sowing is none) {
+      (0 | 1, _) => if not kept.is_empty() {
+        garden.set_on_shelf(kept[rng.below(kept.size)].origin.seedling, false)
+      }
+      (2, true) if not garden.crosses.is_empty() => { _ = keep(edit garden, rng.below(3)) }
+      (2, false) => stake_all(edit garden)
+      (3, false) => garden.tip_out()
+      (_, false) => keep_early(edit garden, rng.below(3))
+      (_, true) => {
+        sprout(edit garden, moon, parents[rng.below(parents.size)], luck: rng.below(1000))
+        keep_early(edit garden, rng.below(3))
+      }
+    }
+  }
+
+  garden
+}
+
+// Looks for a plant by its name, as a gardener would: on the bench, by the shelf, and then in each
+// past tray. Returns false if nothing leads to it.
+fn find_and_put_back(tab: BrowserTab, name: Str) -> Bool {
+  pot = css(".keep", text: name)
+  if not tab.is_visible(pot) and tab.is_visible("Open {name}'s page") {
+    put_back(tab, name)
+    return true
+  }
+
+  for row in 1..=tab.count(css(".log td button")) {
+    if not tab.is_visible(pot) { tab.click(css(".log tr:nth-child({row}) td button")) }
+  }
+
+  if not tab.is_visible(pot) { return false }
+  tab.click(pot)
+  true
+}
+
+test "whatever was done before, the page can put every plant back, as the plant that it was" {
+  set_time_limit(120s)
+  garden = garden_after_any_moves(each(0..12))
+  tab = open_garden(garden)
+
+  // A growing tray holds the bench, so its plants come first, and then it's finished.
+  for it in garden.kept_plants().reversed() {
+    if it.is_on_shelf { continue }
+    name = it.plant.id.label()
+    if tab.is_visible("Stake them all") and not tab.is_visible(css(".keep", text: name)) {
+      tab.click("Stake them all")
+    }
+
+    expect find_and_put_back(tab, name)
+  }
+
+  expect shelf(tab) == garden.kept_plants().reversed().map(it => it.plant.id.label())
+  expect saved_garden(tab).kept_plants()
+    == garden.kept_plants().map(it => KeptPlant { ..it, is_on_shelf: true })
 }
