@@ -26,6 +26,7 @@ The line under the fence says what to do next, and each post has a hint. The gar
 - **Keeping early changes nothing in the end.** It leaves the same garden as finishing the tray first, and then keeping the same pots in the same order.
 - **A pot that hasn't bloomed can't be kept,** and gives away nothing about its flower.
 - **Tipping out a tray spares the plants that were kept from it,** even those that were put away. The cross still isn't recorded, and the next one takes its number, so they're said to be from "a tray that was tipped out". They keep their parents, and what they hide from them.
+- **A plant from a tipped tray has no pot,** so while it's put away, it's named at the foot of the shelf, newest first and whatever the filter. A press opens its page, where it can be put back.
 
 ## What the notebook knows of each plant
 
@@ -65,6 +66,7 @@ These hold in every garden, played or read from a save, whatever the luck of its
 
 - **Every seed gets one copy of each gene from each parent.** Between them, the two seeds of a pair get both of each parent's copies.
 - **A kept plant has the genes of the seed in its pot,** and blooms as it did there. It names its true parents, and its family goes back to the packets. That's so whether its tray is growing, finished or tipped out.
+- **No plant is lost.** Each one that was ever kept is in the shelf's list, is in the list for its foot, or has a pot in bloom in the growing tray or a finished one. The foot's list has just the put-away plants from tipped trays. Putting any plant back changes nothing else in the garden. That the page has a button for each is only tested.
 - **A pot in the tray can be kept just when it has bloomed.** Trying any other changes nothing.
 - **Keeping a bloomed pot before a chore or after it leaves the same garden,** and so does putting it away. A chore is watering or staking one pot.
 - **Sowing, tending, tipping out and keeping never rewrite a finished cross,** or change a plant's genes or the cross that it came from. Only keeping and putting away change the shelf, and they leave the tray alone.

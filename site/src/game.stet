@@ -38,7 +38,8 @@ pub live still_wanted = @fence.filter(post => post.climber is none).map(post => 
 live packet_plants = @current.packet_plants()
 live all_profiles = profiles.of_plants(@packet_plants, @kept, @records)
 pub live packet_profiles = @all_profiles.filter(it => it.origin is none)
-pub live homegrown = @all_profiles.filter(it => it.origin is not none and it.is_on_shelf)
+pub live homegrown = profiles.homegrown(@all_profiles)
+pub live potless = profiles.potless(@all_profiles)
 
 pub fn profile_of(id: PlantId) -> Profile? { @all_profiles.first_where(it => it.plant.id == id) }
 

@@ -65,6 +65,19 @@ test "the foot names just the put-away plants that have no pot, whatever the fil
   expect shelf(tab).is_empty() and foot(tab) == ["Aoi"]
 }
 
+test "a plant can be put back by keyboard, and the focus stays by the shelf" {
+  var garden = known_garden()
+  sprout(edit garden, moon, lace)
+  keep_early(edit garden, 2)
+  garden.tip_out()
+  tab = open_garden(garden)
+  tab.click("Put away Aoi")
+  tab.press_in("Open Aoi's page", "enter")
+  tab.press_in("Put back on the shelf", "enter")
+  tab.press("escape")
+  expect shelf(tab) == ["Aoi"] and tab.is_focused(css(".shelf"))
+}
+
 // Each tray is finished or tipped out, but for the last, which may be left growing. Plants are kept
 // and put away before and after that.
 fn garden_after_any_moves(seed: Int) -> Garden {

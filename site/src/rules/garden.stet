@@ -230,8 +230,14 @@ spec fn Garden.can_be_kept(self, seedling: Seedling) -> Bool {
     return any plant in @kept { plant.seedling == seedling }
   }
 
-  seedling.cross < @crosses.size
-    or (seedling.cross == @crosses.size and @sowing?.tray.pots[seedling.pot] == :blooming)
+  @has_pot(seedling)
+}
+
+// It's in bloom in a tray that's on the bench, or that can be brought back there.
+pub spec fn Garden.has_pot(self, seedling: Seedling) -> Bool {
+  seedling.tipped_out is none
+    and (seedling.cross < @crosses.size
+      or (seedling.cross == @crosses.size and @sowing?.tray.pots[seedling.pot] == :blooming))
 }
 
 spec fn Garden.is_shelved(self, seedling: Seedling) -> Bool {
@@ -382,7 +388,17 @@ pub proof fn keeping_and_tending_commute(
   claim garden.after_tending(pot, chore).can_be_kept(seedling)
 }
 
-// Only that proof calls these two. They make moves, so they can't be spec functions.
+// Any plant that was ever kept can be put back, and nothing else about the garden changes.
+pub proof fn any_plant_can_be_put_back(garden: Garden, index: Size) {
+  require index < garden.kept.size
+  spec now = garden.after_keeping(garden.kept[index].seedling, true)
+  claim now == Garden { ..garden, kept: now.kept } and now.kept.size == garden.kept.size
+  claim every at, plant in garden.kept {
+    now.kept[at] == Kept { ..plant, is_on_shelf: plant.is_on_shelf or at == index }
+  }
+}
+
+// Only those proofs call these two. They make moves, so they can't be spec functions.
 fn Garden.after_keeping(self, seedling: Seedling, is_on_shelf: Bool) -> Garden {
   var garden = copy self
   garden.set_on_shelf(seedling, is_on_shelf)

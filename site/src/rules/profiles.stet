@@ -2,7 +2,7 @@
 // crosses, and never a plant's genes.
 must not panic
 
-import ./garden { KeptPlant, Origin }
+import ./garden { Garden, KeptPlant, Origin }
 import ./plants { Plant, PlantId, Record }
 import ./traits { Trait, can_be_hidden, shows }
 
@@ -18,6 +18,32 @@ pub fn Profile.hides(self, kind: Trait) -> Bool { @hidden.any(it => it.kind == k
 
 pub fn Profile.shows_or_hides(self, kind: Trait) -> Bool {
   shows(@plant.bloom, kind) or @hides(kind)
+}
+
+// The kept plants that stand on the shelf.
+pub fn homegrown(plants: [Profile]) -> List<Profile> {
+  plants.filter(it => it.origin is not none and it.is_on_shelf)
+}
+
+// The plants that are put away, and have no pot to be fetched from since their tray was tipped out.
+pub fn potless(plants: [Profile]) -> List<Profile> {
+  claim every it in result { plants.has(it) }
+  claim every it in plants {
+    result.has(it)
+      == (not it.is_on_shelf and it.origin is some(own) and own.seedling.tipped_out is not none)
+  }
+
+  plants.filter(it => not it.is_on_shelf and it.origin?.seedling.tipped_out is not none)
+}
+
+// Each plant that was ever kept is on the shelf, is named at its foot, or still has its pot.
+pub proof fn no_plant_is_lost(garden: Garden) {
+  spec everyone = of_plants(garden.packet_plants(), garden.kept_plants(), garden.records())
+  claim every kept in garden.kept_plants() {
+    listed = if kept.is_on_shelf { homegrown(everyone) } else { potless(everyone) }
+    (any it in listed { it.plant == kept.plant and it.origin == kept.origin })
+      or (not kept.is_on_shelf and garden.has_pot(kept.origin.seedling))
+  }
 }
 
 // The plants that pass the filter. The one whose pollen is on the brush always does.

@@ -6,7 +6,7 @@ import ../rules/petals { Bloom }
 import ../rules/plants { PlantId }
 import ../rules/profiles { Profile }
 import ../rules/traits { Trait }
-import ./flower { Leaf, Petals }
+import ./flower { Flower, Leaf, Petals }
 import ./forecast_strip { ForecastStrip, forecast_in_words }
 import ./hides { Hides, hides_in_words }
 import ./steady
@@ -42,6 +42,7 @@ pub view Shelf() {
     // A garden is known by the cross of its first plant, so a new one clears the filter, whichever
     // tab began it.
     <HomegrownPlants key={game.kept.first().map(it => game.current.cross_of(it.origin.seedling))}/>
+    if not game.potless.is_empty() { <PotlessPlants/> }
   </section>
 }
 
@@ -81,6 +82,28 @@ view Homegrown(profile: Profile) {
       <Icon name={icons.x}/>
     </button>
   </li>
+}
+
+// Any other plant that's put away has its name on its pot.
+view PotlessPlants() {
+  <div class="potless">
+    <h3>"Put away"</h3>
+    <p class="aside">"Their trays were tipped out. Press a name to put it back from its page."</p>
+    <ul class="bare">
+      for profile in game.potless.reversed() key profile.plant.id.label() {
+        name = profile.plant.id.label()
+        <li>
+          <button
+            class="small"
+            aria-label="Open {name}'s page"
+            on.click={game.open_page(profile.plant.id)}
+          >
+            <Flower bloom={profile.plant.bloom} is_lamp_on={game.is_lamp_on}/>{name}
+          </button>
+        </li>
+      }
+    </ul>
+  </div>
 }
 
 view PageButton(id: PlantId) {
