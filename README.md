@@ -44,6 +44,10 @@ All of this comes from recorded blooms and each plant's parents alone, so it's t
 
 A card that has nothing proved says "hides ?". Forecasts make the cards taller, so the page scrolls to keep the flower that was pressed under the brush. A move in another tab closes a plant's page, as it cleans the brush.
 
+## On the screen
+
+- **Large text.** The layout follows the browser's font size, from 16 to 24 pixels, in windows from 320 to 1,920 wide. Each pot is at least 44 pixels wide, with its label under it, nothing overlaps, and the page doesn't scroll sideways. The tray has rows of four where eight wouldn't fit. With large text on a phone, the smallest labels grow only as far as they fit, and the line of advice scrolls away with the page.
+
 ## Limits
 
 - **Tipping out doesn't ask.** One press drops the growing tray for good, even if a rare flower has bloomed in it and hasn't been kept.

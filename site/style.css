@@ -70,7 +70,7 @@ p { margin: 0; }
   flex-direction: column;
   gap: 0.75rem;
   min-width: 0;
-  padding: 1rem;
+  padding: min(1rem, 5vw);
   border: 1px solid var(--line);
   border-radius: 14px;
   background: var(--paper);
@@ -85,7 +85,8 @@ p { margin: 0; }
   min-height: 2.25rem;
 }
 
-@media (max-width: 1180px) {
+/* The columns are in rem, so every breakpoint is in em, and moves with the browser's font size. */
+@media (max-width: 73.75em) {
   .workspace {
     grid-template:
       "shelf bench" auto
@@ -94,6 +95,9 @@ p { margin: 0; }
   }
 }
 
-@media (max-width: 720px) {
-  .workspace { grid-template: "shelf" "bench" "notebook" "log" / minmax(0, 1fr); padding: 0.6rem 0.6rem 0; }
+@media (max-width: 45em) {
+  .workspace {
+    grid-template: "shelf" "bench" "notebook" "log" / minmax(0, 1fr);
+    padding: 0.6rem min(0.6rem, 3vw) 0;
+  }
 }

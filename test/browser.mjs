@@ -61,6 +61,15 @@ function connect(chromium) {
   return { send, next };
 }
 
+// This runs in the page before it loads, so that each pod has the same luck on every run.
+function fixLuck() {
+  let state = 1;
+  crypto.getRandomValues = (numbers) => {
+    numbers.forEach((_, at) => (numbers[at] = state = (state * 48271) % 2147483647));
+    return numbers;
+  };
+}
+
 class Tab {
   constructor(send, next, address) {
     Object.assign(this, { send, next, address });
@@ -150,6 +159,7 @@ export async function inChromium(steps) {
     const { targetId } = await send("Target.createTarget", { url: "about:blank" });
     const { sessionId } = await send("Target.attachToTarget", { targetId, flatten: true });
     await send("Page.enable", {}, sessionId);
+    await send("Page.addScriptToEvaluateOnNewDocument", { source: `(${fixLuck})()` }, sessionId);
     const address = `http://127.0.0.1:${server.address().port}`;
     return new Tab((method, params) => send(method, params, sessionId), next, address);
   }
@@ -161,10 +171,11 @@ export async function inChromium(steps) {
       exited.then(() => Promise.reject(new Error("Chromium ended early."))),
     ]);
   } finally {
-    chromium.kill();
+    // Chromium takes the end of its pipe as a request to close, and tidies up its helpers first.
+    chromium.stdio[3].end();
     await exited;
     server.close();
-    fs.rmSync(profile, { recursive: true, force: true, maxRetries: 10 });
+    await fs.promises.rm(profile, { recursive: true, force: true, maxRetries: 10 });
   }
 
   for (const fault of faults) console.error(fault);

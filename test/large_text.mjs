@@ -6,7 +6,8 @@ import { inChromium } from "./browser.mjs";
 // What the gardener in site/src/rules/breeder.tests leaves: 52 plants, a full fence and the lamp.
 const finished = JSON.parse(fs.readFileSync(new URL("finished_garden.json", import.meta.url)));
 
-// This runs in the page, and looks at the dialog if one is open.
+// The functions down to `tightestWidths` run in the page. This one looks at the dialog, if one is
+// open.
 function faultsOfLayout() {
   // Once the page is scrolled, the line of advice lies over it on purpose.
   scrollTo(0, 0);
@@ -65,7 +66,12 @@ function faultsOfLayout() {
   return [...new Set(faults)];
 }
 
-// This runs in the page too. It tells one arrangement of columns from another.
+// Painting would take most of the time, and only the layout is looked at.
+function stopPainting() {
+  document.body.style.opacity = 0;
+}
+
+// This tells one arrangement of columns from another.
 function arrangement() {
   const grids = document.querySelectorAll(".workspace, .fence, .plants, .toggles, .tray, .leaves");
   return [...grids].map((it) => getComputedStyle(it).gridTemplateColumns.split(" ").length).join();
@@ -118,36 +124,48 @@ const screens = {
     await tab.press("Take pollen from Ren");
   },
   "a plant's page": (tab) => tab.press("Open Midori 2's page"),
+  "a tree whose plants hide a lot": (tab) => tab.press("Close", "Open Ren's page"),
   "a hint": (tab) => tab.press("Close", "Crimson crown: on the fence"),
 };
 
-await inChromium(async (tab, note) => {
-  for (const fontSize of [16, 20, 24]) {
-    for (const width of [721, 768, 1200, 1280]) {
-      const fail = (fault) => note(`Font size ${fontSize}, ${width} wide: ${fault}`);
-      await tab.open({ fontSize, width });
-      await tab.grow("Moon", "Lace");
-      (await tab.run(faultsOfLayout)).forEach(fail);
-
-      await tab.clickAt(await tab.run(middleOfThirdLabel));
-      const kept = await tab.run(() =>
-        [...document.querySelectorAll(".keep[aria-pressed=true]")].map((it) => it.ariaLabel).join(),
-      );
-      if (kept !== "Keep pot 3") fail(`a click on pot 3's word pressed "${kept}"`);
-    }
-
-    await tab.open({ fontSize });
+async function checkThirdPot(tab, note, fontSize) {
+  for (const width of [721, 768, 1200, 1280]) {
+    const fail = (fault) => note(`Font size ${fontSize}, ${width} wide: ${fault}`);
+    await tab.open({ fontSize, width });
     await tab.grow("Moon", "Lace");
-    await tab.press("Keep pot 1");
-    const widths = [320, 360, 390, ...(await tightestWidths(tab)), 1920];
-    for (const [screen, reach] of Object.entries(screens)) {
-      await reach(tab, fontSize);
-      for (const width of widths) {
-        await tab.resize(width, 800);
-        for (const fault of await tab.run(faultsOfLayout)) {
-          note(`Font size ${fontSize}, ${width} wide, ${screen}: ${fault}`);
-        }
+    (await tab.run(faultsOfLayout)).forEach(fail);
+
+    await tab.clickAt(await tab.run(middleOfThirdLabel));
+    const kept = await tab.run(() =>
+      [...document.querySelectorAll(".keep[aria-pressed=true]")].map((it) => it.ariaLabel).join(),
+    );
+    if (kept !== "Keep pot 3") fail(`a click on pot 3's word pressed "${kept}"`);
+  }
+}
+
+async function checkEveryScreen(tab, note, fontSize) {
+  await tab.open({ fontSize });
+  await tab.grow("Moon", "Lace");
+  await tab.press("Keep pot 1");
+  await tab.run(stopPainting);
+  const widths = [320, 360, 390, ...(await tightestWidths(tab)), 1920];
+  for (const [screen, reach] of Object.entries(screens)) {
+    await reach(tab, fontSize);
+    await tab.run(stopPainting);
+    for (const width of widths) {
+      await tab.resize(width, 800);
+      for (const fault of await tab.run(faultsOfLayout)) {
+        note(`Font size ${fontSize}, ${width} wide, ${screen}: ${fault}`);
       }
     }
   }
-});
+}
+
+await Promise.all(
+  [16, 20, 24].map((fontSize) =>
+    inChromium(async (tab, note) => {
+      await checkThirdPot(tab, note, fontSize);
+      await checkEveryScreen(tab, note, fontSize);
+    }),
+  ),
+);

@@ -1,7 +1,7 @@
-section { outline: none; }
+section { outline: none; container-type: inline-size; }
 .sign { color: var(--soft-ink); font: 1.6rem var(--font-heading); }
 .heading { display: flex; align-items: center; gap: 0.7rem; }
-.parents { display: flex; gap: 0.15rem; --flower: 2.7rem; }
+.parents { display: flex; gap: 0.15rem; --flower: min(2.7rem, 16cqi); }
 
 .chores { display: flex; flex-wrap: wrap; align-items: center; gap: 0.5rem 0.75rem; }
 .chores p { flex: 1 1 9rem; }
@@ -32,7 +32,7 @@ section { outline: none; }
   padding: 1.8rem 0;
   border-radius: 10px;
   background: var(--moss);
-  --flower: min(7rem, 21vw, 13vh);
+  --flower: min(7rem, 24cqi, 13vh);
 }
 
 .mystery {

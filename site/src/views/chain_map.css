@@ -52,3 +52,9 @@ details { margin: 0; padding: 0; border: 0; }
 summary { padding-block: 0.2rem; color: var(--soft-ink); font-size: 0.85rem; }
 .clues li { margin-top: 0.3rem; }
 .switch-note { display: flex; align-items: center; gap: 0.5rem; line-height: 1.2; --flower: 2rem; }
+
+@media (width < 20em) {
+  .chain, .chain li { flex-wrap: wrap; }
+  .chain li { flex-basis: auto; max-width: fit-content; }
+  .bead { width: 2.6rem; }
+}

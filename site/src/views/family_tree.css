@@ -24,7 +24,7 @@
   padding: 0.35rem 0.15rem;
   border-radius: 10px;
   background: #e9f0dd;
-  font-size: 0.72rem;
+  font-size: min(0.72rem, 3.6vw);
   text-align: center;
   --flower: 2.4rem;
 }

@@ -12,7 +12,7 @@ svg { display: block; width: 100%; overflow: visible; }
 .tag {
   display: grid;
   flex: 1;
-  place-items: center;
+  place-content: center;
   z-index: 1;
   width: 100%;
   min-height: 1.7rem;
@@ -53,7 +53,12 @@ button:is(:hover, :focus-visible) .wished-for g { opacity: 1; }
 @keyframes climb { from { stroke-dashoffset: 1; } }
 @keyframes open { from { scale: 0; rotate: -60deg; } }
 
-@media (max-width: 720px) {
+@media (max-width: 45em) {
   .fence { grid-template-columns: repeat(7, minmax(0, 1fr)); }
   .tag { padding-inline: 0.3rem; font-size: 0.64rem; }
+}
+
+@media (width < 20em) {
+  .fence { grid-template-columns: repeat(5, minmax(0, 1fr)); }
+  .tag { font-size: min(0.64rem, 4.4vw); }
 }

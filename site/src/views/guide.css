@@ -30,6 +30,11 @@
 
 .fetch:focus-visible { outline-color: #fff; }
 
-@media (max-width: 720px) {
+@media (max-width: 45em) {
   .guide { min-height: 3.75rem; font-size: 0.98rem; }
+}
+
+/* With large text on a phone it can run to five lines, which would cover too much. */
+@media (width < 20em) {
+  .guide { position: static; }
 }

@@ -1,6 +1,7 @@
 .tray {
   display: grid;
-  grid-template-columns: repeat(8, minmax(0, 1fr));
+  grid-template-columns: repeat(4, minmax(0, 3.6rem));
+  justify-content: space-evenly;
   gap: 0.35rem 0.1rem;
   padding: 0.5rem;
   border-bottom: 0.5rem solid #a9835a;
@@ -10,7 +11,7 @@
 }
 
 .tray.night { border-color: #4a3a35; background: var(--night); --leaf: #2c5550; }
-.tray li { margin: 0; }
+.tray li { margin: 0; container-type: inline-size; }
 
 /* Room is left for the labels, so that nothing jumps under the pointer when a pot blooms. */
 .tray li:not(:has(.keep)) { padding-bottom: 1.75rem; }
@@ -26,7 +27,7 @@
   margin: 0.25rem auto 0;
   border-radius: 1rem;
   background: #ffffffa6;
-  font-size: 0.74rem;
+  font-size: min(0.74rem, 25cqi);
   text-align: center;
   cursor: pointer;
 }
@@ -35,6 +36,9 @@
 .keep.new { background: var(--pollen); font-weight: 700; }
 .keep[aria-pressed="true"] { background: #2f6636; color: #fff; font-weight: 700; }
 
-@media (max-width: 520px) {
-  .tray { grid-template-columns: repeat(4, minmax(0, 3.6rem)); justify-content: space-evenly; }
+/* Eight stand in a row only where the bench can give each 2.75rem, which is room for a finger. */
+@media (width > 32.5em) {
+  @container (width >= 23.7rem) {
+    .tray { grid-template-columns: repeat(8, minmax(0, 1fr)); }
+  }
 }

@@ -60,7 +60,7 @@ section { outline: none; }
   scrollbar-width: thin;
 }
 
-.homegrown { grid-template-columns: repeat(auto-fill, minmax(14rem, 1fr)); padding: 0.5rem; }
+.homegrown { grid-template-columns: repeat(auto-fill, minmax(min(14rem, 100%), 1fr)); padding: 0.5rem; }
 
 /* A forecast adds several flowers to every card, so those far down a long shelf wait to be seen. */
 .homegrown li:nth-child(n + 33) {
@@ -72,7 +72,7 @@ section { outline: none; }
 /* A homegrown plant has more to say, so its words stand beside its flower. */
 .homegrown .plant {
   display: grid;
-  grid-template-columns: 3.9rem minmax(0, 1fr);
+  grid-template-columns: min(3.9rem, 20vw) minmax(0, 1fr);
   align-content: start;
   align-items: start;
   column-gap: 0.5rem;
@@ -135,12 +135,16 @@ section { outline: none; }
   li:not(:hover, :focus-within) .put-away { opacity: 0; }
 }
 
-@media (max-width: 720px) {
+@media (max-width: 45em) {
   .packets { font-size: 0.85rem; }
   .packets .plant > svg { max-width: 3.25rem; }
   #scroller { max-height: 22rem; }
 }
 
-@media (600px <= width <= 720px) {
+@media (37.5em <= width <= 45em) {
   .packets { grid-template-columns: repeat(6, minmax(0, 1fr)); }
+}
+
+@media (width < 20em) {
+  .packets { grid-template-columns: repeat(2, minmax(0, 1fr)); }
 }
