@@ -86,6 +86,10 @@ function middleOfThirdLabel() {
   return { x: x + width / 2, y: y + height / 2 };
 }
 
+function keptPots() {
+  return [...document.querySelectorAll(".keep[aria-pressed=true]")].map((it) => it.ariaLabel).join();
+}
+
 // An arrangement is tightest in the narrowest window that has it, so this finds each of those.
 async function tightestWidths(tab) {
   async function arrangementAt(width) {
@@ -136,10 +140,27 @@ async function checkThirdPot(tab, note, fontSize) {
     (await tab.run(faultsOfLayout)).forEach(fail);
 
     await tab.clickAt(await tab.run(middleOfThirdLabel));
-    const kept = await tab.run(() =>
-      [...document.querySelectorAll(".keep[aria-pressed=true]")].map((it) => it.ariaLabel).join(),
-    );
+    const kept = await tab.run(keptPots);
     if (kept !== "Keep pot 3") fail(`a click on pot 3's word pressed "${kept}"`);
+  }
+}
+
+// The second window is just as tall as the page, so one more card could bring a scroll bar, which
+// would narrow the tray. A page test's tab has no scroll bars.
+async function checkSecondClick(tab, note, fontSize) {
+  for (const [width, height] of [[390, 844], [48 * fontSize, undefined]]) {
+    await tab.open({ fontSize, width, height: height ?? 4000 });
+    await tab.grow("Moon", "Lace");
+    await tab.press("Keep pot 9", "Keep pot 10");
+    const pageHeight = await tab.run(() => document.querySelector("main").getBoundingClientRect().bottom);
+    await tab.resize(width, height ?? Math.ceil(pageHeight));
+
+    const spot = await tab.run(middleOfThirdLabel);
+    for (const wanted of ["Keep pot 3,Keep pot 9,Keep pot 10", "Keep pot 9,Keep pot 10"]) {
+      await tab.clickAt(spot);
+      const kept = await tab.run(keptPots);
+      if (kept !== wanted) note(`Font size ${fontSize}, ${width} wide: two clicks left "${kept}"`);
+    }
   }
 }
 
@@ -165,6 +186,7 @@ await Promise.all(
   [16, 20, 24].map((fontSize) =>
     inChromium(async (tab, note) => {
       await checkThirdPot(tab, note, fontSize);
+      await checkSecondClick(tab, note, fontSize);
       await checkEveryScreen(tab, note, fontSize);
     }),
   ),

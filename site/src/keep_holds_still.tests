@@ -1,5 +1,6 @@
 // A second press in the same place has to undo the first, and not keep some other pot.
 import json
+import random
 import test_tabs { BoundingBox, BrowserTab, css, open_blank_tab, wait }
 import ./playing { saved_garden }
 import ./rules/garden { Garden }
@@ -70,4 +71,51 @@ test "a long name moves no pot" {
   expect places[7].y == places[0].y
   tap_spot(tab, tab.bounding_box("Keep pot 3"))
   expect tab.texts("Keep pot 3") == ["Midori 2"] and tab.bounding_boxes(css(".pot")) == places
+}
+
+fn is_near(a: BoundingBox, b: BoundingBox) -> Bool {
+  (a.x - b.x).abs() <= 1.0 and (a.y - b.y).abs() <= 1.0
+}
+
+// The tall window shows the tray with the page at its top, and the wide one with the page at its
+// foot, where there's no scrolling any further.
+test "wherever the page is scrolled, a Keep moves no pot, and keeps or puts away just its own" {
+  set_time_limit(3m)
+  (width, height) = each((320, 568), (700, 1500), (844, 390), (1280, 800))
+  var rng = random.new(width)
+  var expected = List<(Int, Bool)>()
+  tab = open_by_touch(garden_with_plants(0), width, height)
+
+  // Each pot is pressed twice or more, so the shelf fills, empties and fills again.
+  for pot in [7, 7, 7, 2, 12, 5, 12, 2, 5, 7, 2, 12] {
+    // Putting a plant away with its pollen on the brush takes every forecast off the shelf too.
+    if pot == 5 and expected.has((5, true)) { tab.tap("Take pollen from Momo") }
+
+    button = "Keep pot {pot}"
+    bring_to(tab, button, if rng.chance(0.5) { 100.0 } else { F64(height - 40) })
+    (spot, pots) = (tab.bounding_box(button), tab.bounding_boxes(css(".pot")))
+    tap_spot(tab, spot)
+
+    if expected.find_where(it => it.0 == pot) is some(at) {
+      expected[at] = (pot, not expected[at].1)
+    } else {
+      expected.push((pot, true))
+    }
+
+    expect kept_pots(tab) == expected
+    expect is_near(tab.bounding_box(button), spot)
+    for at, now in tab.bounding_boxes(css(".pot")) { expect is_near(now, pots[at]) }
+  }
+}
+
+test "no name is too long for its label, or changes its size" {
+  set_time_limit(120s)
+  tab = open_by_touch(garden_with_plants(each(32, 80)), each(320, 768), 1024)
+  places = tab.bounding_boxes(css(".keep"))
+  for pot in 1..=16 { tab.tap("Keep pot {pot}") }
+
+  expect not tab.overflows_horizontally(css(".keep"))
+  for at, now in tab.bounding_boxes(css(".keep")) {
+    expect (now.width, now.height) == (places[at].width, places[at].height)
+  }
 }
