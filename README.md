@@ -47,12 +47,14 @@ A card that has nothing proved says "hides ?". Forecasts make the cards taller, 
 ## On the screen
 
 - **Large text.** The layout follows the browser's font size, from 16 to 24 pixels, in windows from 320 to 1,920 wide. Each pot is at least 44 pixels wide, with its label under it, nothing overlaps, and the page doesn't scroll sideways. The tray has rows of four where eight wouldn't fit. With large text on a phone, the smallest labels grow only as far as they fit, and the line of advice scrolls away with the page.
+- **A Keep stays under the finger.** The page scrolls by as much as the shelf's new or missing card moves it, so a second press undoes the first. Where the page can't scroll that far, it leaves a gap until the brush or the tray changes. A long name takes two lines of its label, and moves no pot.
 
 ## Limits
 
 - **Tipping out doesn't ask.** One press drops the growing tray for good, even if a rare flower has bloomed in it and hasn't been kept.
 - **A forecast can hint at the colors' order** before the notebook has settled it, since "a later one" goes by the true chain.
-- **On a phone, the tray is below the shelf,** so a new card, or one that grows as a cross finishes, can push it down while the shelf is in sight.
+- **The Keep that fills the fence can move the tray,** since the sky grows as the festival begins.
+- **On a phone, the tray is below the shelf,** so a card that grows as a cross finishes can push it down while the shelf is in sight.
 - **Only crosses between packets earn letters.** If Moon's white seedling makes purple with Shell, the notebook still asks about Moon and Shell, and its chain has purple but no white.
 - **The save is only as safe as the browser keeps it.** A browser that's killed can lose its last minute of play, and a save that's set aside is kept under "garden.unread", where the page can't fetch it.
 

@@ -14,9 +14,12 @@
   --pollen: #f5bd1f;
   --night: linear-gradient(#2d1d5c, #131230);
   scroll-padding-top: 4.5rem;
+
+  /* A scroll bar that came and went with the shelf's height would move the tray. */
+  overflow-y: scroll;
 }
 
-.page { min-height: calc(100dvh + var(--room)); background: #f4efe2; color: var(--ink); }
+.page { min-height: calc(100dvh + var(--room-below)); background: #f4efe2; color: var(--ink); }
 h2 { margin: 0; font: 700 1.3rem/1.25 var(--font-heading); }
 
 h3 {
@@ -55,7 +58,7 @@ p { margin: 0; }
   column-gap: 1rem;
   align-items: start;
   max-width: 96rem;
-  margin: 0 auto;
+  margin: var(--room-above) auto 0;
   padding: 1rem 1rem 0;
 }
 

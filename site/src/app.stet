@@ -28,7 +28,7 @@ claim never uses Storage.set except [
 ]
 
 view Page() {
-  <div class="light page" style.--room="{steady.room}px" on.keydown.escape={game.clean_brush()}>
+  <div class="light page" style.--room-above="{steady.room.above}px" style.--room-below="{steady.room.below}px" on.keydown.escape={game.clean_brush()}>
     <FlowerShapes/>
     <Scene/>
     <Guide/>

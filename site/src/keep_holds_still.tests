@@ -2,7 +2,7 @@
 import json
 import random
 import test_tabs { BoundingBox, BrowserTab, css, open_blank_tab, wait }
-import ./playing { saved_garden }
+import ./playing { grow, saved_garden }
 import ./rules/garden { Garden }
 import ./rules/helpers { keep, known_garden, lace, moon, raise, sprout, stake_all }
 
@@ -118,4 +118,18 @@ test "no name is too long for its label, or changes its size" {
   for at, now in tab.bounding_boxes(css(".keep")) {
     expect (now.width, now.height) == (places[at].width, places[at].height)
   }
+}
+
+test "the gap that holds a Keep still at the top of the page is gone with its tray" {
+  set_time_limit(120s)
+  var garden = garden_with_plants(0)
+  _ = keep(edit garden, 0)
+  tab = open_by_touch(garden, 700, 1500)
+  (shelf, spot) = (tab.bounding_box(css(".shelf")), tab.bounding_box("Keep pot 1"))
+  tap_spot(tab, spot)
+  expect is_near(tab.bounding_box("Keep pot 1"), spot)
+  expect tab.bounding_box(css(".shelf")).y > shelf.y + 100.0
+
+  grow(tab, "Moon", "Shell")
+  expect tab.bounding_box(css(".shelf")).y - tab.bounding_box(css(".page")).y == shelf.y
 }

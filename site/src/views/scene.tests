@@ -25,7 +25,8 @@ test "the festival begins when the fence is full" with test_tabs {
   expect tab.texts(css(".stage"))[1..] == ["Pink", "Crimson", "Purple", "Blue"]
 }
 
-test "the festival waits for the very last post" with test_tabs {
+test "the festival waits for the very last post, and begins in sight" with test_tabs {
+  set_time_limit(120s)
   var full = known_garden(), garden = known_garden()
   fill_the_fence(edit full)
 
@@ -42,7 +43,7 @@ test "the festival waits for the very last post" with test_tabs {
   expect tab.texts(css(".score")) == ["13 of 14 on the festival fence"]
   expect not tab.is_visible(css(".festival"))
   tab.click("Keep pot {kept[kept.size - 1].origin.seedling.pot + 1}")
-  expect tab.is_visible(css(".festival"))
+  expect tab.is_visible(css(".festival")) and tab.bounding_box(css(".festival")).y == 0.0
 }
 
 test "following the notebook's advice maps the whole chain" with test_tabs {

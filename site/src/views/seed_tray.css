@@ -20,18 +20,23 @@
 .pot.blooming { cursor: zoom-in; }
 .pot:hover { background: #ffffff40; }
 
+/* Its height is set, with room for two lines, so that no name can move a pot. */
 .keep {
   display: block;
   width: 90%;
-  min-height: 1.5rem;
+  height: 1.5rem;
+  min-height: 0;
   margin: 0.25rem auto 0;
   border-radius: 1rem;
   background: #ffffffa6;
   font-size: min(0.74rem, 25cqi);
+  line-height: 1;
   text-align: center;
   cursor: pointer;
 }
 
+/* A name such as "Midori 2" may need both lines, and so the label's corners. */
+.keep.numbered { border-radius: 0.4rem; }
 .keep:hover { background: #fff; }
 .keep.new { background: var(--pollen); font-weight: 700; }
 .keep[aria-pressed="true"] { background: #2f6636; color: #fff; font-weight: 700; }

@@ -7,6 +7,7 @@ import ../rules/pods { Pot, seeds_in_a_pod }
 import ../rules/tray { Chore, Growth, chore_for }
 import ./close_up { CloseUp }
 import ./pot { PottedPlant }
+import ./steady
 
 pub view SeedTray(showing: Showing) {
   // A sweep does only the chore that its first pot needed.
@@ -89,10 +90,16 @@ view KeepButton(seedling: Seedling, bloom: Bloom) {
   <button
     class="plain keep"
     class.new={game.still_wanted.has(bloom)}
+    class.numbered={name is some(words) and words.has(' ')}
+    data-pot={seedling.pot}
     aria-label="Keep pot {seedling.pot + 1}"
     aria-description={name}
     aria-pressed={is_on_shelf}
-    on.click={game.set_on_shelf(seedling, not is_on_shelf)}
+    on.click={
+      // The last look begins the festival, which holding still would scroll out of sight.
+      if game.still_wanted != [bloom] { steady.hold_still("[data-pot='{seedling.pot}']") }
+      game.set_on_shelf(seedling, not is_on_shelf)
+    }
   >
     {name else "Keep"}
   </button>

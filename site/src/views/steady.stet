@@ -1,5 +1,5 @@
-// Forecasts make the cards taller. That mustn't move a flower out from under the brush, since a
-// second press in the same place has to pollinate the same plant.
+// Taking pollen makes the cards taller, and a Keep adds or removes one. Neither may move the button
+// that was pressed, since a second press in the same place has to be on the same plant.
 import page { Rect }
 import ../game
 
@@ -14,21 +14,29 @@ pub BrowserLayout is Layout {
   fn box_of(self, selector: Str) -> Rect? { page.rect(selector) }
 }
 
-var page_scroll = 0.0
+// The page can't scroll past its ends, so it's lent room. `above` is a gap over the panels, and
+// `below` is how much taller than the window the page has to be.
+pub data Room { above: F64 = 0.0, below: F64 = 0.0 }
 
-// How much taller than the window the page has to be, or it couldn't scroll that far.
-pub live room = if game.pollen is none { 0.0 } else { @page_scroll }
+pub var room = Room {}
 
-// Call this just before the cards change. The page scrolls by as much as they move this one.
-pub action hold_still(card: Str) {
+task take_back_room {
+  restart on game.pollen, game.showing?.pod
+
+  @room = Room {}
+}
+
+// Call this just before the cards change. The page scrolls by as much as they move this button.
+pub action hold_still(button: Str) {
   restart if running
 
-  before = Layout.box_of(card) else return
+  before = Layout.box_of(button) else return
   list_before = Layout.box_of("#scroller")
+  @room = Room {}
   await next_draw()
 
-  // The homegrown plants scroll too, but only if the card would be pushed out of their box.
-  if (list_before, Layout.box_of("#scroller"), Layout.box_of("#scroller {card}"))
+  // The homegrown plants scroll too, but only if its card would be pushed out of their box.
+  if (list_before, Layout.box_of("#scroller"), Layout.box_of("#scroller {button}"))
       is (some(was), some(list), some(after)) {
     pushed = (after.y - list.y) - (before.y - was.y)
     overhang = (after.y + after.height) - (list.y + list.height)
@@ -37,9 +45,10 @@ pub action hold_still(card: Str) {
     await next_draw()
   }
 
-  if (Layout.box_of(card), Layout.box_of("html")) is (some(after), some(whole)) {
-    @page_scroll = max(after.y - before.y - whole.y, 0.0)
-    scroll("html", @page_scroll)
+  if (Layout.box_of(button), Layout.box_of("html")) is (some(after), some(whole)) {
+    top = after.y - before.y - whole.y
+    @room = Room { above: max(-top, 0.0), below: max(top, 0.0) }
+    scroll("html", @room.below)
   }
 }
 
