@@ -132,6 +132,21 @@ class Tab {
     }
   }
 
+  // The red, green and blue of each pixel in a part of the window, as it's painted.
+  async pixels({ x, y, width, height }) {
+    const [left, top] = await this.run(() => [scrollX, scrollY]);
+    const clip = { x: x + left, y: y + top, width, height, scale: 1 };
+    const { data } = await this.send("Page.captureScreenshot", { clip });
+    return this.run(async (base64) => {
+      const bytes = Uint8Array.from(atob(base64), (it) => it.charCodeAt(0));
+      const picture = await createImageBitmap(new Blob([bytes]));
+      const canvas = new OffscreenCanvas(picture.width, picture.height).getContext("2d");
+      canvas.drawImage(picture, 0, 0);
+      const { data } = canvas.getImageData(0, 0, picture.width, picture.height);
+      return Array.from({ length: data.length / 4 }, (_, at) => [...data.slice(at * 4, at * 4 + 3)]);
+    }, data);
+  }
+
   async grow(mother, father) {
     await this.press(`Take pollen from ${father}`, `Pollinate ${mother}`);
     await this.press("Water them all", "Stake them all");
