@@ -10,6 +10,11 @@ import path from "node:path";
 // Moon, Crane and Vega share the third break, Shell and Lace the first, and Frost has the second.
 const knownGarden = { breaks: ["third", "first", "third", "second", "first", "third"] };
 
+// What the gardener in site/src/rules/breeder.tests leaves: 52 plants, a full fence and the lamp.
+export const finishedGarden = JSON.parse(
+  fs.readFileSync(new URL("finished_garden.json", import.meta.url)),
+);
+
 const contentTypes = {
   ".html": "text/html",
   ".css": "text/css",

@@ -1,6 +1,6 @@
 #!/usr/bin/env node
 // A high-contrast theme hides nothing that the gardener needs. This goes by the painted pixels.
-import { inChromium } from "./browser.mjs";
+import { finishedGarden, inChromium } from "./browser.mjs";
 
 function contrast(a, b) {
   const linear = (byte) => (byte <= 10 ? byte / 3294.6 : ((byte / 255 + 0.055) / 1.055) ** 2.4);
@@ -58,11 +58,94 @@ async function checkFirstCrosses(tab, fail, forcedColors) {
   if ((await countGoldLabels()) !== 0) fail("a Keep is still gold");
 }
 
+// This runs in the page. It gives a selector for one of each kind of thing whose color the browser
+// may not have looked after: a drawing's words and lines, a shape that's made of a box, and words
+// that have opted out of the theme.
+function unforcedParts() {
+  const kinds = new Map();
+  const scope = document.querySelector(":modal") ?? document.querySelector("main");
+  for (const it of scope.querySelectorAll(":not(.log *, .toasts, input)")) {
+    if (!it.checkVisibility() || it.matches("#scroller li:nth-child(n + 4) *")) continue;
+    const kind = [it.parentElement, it].map((it) => [it.localName, ...it.classList].join(".")).join(" ");
+    const add = (element, pseudo = "") => {
+      element.dataset.part ??= document.querySelectorAll("[data-part]").length;
+      kinds.set(kind + pseudo, `[data-part='${element.dataset.part}']${pseudo}`);
+    };
+    const words = [...it.childNodes].find((it) => it instanceof Text && it.data.trim());
+    if (it.matches("text, line, :empty:not(svg *)")) {
+      add(it);
+    } else if (words && getComputedStyle(it).forcedColorAdjust === "none") {
+      const span = document.createElement("span");
+      words.replaceWith(span);
+      span.append(words);
+      add(span);
+    }
+    for (const pseudo of it.matches("summary") ? [] : ["::before", "::after"]) {
+      if (getComputedStyle(it, pseudo).content !== "none") add(it, pseudo);
+    }
+  }
+  return [...kinds];
+}
+
+// How much of an element, and of what's just round it, is painted differently for having a class.
+async function shareMarkedBy(tab, name) {
+  const box = await tab.run(boxOf, `main .${name}`, 4);
+  const marked = await tab.pixels(box);
+  await tab.run((name) => document.querySelector(`main .${name}`).classList.remove(name), name);
+  const plain = await tab.pixels(box);
+  return shareOf(marked, (pixel, at) => !isNear(pixel, plain[at]));
+}
+
+async function checkEveryPart(tab, fail, forcedColors) {
+  async function checkParts() {
+    for (const [kind, selector] of await tab.run(unforcedParts)) {
+      if ((await contrastOf(tab, selector)) < 4.5) fail(`${kind} doesn't stand out`);
+    }
+  }
+
+  await tab.open({ forcedColors, height: 1200 });
+  await tab.grow("Moon", "Lace");
+  await tab.press("Take pollen from Moon");
+  await checkParts();
+
+  // Bold words aren't enough for a label, but a ring is for the card that gave the pollen.
+  for (const [name, least] of [["new", 0.25], ["wanted", 0.25], ["giving", 0.04]]) {
+    if ((await shareMarkedBy(tab, name)) < least) fail(`what's ${name} looks like the others`);
+  }
+
+  await tab.open({ garden: finishedGarden, forcedColors, height: 1200 });
+  await tab.run(() => document.querySelector("[role=switch]").click());
+  await tab.grow("Ren", "Ren");
+  await tab.press("Keep pot 1", "star");
+  await checkParts();
+  await tab.run(() => document.querySelector(".pot").click());
+  await checkParts();
+  await tab.press("Close", "Open Ren's page");
+  await checkParts();
+}
+
+async function checkFlowers(tab, fail, forcedColors) {
+  await tab.open({ forcedColors, height: 1200 });
+  await tab.grow("Moon", "Lace");
+  await tab.press("Take pollen from Moon");
+  const [white, purple] = [[0xff, 0xfe, 0xfa], [0x7a, 0x35, 0xc2]];
+  for (const [place, color] of [[".pot", purple], [".wanted", purple], [".packets", white]]) {
+    const pixels = await tab.pixels(await tab.run(boxOf, `${place} .field`, 0));
+    if (shareOf(pixels, (it) => isNear(it, color)) < 0.25) fail(`a flower in ${place} has lost its color`);
+  }
+
+  await tab.press("Pot 3: Purple");
+  const swatch = await tab.pixels(await tab.run(boxOf, ".portrait:nth-child(2) i", 0));
+  if (shareOf(swatch, (it) => isNear(it, purple)) < 0.25) fail("the close-up's swatch isn't purple");
+}
+
 await Promise.all(
   ["dark", "light"].map((theme) =>
     inChromium(async (tab, note) => {
       const fail = (fault) => note(`In a ${theme} theme, ${fault}`);
       await checkFirstCrosses(tab, fail, theme);
+      await checkEveryPart(tab, fail, theme);
+      await checkFlowers(tab, fail, theme);
     }),
   ),
 );

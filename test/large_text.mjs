@@ -1,10 +1,6 @@
 #!/usr/bin/env node
 // The page fits its window, whatever font size the browser is set to.
-import fs from "node:fs";
-import { inChromium } from "./browser.mjs";
-
-// What the gardener in site/src/rules/breeder.tests leaves: 52 plants, a full fence and the lamp.
-const finished = JSON.parse(fs.readFileSync(new URL("finished_garden.json", import.meta.url)));
+import { finishedGarden, inChromium } from "./browser.mjs";
 
 // The functions down to `tightestWidths` run in the page. This one looks at the dialog, if one is
 // open.
@@ -120,7 +116,7 @@ const screens = {
   },
   "a close-up": (tab) => tab.press("Stake them all", "Pot 3: Purple"),
   "a finished garden, with long names and forecasts": async (tab, fontSize) => {
-    await tab.open({ garden: finished, fontSize });
+    await tab.open({ garden: finishedGarden, fontSize });
     for (let tray = 0; tray < 3; tray++) {
       await tab.grow("Ren", "Ren");
       await tab.run(() => document.querySelectorAll(".keep").forEach((it) => it.click()));
