@@ -75,15 +75,21 @@ function fixLuck() {
   };
 }
 
+// This runs in the page too. A dialog fades in, even with reduced motion.
+async function settle() {
+  await new Promise(requestAnimationFrame);
+  for (const it of document.getAnimations()) it.finish();
+}
+
 class Tab {
   constructor(send, next, address) {
     Object.assign(this, { send, next, address });
   }
 
-  // Runs a function in the page, once it has been drawn.
+  // Runs a function in the page, once it has been drawn and has settled.
   async run(code, ...args) {
     const { result, exceptionDetails } = await this.send("Runtime.evaluate", {
-      expression: `new Promise(requestAnimationFrame).then(() => (${code})(...${JSON.stringify(args)}))`,
+      expression: `(${settle})().then(() => (${code})(...${JSON.stringify(args)}))`,
       awaitPromise: true,
       returnByValue: true,
     });

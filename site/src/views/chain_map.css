@@ -58,3 +58,7 @@ summary { padding-block: 0.2rem; color: var(--soft-ink); font-size: 0.85rem; }
   .chain li { flex-basis: auto; max-width: fit-content; }
   .bead { width: 2.6rem; }
 }
+
+@media (forced-colors: active) {
+  .chain li + li::before { background: CanvasText; }
+}

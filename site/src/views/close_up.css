@@ -15,3 +15,7 @@
 .portrait b { font: 700 1.1rem var(--font-heading); }
 li { display: flex; align-items: center; gap: 0.3rem; margin: 0; font-size: min(0.85rem, 2.8vw); }
 i { flex: none; width: 0.7rem; height: 0.7rem; border: 1px solid #2c234255; border-radius: 50%; }
+
+@media (forced-colors: active) {
+  i { forced-color-adjust: none; border-color: CanvasText; }
+}

@@ -21,3 +21,9 @@ text.letter { fill: #fff; font: 700 12px var(--font-sans); }
 i { width: 1.5rem; }
 i.repaired { border-top: 3px solid #a06fdb; }
 i.same_break { border-top: 3px dotted var(--pen); }
+
+/* A high-contrast theme recolors what's behind a drawing, but not the drawing. */
+@media (forced-colors: active) {
+  .ring, .ring.night { --pen: CanvasText; }
+  line.repaired { stroke: var(--pen); }
+}

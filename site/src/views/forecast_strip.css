@@ -21,3 +21,7 @@
 
 .wanted { background: var(--pollen); font-weight: 700; }
 .unknown { color: var(--soft-ink); line-height: 1.8; }
+
+@media (forced-colors: active) {
+  .wanted { forced-color-adjust: none; outline: 2px solid CanvasText; outline-offset: -1px; color: var(--ink); }
+}

@@ -19,3 +19,9 @@ i {
   clip-path: polygon(50% 0, 63% 35%, 100% 37%, 71% 60%, 81% 96%, 50% 75%, 19% 96%, 29% 60%, 0 37%, 37% 35%);
   scale: 1.3;
 }
+
+/* A color's mark keeps its color, and a pattern's takes that of its word. */
+@media (forced-colors: active) {
+  i { forced-color-adjust: preserve-parent-color; }
+  i:not(.mark-rim, .mark-star) { outline: 1px solid CanvasText; }
+}

@@ -47,3 +47,8 @@
     .tray { grid-template-columns: repeat(8, minmax(0, 1fr)); }
   }
 }
+
+/* The page speaks of gold labels, so they stay gold. The border sets them off from a light theme. */
+@media (forced-colors: active) {
+  .keep.new { forced-color-adjust: none; border: 2px solid CanvasText; outline-color: CanvasText; color: var(--ink); }
+}

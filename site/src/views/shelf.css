@@ -148,3 +148,8 @@ section { outline: none; }
 @media (width < 20em) {
   .packets { grid-template-columns: repeat(2, minmax(0, 1fr)); }
 }
+
+@media (forced-colors: active) {
+  .plant.giving { outline: 4px solid Highlight; outline-offset: 0; }
+  .plant.giving:focus-visible { outline: 7px double Highlight; }
+}

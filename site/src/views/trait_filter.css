@@ -17,3 +17,7 @@ p { display: flex; justify-content: space-between; }
 @media (width < 20em) {
   .toggles { grid-template-columns: repeat(2, minmax(0, 1fr)); }
 }
+
+@media (forced-colors: active) {
+  .toggle[aria-pressed="true"] { background: Highlight; color: HighlightText; }
+}
