@@ -1,21 +1,11 @@
 // A second press in the same place has to undo the first, and not keep some other pot.
-import json
 import random
-import test_tabs { BoundingBox, BrowserTab, css, open_blank_tab, wait }
-import ./playing { grow, saved_garden }
+import test_tabs { BoundingBox, BrowserTab, css, wait }
+import ./playing { grow, open_by_touch, saved_garden }
 import ./rules/garden { Garden }
 import ./rules/helpers { keep, known_garden, lace, moon, raise, sprout, stake_all }
 
 with test_tabs
-
-fn open_by_touch(garden: Garden, width: Int, height: Int) -> BrowserTab {
-  tab = open_blank_tab()
-  tab.add_touch_screen()
-  tab.resize(width, height)
-  tab.store(:local, "garden", json.encode(garden))
-  tab.visit("/")
-  tab
-}
 
 // Scrolls the page until the target's top is this far down the screen, or as near as it goes.
 fn bring_to(tab: BrowserTab, target: Str, y: F64) {

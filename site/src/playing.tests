@@ -1,7 +1,7 @@
 // Steps that the page tests share.
 import json
 import page { Rect }
-import test_tabs { BrowserTab, css, open_tab }
+import test_tabs { BrowserTab, css, open_blank_tab, open_tab }
 import ./rules/garden { Garden }
 import ./rules/helpers
 import ./views/steady { Layout }
@@ -23,6 +23,15 @@ pub fn open_garden(garden: Garden) -> BrowserTab {
 }
 
 pub fn open_known_garden() -> BrowserTab { open_garden(helpers.known_garden()) }
+
+pub fn open_by_touch(garden: Garden, width: Int, height: Int) -> BrowserTab {
+  tab = open_blank_tab()
+  tab.add_touch_screen()
+  tab.resize(width, height)
+  tab.store(:local, "garden", json.encode(garden))
+  tab.visit("/")
+  tab
+}
 
 pub fn pollinate(tab: BrowserTab, mother: Str, father: Str) {
   tab.click("Take pollen from {father}")
