@@ -1,7 +1,7 @@
 // A dialog that's taller than the window still opens with its heading and its flowers whole.
 import test_tabs { BrowserTab, css }
 import ./playing { open_by_touch }
-import ./rules/helpers { known_garden, lace, moon, raise }
+import ./rules/helpers { family_garden, known_garden, lace, moon, raise }
 
 with test_tabs
 
@@ -29,4 +29,24 @@ test "on a phone held sideways, the close-up and a hint open with their flowers 
   expect is_in_sight(tab, ".hint > :is(h2, .flower)", height)
   tab.tap("Close")
   expect not tab.is_visible(css("dialog"))
+}
+
+test "in any short window, each dialog opens at its top, with its own flowers whole" {
+  set_time_limit(3m)
+  (width, height) = each((320, 480), (568, 260), (932, 430), (1280, 500))
+  tab = open_by_touch(family_garden(7), width, height)
+
+  // The three posts have a vine, a pair that can give their look, and neither.
+  for (opener, flowers) in [
+    (css(".tray li:first-child .pot"), ".close-up .flower"),
+    ("Purple rim: on the fence", ".hint > .flower"),
+    ("Blue rim: still wanted", ".hint > .flower"),
+    ("Crimson crown: still wanted", ".hint > .flower"),
+    ("Open Sora's page", ".portrait .flower"),
+  ] {
+    tab.tap(opener)
+    expect is_in_sight(tab, "dialog h2, {flowers}", height)
+    tab.tap("Close")
+    expect not tab.is_visible(css("dialog"))
+  }
 }
