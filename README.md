@@ -49,6 +49,7 @@ A card that has nothing proved says "hides ?". Forecasts make the cards taller, 
 - **Large text.** The layout follows the browser's font size, from 16 to 24 pixels, in windows from 320 to 1,920 wide. Each pot is at least 44 pixels wide, with its label under it, nothing overlaps, and the page doesn't scroll sideways. The tray has rows of four where eight wouldn't fit. With large text on a phone, the smallest labels grow only as far as they fit, and the line of advice scrolls away with the page.
 - **A Keep stays under the finger.** The page scrolls by as much as the shelf's new or missing card moves it, so a second press undoes the first. Where the page can't scroll that far, it leaves a gap until the brush or the tray changes. A long name takes two lines of its label, and moves no pot.
 - **High-contrast themes.** With forced colors, dark or light, the notebook's names, lines and arrows take the theme's color. Flowers and swatches keep their own. A Keep or a forecast look that's still wanted stays gold, and gets a heavy edge.
+- **Short windows.** The close-up and a hint open at their top, with the heading and the flowers whole, even on a phone held sideways. Their buttons may need a scroll.
 
 ## Limits
 

@@ -1,11 +1,11 @@
 // A seedling between its two parents, large enough to compare them region by region.
 import icons { Icon }
-import widgets/dialog
 import ../game { Showing }
 import ../rules/looks
 import ../rules/petals { Bloom, Region }
 import ../rules/pods { Pot, seeds_in_a_pod }
 import ./flower { Flower, paint }
+import ./tall_dialog { TallDialog }
 
 table region_label(region: Region) -> Str {
   :field => "Ground"
@@ -26,7 +26,7 @@ pub view CloseUp(showing: Showing, first_pot: Pot, on.close) {
 
   record = showing.record
 
-  <dialog.Dialog class="close-up" aria-label="Compare the blooms" on.close={on.close()}>
+  <TallDialog class="close-up" aria-label="Compare the blooms" on.close={on.close()}>
     <h2>"Compare the blooms"</h2>
     <div class="family">
       <Portrait name={record.mother.id.label()} bloom={record.mother.bloom}/>
@@ -42,7 +42,7 @@ pub view CloseUp(showing: Showing, first_pot: Pot, on.close) {
       </button>
       <button class="end" on.click={on.close()}>"Close"</button>
     </div>
-  </dialog.Dialog>
+  </TallDialog>
 }
 
 view Portrait(name: Str, bloom: Bloom) {

@@ -1,4 +1,4 @@
-.hint { display: grid; gap: 0.75rem; justify-items: center; text-align: center; --flower: min(10rem, 100%); }
+.hint { display: grid; gap: 0.75rem; justify-items: center; text-align: center; --flower: min(10rem, 100%, 40dvh); }
 
 .pair {
   display: grid;

@@ -1,10 +1,10 @@
 // What a post on the fence says when it's asked: who climbs it, or how to breed its flower.
-import widgets/dialog
 import ../game
 import ../rules/looks { Pattern, Post }
 import ../rules/petals { Bloom, Pigment }
 import ./family_tree { Likeness }
 import ./flower { Flower }
+import ./tall_dialog { TallDialog }
 
 table color_hint(color: Pigment) -> Str {
   :pink    => "Pink hides in Shell. A seedling needs it from both parents."
@@ -23,7 +23,7 @@ table pattern_hint(pattern: Pattern) -> Str? {
 pub view Hint(post: Post, on.close) {
   name = looks.label(post.wants)
 
-  <dialog.Dialog aria-label={name} on.close={on.close()}>
+  <TallDialog aria-label={name} on.close={on.close()}>
     <div class="hint">
       <Flower bloom={post.wants}/>
       <h2>{name}</h2>
@@ -41,7 +41,7 @@ pub view Hint(post: Post, on.close) {
       }
       <button autofocus on.click={on.close()}>"Close"</button>
     </div>
-  </dialog.Dialog>
+  </TallDialog>
 }
 
 view Pair(look: Bloom, on.sow) {
