@@ -19,7 +19,7 @@
   overflow-y: scroll;
 }
 
-.page { min-height: calc(100dvh + var(--room-below)); background: #f4efe2; color: var(--ink); }
+.page { background: #f4efe2; color: var(--ink); }
 h2 { margin: 0; font: 700 1.3rem/1.25 var(--font-heading); }
 
 h3 {
@@ -58,7 +58,7 @@ p { margin: 0; }
   column-gap: 1rem;
   align-items: start;
   max-width: 96rem;
-  margin: var(--room-above) auto 0;
+  margin: 0 auto;
   padding: 1rem 1rem 0;
 }
 

@@ -27,8 +27,13 @@ claim never uses Storage.set except [
   game.set_on_shelf,
 ]
 
+// The room isn't passed in CSS variables, since each change to one would restyle every card.
 view Page() {
-  <div class="light page" style.--room-above="{steady.room.above}px" style.--room-below="{steady.room.below}px" on.keydown.escape={game.clean_brush()}>
+  <div
+    class="light page"
+    style.min-height="calc(100dvh + {steady.room.below}px)"
+    on.keydown.escape={game.clean_brush()}
+  >
     <FlowerShapes/>
     <Scene/>
     <Guide/>
@@ -37,7 +42,7 @@ view Page() {
         "Your saved garden couldn't be read, so this is a new one."
       </p>
     }
-    <main class="workspace">
+    <main class="workspace" style.margin-top="{steady.room.above}px">
       <Shelf/>
       <Bench/>
       <Notebook/>

@@ -391,6 +391,7 @@ pub proof fn keeping_and_tending_commute(
 // Any plant that was ever kept can be put back, and nothing else about the garden changes.
 pub proof fn any_plant_can_be_put_back(garden: Garden, index: Size) {
   require index < garden.kept.size
+
   spec now = garden.after_keeping(garden.kept[index].seedling, true)
   claim now == Garden { ..garden, kept: now.kept } and now.kept.size == garden.kept.size
   claim every at, plant in garden.kept {
