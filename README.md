@@ -5,7 +5,7 @@ A breeding puzzle about morning glories. You start with six packets of white flo
 It's a page of HTML and SVG, written in Stet. Stet's pages are experimental, and this one has been tried only in Chromium.
 
     stet run --watch    # serves it at http://127.0.0.1:8080, with Node 22.15 or later
-    stet test           # runs the tests
+    stet test           # runs the tests, and with --scripts, those in test/ too
     stet prove          # proves the claims
     stet release        # writes the site to site/dist
 
@@ -124,13 +124,17 @@ A save is checked each time that it's read. It's set aside, with a notice, if it
 - That the notebook finds the clues that are there, and leaves an order open just until they settle it.
 - That nothing on the page tells the whites apart before the lamp, and that making every white the same changes no hidden trait, forecast or hint.
 - That a pot that hasn't bloomed gives nothing away, and that no pot moves when a Keep button appears.
+- That the page can put back every plant, after drawn runs of keeping, putting away, finishing and tipping out.
+- That a Keep stays under the finger and keeps just its own pot, and that dialogs open whole in short windows.
+- That the page fits at font sizes 16, 20 and 24, in the narrowest window for each arrangement of its columns, and that it can be read in Chromium's dark and light forced colors. Other fonts and themes haven't been tried.
 - That the game can be finished. A gardener who follows the hints fills the fence in forty shuffled gardens, and maps the whole chain in one.
 - All that the page draws and says, its handlers, sweeps and taps, saving, two tabs at once, and reading a save from the first release.
 
 ## The code
 
 - site/src/rules/ has the rules, with no vars or views. Start at genes.stet and petals.stet. garden.stet keeps the genes private, groups.stet and chain.stet are the notebook's reasoning, notes.stet joins them for the page, and truth.stet states that against the genes. traits.stet, profiles.stet and forecast.stet say what a plant shows, hides and can give, and trait_truth.stet states those against the genes. The lemmas are in proofs/ there.
-- site/src/game.stet has the state, and site/src/views/ has the views, each with its styles and tests beside it. Taking pollen measures the page, which needs Chromium, so a test that isn't about layout says `with Layout = NoLayout {}`.
+- site/src/game.stet has the state, and site/src/views/ has the views, each with its styles and tests beside it. Taking pollen or pressing Keep measures the page, which needs Chromium, so a test that isn't about layout says `with Layout = NoLayout {}`.
+- test/ has scripts for what a page test's tab can't set: the font size, forced colors and scroll bars. They drive Chromium from Node, through browser.mjs. Breakpoints in the styles have to be in em, to follow the font size.
 - saved/ records the layout of a saved garden. A save holds each pod's coin tosses and works out its seeds again, so changing a packet's genes would spoil old saves. site/src/rules/old_save.json is one that has to go on being read. Earlier releases don't understand a plant from a growing or tipped tray, and as a rule set such a save aside.
 
 The page uses Stet's look, icons, dialog, toasts, tooltips and data_table. A post's hint isn't a tooltip, since it has a picture and has to open for a finger. The page leaves out tabs, since both halves of the notebook should be seen to change after a cross; tree_view, which draws an outline to fold, where a family tree is a picture that branches upward; and combobox's MultiSelect, since the filter's six traits fit in sight and need no typing.

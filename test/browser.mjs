@@ -135,7 +135,8 @@ class Tab {
   async press(...names) {
     for (const name of names) {
       await this.run((name) => {
-        const buttons = [...(document.querySelector(":modal") ?? document).querySelectorAll("button")];
+        const scope = document.querySelector(":modal") ?? document;
+        const buttons = [...scope.querySelectorAll("button")];
         const button = buttons.find((it) => (it.ariaLabel ?? it.textContent.trim()) === name);
         if (!button) throw new Error(`no button is named ${name}`);
         button.click();
@@ -154,7 +155,8 @@ class Tab {
       const canvas = new OffscreenCanvas(picture.width, picture.height).getContext("2d");
       canvas.drawImage(picture, 0, 0);
       const { data } = canvas.getImageData(0, 0, picture.width, picture.height);
-      return Array.from({ length: data.length / 4 }, (_, at) => [...data.slice(at * 4, at * 4 + 3)]);
+      const pixel = (at) => [...data.slice(at * 4, at * 4 + 3)];
+      return Array.from({ length: data.length / 4 }, (_, at) => pixel(at));
     }, data);
   }
 

@@ -2,6 +2,8 @@
 // A high-contrast theme hides nothing that the gardener needs. This goes by the painted pixels.
 import { finishedGarden, inChromium } from "./browser.mjs";
 
+const [gold, purple, white] = [[0xf5, 0xbd, 0x1f], [0x7a, 0x35, 0xc2], [0xff, 0xfe, 0xfa]];
+
 function contrast(a, b) {
   const linear = (byte) => (byte <= 10 ? byte / 3294.6 : ((byte / 255 + 0.055) / 1.055) ** 2.4);
   const light = ([r, g, b]) => 0.2126 * linear(r) + 0.7152 * linear(g) + 0.0722 * linear(b) + 0.05;
@@ -32,9 +34,9 @@ async function contrastOf(tab, selector) {
   return shown.reduce((most, pixel, at) => Math.max(most, contrast(pixel, behind[at])), 1);
 }
 
-async function isGold(tab, selector) {
+async function hasColor(tab, selector, color) {
   const pixels = await tab.pixels(await tab.run(boxOf, selector, 0));
-  return shareOf(pixels, (pixel) => isNear(pixel, [0xf5, 0xbd, 0x1f])) > 0.25;
+  return shareOf(pixels, (pixel) => isNear(pixel, color)) > 0.25;
 }
 
 async function checkFirstCrosses(tab, fail, forcedColors) {
@@ -49,7 +51,7 @@ async function checkFirstCrosses(tab, fail, forcedColors) {
 
   async function countGoldLabels() {
     let count = 0;
-    for (let pot = 0; pot < 16; pot++) count += await isGold(tab, `[data-pot='${pot}']`);
+    for (let pot = 0; pot < 16; pot++) count += await hasColor(tab, `[data-pot='${pot}']`, gold);
     return count;
   }
 
@@ -63,10 +65,11 @@ async function checkFirstCrosses(tab, fail, forcedColors) {
 // that have opted out of the theme.
 function unforcedParts() {
   const kinds = new Map();
+  const nameOf = (element) => [element.localName, ...element.classList].join(".");
   const scope = document.querySelector(":modal") ?? document.querySelector("main");
   for (const it of scope.querySelectorAll(":not(.log *, .toasts, input)")) {
     if (!it.checkVisibility() || it.matches("#scroller li:nth-child(n + 4) *")) continue;
-    const kind = [it.parentElement, it].map((it) => [it.localName, ...it.classList].join(".")).join(" ");
+    const kind = `${nameOf(it.parentElement)} ${nameOf(it)}`;
     const add = (element, pseudo = "") => {
       element.dataset.part ??= document.querySelectorAll("[data-part]").length;
       kinds.set(kind + pseudo, `[data-part='${element.dataset.part}']${pseudo}`);
@@ -128,15 +131,12 @@ async function checkFlowers(tab, fail, forcedColors) {
   await tab.open({ forcedColors, height: 1200 });
   await tab.grow("Moon", "Lace");
   await tab.press("Take pollen from Moon");
-  const [white, purple] = [[0xff, 0xfe, 0xfa], [0x7a, 0x35, 0xc2]];
   for (const [place, color] of [[".pot", purple], [".wanted", purple], [".packets", white]]) {
-    const pixels = await tab.pixels(await tab.run(boxOf, `${place} .field`, 0));
-    if (shareOf(pixels, (it) => isNear(it, color)) < 0.25) fail(`a flower in ${place} has lost its color`);
+    if (!(await hasColor(tab, `${place} .field`, color))) fail(`a flower in ${place} is recolored`);
   }
 
   await tab.press("Pot 3: Purple");
-  const swatch = await tab.pixels(await tab.run(boxOf, ".portrait:nth-child(2) i", 0));
-  if (shareOf(swatch, (it) => isNear(it, purple)) < 0.25) fail("the close-up's swatch isn't purple");
+  if (!(await hasColor(tab, ".portrait:nth-child(2) i", purple))) fail("a swatch isn't purple");
 }
 
 await Promise.all(

@@ -12,7 +12,8 @@ function faultsOfLayout() {
   const scope = document.querySelector(":modal") ?? document.body;
   const all = (selector) => [...scope.querySelectorAll(selector)];
   const box = (element) => element.getBoundingClientRect();
-  const holds = (outer, inner) => outer.left <= inner.left + 0.5 && inner.right <= outer.right + 0.5;
+  const holds = (outer, inner) =>
+    outer.left <= inner.left + 0.5 && inner.right <= outer.right + 0.5;
   const overlap = (a, b) =>
     Math.min(a.right, b.right) - Math.max(a.left, b.left) > 0.5 &&
     Math.min(a.bottom, b.bottom) - Math.max(a.top, b.top) > 0.5;
@@ -43,7 +44,7 @@ function faultsOfLayout() {
     const list = element.closest("#scroller, .potless ul");
     for (const { x, y, width, height } of range.getClientRects()) {
       const line = new DOMRect(x, y + height / 5, width, height * 0.6);
-      if (!holds(box(frame), line)) faults.push(`"${text}" runs out of ${frame.className || frame.localName}`);
+      if (!holds(box(frame), line)) faults.push(`"${text}" runs out of its ${frame.localName}`);
       lines.push({ text, line, list });
     }
   }
@@ -55,7 +56,8 @@ function faultsOfLayout() {
   }));
   for (const [at, a] of lines.entries()) {
     for (const b of [...lines.slice(at + 1), ...corners]) {
-      if (a.list === b.list && overlap(a.line, b.line)) faults.push(`"${a.text}" meets "${b.text}"`);
+      if (a.list !== b.list) continue;
+      if (overlap(a.line, b.line)) faults.push(`"${a.text}" meets "${b.text}"`);
     }
   }
 
@@ -82,8 +84,13 @@ function middleOfThirdLabel() {
   return { x: x + width / 2, y: y + height / 2 };
 }
 
+function heightOfPage() {
+  return Math.ceil(document.querySelector("main").getBoundingClientRect().bottom);
+}
+
 function keptPots() {
-  return [...document.querySelectorAll(".keep[aria-pressed=true]")].map((it) => it.ariaLabel).join();
+  const labels = document.querySelectorAll(".keep[aria-pressed=true]");
+  return [...labels].map((it) => it.ariaLabel).join();
 }
 
 // An arrangement is tightest in the narrowest window that has it, so this finds each of those.
@@ -148,8 +155,7 @@ async function checkSecondClick(tab, note, fontSize) {
     await tab.open({ fontSize, width, height: height ?? 4000 });
     await tab.grow("Moon", "Lace");
     await tab.press("Keep pot 9", "Keep pot 10");
-    const pageHeight = await tab.run(() => document.querySelector("main").getBoundingClientRect().bottom);
-    await tab.resize(width, height ?? Math.ceil(pageHeight));
+    await tab.resize(width, height ?? (await tab.run(heightOfPage)));
 
     const spot = await tab.run(middleOfThirdLabel);
     for (const wanted of ["Keep pot 3,Keep pot 9,Keep pot 10", "Keep pot 9,Keep pot 10"]) {
