@@ -57,6 +57,19 @@ test "a save with a missing parent, impossible genes or a missing break is set a
   expect tab.is_visible("Cross 1: Moon × Moon") and not tab.is_visible(css(".alert"))
 }
 
+test "a save that was cut short is kept as it was, beside the new garden"
+    with Layout = NoLayout {} {
+  cut_short = `{"breaks":`
+  tab = open_tab("/")
+  tab.store(:local, "garden", cut_short)
+  tab.reload()
+  expect tab.is_visible("Your saved garden couldn't be read, so this is a new one.")
+  grow(tab, "Moon", "Moon")
+  tab.reload()
+  expect tab.is_visible("Cross 1: Moon × Moon") and not tab.is_visible(css(".alert"))
+  expect tab.stored(:local, "garden.unread") == cut_short
+}
+
 test "the garden can still be played when the browser can't save it" with Layout = NoLayout {} {
   tab = open_known_garden()
   tab.set_storage_full(true)

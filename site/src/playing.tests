@@ -44,6 +44,18 @@ pub fn grow(tab: BrowserTab, mother: Str, father: Str) {
   tab.click("Stake them all")
 }
 
+// Sows a cross and keeps pot 3, while the other pots have only sprouted.
+pub fn keep_third_pot_early(tab: BrowserTab, mother: Str, father: Str) {
+  pollinate(tab, mother, father)
+  for step in ["Water them all", "Stake pot 3", "Keep pot 3"] { tab.click(step) }
+}
+
+// Leaves one plant of this cross named at the foot of the shelf.
+pub fn spare_and_put_away(tab: BrowserTab, mother: Str, father: Str) {
+  keep_third_pot_early(tab, mother, father)
+  for step in ["Keep pot 3", "Tip out the tray"] { tab.click(step) }
+}
+
 pub fn tally(tab: BrowserTab) -> List<Text> { tab.texts(css(".tally li")) }
 
 pub fn saved_garden(tab: BrowserTab) -> Garden {

@@ -1,7 +1,10 @@
 // Every plant that was ever kept is on the shelf, or can be put back there.
 import random
 import test_tabs { BrowserTab, css }
-import ./playing { NoLayout, grow, open_garden, open_known_garden, pollinate, saved_garden }
+import ./playing {
+  NoLayout, forecast_on, grow, keep_third_pot_early, open_garden, open_known_garden, saved_garden,
+  spare_and_put_away,
+}
 import ./rules/garden { Garden, KeptPlant }
 import ./rules/helpers { frost, keep, keep_early, known_garden, lace, moon, sprout, stake_all }
 import ./views/steady { Layout }
@@ -11,18 +14,13 @@ with test_tabs, Layout = NoLayout {}
 fn shelf(tab: BrowserTab) -> List<Text> { tab.texts(css(".homegrown b")) }
 fn foot(tab: BrowserTab) -> List<Text> { tab.texts(css(".shelf .potless button")) }
 
-fn keep_third_pot_early(tab: BrowserTab) {
-  pollinate(tab, "Moon", "Lace")
-  for step in ["Water them all", "Stake pot 3", "Keep pot 3"] { tab.click(step) }
-}
-
 fn put_back(tab: BrowserTab, name: Str) {
   for step in ["Open {name}'s page", "Put back on the shelf", "Close"] { tab.click(step) }
 }
 
 test "a plant from a tipped tray is named at the foot of the shelf while it's put away" {
   tab = open_known_garden()
-  keep_third_pot_early(tab)
+  keep_third_pot_early(tab, "Moon", "Lace")
   always(
     () => tab.texts(css(".score b")) == ["1 of 14"] and not tab.is_visible(css(".log")),
     () => {
@@ -47,10 +45,10 @@ test "a plant from a tipped tray is named at the foot of the shelf while it's pu
 
 test "the foot names just the put-away plants that have no pot, whatever the filter" {
   tab = open_known_garden()
-  keep_third_pot_early(tab)
+  keep_third_pot_early(tab, "Moon", "Lace")
   tab.click("Tip out the tray")
   tab.click("Put away Aoi")
-  keep_third_pot_early(tab)
+  keep_third_pot_early(tab, "Moon", "Lace")
   tab.click("Keep pot 3")
   expect foot(tab) == ["Aoi"] and tab.texts(css(".keep")) == ["Hana"]
   tab.click("Tip out the tray")
@@ -76,6 +74,34 @@ test "a plant can be put back by keyboard, and the focus stays by the shelf" {
   tab.press_in("Put back on the shelf", "enter")
   tab.press("escape")
   expect shelf(tab) == ["Aoi"] and tab.is_focused(css(".shelf"))
+}
+
+test "putting a plant back leaves the pollen on the brush, and its tipped tray forecasts nothing" {
+  tab = open_known_garden()
+  spare_and_put_away(tab, "Moon", "Lace")
+  tab.click("Take pollen from Moon")
+  put_back(tab, "Aoi")
+  expect tab.texts(css(".giving b")) == ["Moon"]
+  for name in ["Aoi", "Lace"] { expect forecast_on(tab, name) == ["Not known yet"] }
+
+  tab.click("Pollinate Aoi")
+  expect tab.is_visible("Cross 1: Aoi × Moon")
+}
+
+test "starting over asks first, and then clears a garden whose one plant is at the foot" {
+  tab = open_known_garden()
+  spare_and_put_away(tab, "Moon", "Lace")
+  expect tab.texts(css(".score b")) == ["1 of 14"]
+  tab.click("New garden")
+  tab.click("Cancel")
+  expect foot(tab) == ["Aoi"]
+
+  tab.click("New garden")
+  tab.click("Start over")
+  tab.reload()
+  expect foot(tab).is_empty() and tab.texts(css(".score b")) == ["0 of 14"]
+  expect tab.is_visible("The festival is coming, and every flower you own is white.")
+  expect not tab.is_visible("New garden")
 }
 
 // Each tray is finished or tipped out, but for the last, which may be left growing. Plants are kept

@@ -48,6 +48,22 @@ test "the close-up can't peek at a pot that hasn't bloomed" {
   expect tab.texts(css(".portrait b")) == ["Moon", "Pot 9", "Shell"]
 }
 
+test "the close-up goes round the pots in bloom, and stays put if there's only one" {
+  tab = open_known_garden()
+  pollinate(tab, "Moon", "Lace")
+  for step in ["Water them all", "Stake pot 3", "Pot 3: Purple"] { tab.click(step) }
+  for step in ["Next pot", "Previous pot"] {
+    tab.click(step)
+    expect tab.texts(css(".portrait b")) == ["Moon", "Pot 3", "Lace"]
+  }
+
+  for step in ["Close", "Stake pot 9", "Stake pot 16", "Pot 3: Purple"] { tab.click(step) }
+  for pot in [16, 9, 3] {
+    tab.click("Previous pot")
+    expect tab.texts(css(".portrait b")) == ["Moon", "Pot {pot}", "Lace"]
+  }
+}
+
 test "the close-up can't peek at a tray that was sown while its tab slept" {
   tab = open_known_garden()
   pollinate(tab, "Moon", "Shell")

@@ -34,6 +34,23 @@ test "an old tray comes back to the bench, until the next cross is sown" {
   expect tab.is_visible("Cross 3: Lace × Shell")
 }
 
+test "a sorted row brings back its own tray, and a reload forgets both the order and the tray" {
+  tab = open_known_garden()
+  grow(tab, "Moon", "Lace")
+  grow(tab, "Vega", "Crane")
+  grow(tab, "Crane", "Shell")
+  tab.click(css(".log th button", text: "Parents"))
+  expect tab.texts(css(".log td button")) == ["Crane × Shell", "Moon × Lace", "Vega × Crane"]
+  tab.click(css(".log tbody tr:nth-child(2) button"))
+  expect tab.texts(css("#bench-title")) == ["Cross 1: Moon × Lace"]
+  tab.click("Keep pot 5")
+  expect tab.texts(css(".homegrown .caption")) == ["Aoi Purple Moon × Lace"]
+
+  tab.reload()
+  expect tab.texts(css("#bench-title")) == ["Cross 3: Crane × Shell"]
+  expect tab.texts(css(".log td button")) == ["Crane × Shell", "Vega × Crane", "Moon × Lace"]
+}
+
 test "each row counts the blooms of its own cross" {
   tab = open_known_garden()
   grow(tab, "Moon", "Crane")

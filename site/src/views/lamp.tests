@@ -1,6 +1,8 @@
 import json
 import test_tabs { BrowserTab, css, open_tab }
-import ../playing { NoLayout, description, grow, open_garden, tally, white }
+import ../playing {
+  NoLayout, description, grow, open_garden, open_known_garden, spare_and_put_away, tally, white,
+}
 import ../rules/garden { Garden }
 import ../rules/helpers {
   crane, family_garden, frost, hana, ume, keep, keep_with, known_garden, lace, moon, raise, shell,
@@ -12,17 +14,12 @@ import ./steady { Layout }
 
 with test_tabs, Layout = NoLayout {}
 
+// After these, Vega × Moon earns the lamp.
+const first_crosses = [(moon, crane), (shell, lace), (moon, frost), (shell, frost), (moon, shell)]
+
 fn nearly_sorted() -> Garden {
   var garden = known_garden()
-  for (mother, father) in [
-    (moon, crane),
-    (shell, lace),
-    (moon, frost),
-    (shell, frost),
-    (moon, shell),
-  ] {
-    raise(edit garden, mother, father)
-  }
+  for (mother, father) in first_crosses { raise(edit garden, mother, father) }
 
   garden
 }
@@ -60,6 +57,35 @@ test "under the lamp, Past crosses and the ring of packets glow as the tray does
   expect tab.attribute(css("{row} .tip"), "fill") == white
   expect tab.count(css(`.web .tip[fill="` + white + `"]`)) == 6
   expect tab.count(css(".night, .glowing, .dim")) == 0
+}
+
+fn fill_of(tab: BrowserTab, selector: Str) -> Text? { tab.attribute(css(selector), "fill") }
+
+test "a plant follows the switch, but the chain always glows, and a post and its hint never do" {
+  tab = open_known_garden()
+  spare_and_put_away(tab, "Moon", "Crane")
+  for (mother, father) in first_crosses { grow(tab, mother.label(), father.label()) }
+
+  grow(tab, "Vega", "Moon")
+  for (fill, look) in [(white, "White"), ("#ffcd57", "Amber glow")] {
+    for region in ["field", "ray", "rim", "tip"] {
+      expect fill_of(tab, ".potless .{region}") == fill
+    }
+
+    tab.click("Open Aoi's page")
+    expect tab.texts(css(".plant-page .look")) == [copy look]
+    tab.click("Close")
+
+    for glow in ["#b5f4ff", "#b0ff7d", "#ffcd57"] {
+      expect tab.count(css(".chain .tip[fill='{glow}']")) == 1
+    }
+
+    expect fill_of(tab, "[aria-label='Purple rim: still wanted'] .field") == white
+    tab.click("Purple rim: still wanted")
+    expect fill_of(tab, ".hint > .flower .field") == white
+    tab.click("Close")
+    tab.click("Moth lamp")
+  }
 }
 
 test "no hidden trait or forecast changes with the lamp" {
