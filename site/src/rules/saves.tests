@@ -2,7 +2,7 @@
 import json { Json }
 import ./garden { Cross, Garden, Seedling, Sowing }
 import ./genes { Genome }
-import ./helpers { moon, pod, shell }
+import ./helpers { keep_early, known_garden, lace, moon, pod, shell, sprout }
 import ./looks
 import ./packets { Break }
 import ./plants { PlantId }
@@ -109,4 +109,14 @@ test "an old save is still read, and its seeds bloom as they did" {
     "Amber glow", "Amber glow", "Purple", "Purple crown", "Icy glow", "Icy glow", "Purple",
     "Icy glow", "Purple",
   ]
+}
+
+test "a save names a tipped tray and its plant as earlier releases did" {
+  var garden = known_garden()
+  sprout(edit garden, moon, lace)
+  keep_early(edit garden, 2)
+  garden.tip_out()
+  text = json.encode(garden)
+  expect text.contains(`"kept":[{"seedling":{"cross":0,"pot":2,"tipped_out":0},`)
+  expect text.contains(`"crosses":[],"tipped_out":[{"mother":{"packet":"moon"},`)
 }
