@@ -1,5 +1,8 @@
-// A whole garden. It keeps its plants' genes to itself, and gives out only how they bloom.
+// A whole garden, and the moves that a gardener can make in it. It keeps its plants' genes to
+// itself. garden_blooms.stet gives out how they bloom, and garden_truth.stet has the proofs.
 must not panic
+
+part garden_blooms, garden_truth
 
 import json { Json }
 import ./genes { Genome }
@@ -242,185 +245,4 @@ pub spec fn Garden.has_pot(self, seedling: Seedling) -> Bool {
 
 spec fn Garden.is_shelved(self, seedling: Seedling) -> Bool {
   any plant in @kept { plant.seedling == seedling and plant.is_on_shelf }
-}
-
-fn Garden.plant(self, id: PlantId) -> Plant {
-  require has_plant(@kept, id)
-
-  Plant { id, bloom: petals.bloom(genome_of(@breaks, @kept, id)) }
-}
-
-pub fn Garden.packet_plant(self, packet: Packet) -> Plant {
-  claim result.id == :packet(packet)
-  claim result.bloom == petals.bloom(packet.genome(@break_of(packet)))
-
-  @plant(:packet(packet))
-}
-
-pub fn Garden.packet_plants(self) -> List<Plant> { Packet.all.map(packet => @packet_plant(packet)) }
-
-// Where a kept plant came from. It names the parents, since its cross may have no record.
-pub data Origin { seedling: Seedling, mother: Plant, father: Plant }
-
-pub fn Origin.title(self) -> Text { plants.title(@mother, @father) }
-
-pub fn Origin.in_words(self) -> Text {
-  if @seedling.tipped_out is not none { return "a tray that was tipped out, {@title()}" }
-  "cross {@seedling.cross + 1}, {@title()}"
-}
-
-fn Garden.origin(self, seedling: Seedling) -> Origin {
-  require @cross_of(seedling) is some(cross) and has_parents(@kept, cross)
-
-  cross = @cross_of(seedling) else panic("every kept plant has a cross")
-  Origin { seedling, mother: @plant(cross.mother), father: @plant(cross.father) }
-}
-
-pub data KeptPlant { plant: Plant, origin: Origin, is_on_shelf: Bool }
-
-pub fn Garden.kept_plants(self) -> List<KeptPlant> {
-  claim result.size == @kept.size
-  claim every index, it in result {
-    it.plant.id == :kept(index)
-      and it.origin.seedling == @kept[index].seedling
-      and it.is_on_shelf == @kept[index].is_on_shelf
-      and @genome(it.plant.id).map(petals.bloom) == it.plant.bloom
-  }
-
-  List.filled_by(@kept.size, index => KeptPlant {
-    plant: @plant(:kept(index)),
-    origin: @origin(@kept[index].seedling),
-    is_on_shelf: @kept[index].is_on_shelf,
-  })
-}
-
-fn Garden.record(self, cross: Cross) -> Record {
-  require has_parents(@kept, cross)
-  claim @is_true_record(result, cross)
-
-  Record {
-    mother: @plant(cross.mother),
-    father: @plant(cross.father),
-    blooms: List.filled_by(
-      seeds_in_a_pod,
-      pot => petals.bloom(seed_of(@breaks, @kept, cross, pot)),
-    ),
-  }
-}
-
-pub fn Garden.records(self) -> List<Record> {
-  claim @has_records(result)
-
-  @crosses.map(cross => @record(cross))
-}
-
-// How the cross in the tray will look, so that each pot can be drawn as it blooms.
-pub fn Garden.coming_record(self) -> Record? {
-  claim (result is none) == (@sowing is none)
-  claim if (result, @sowing) is (some(record), some(sowing)) {
-    @is_true_record(record, sowing.cross)
-  }
-
-  @record((try @sowing).cross)
-}
-
-// Proofs may look at the genes, though no other file's code can.
-pub spec fn Garden.genome(self, id: PlantId) -> Genome? {
-  match id {
-    :packet(packet) => packet.genome(@break_of(packet))
-    :kept(index) => @kept.get(index)?.genome
-  }
-}
-
-pub spec fn Garden.break_of(self, packet: Packet) -> Break { @breaks[Int(packet)] }
-
-// A record shows the blooms of its two parents, and of the seeds that they made.
-pub spec fn Garden.is_true_record(self, record: Record, cross: Cross) -> Bool {
-  mother = @genome(cross.mother) else return false
-  father = @genome(cross.father) else return false
-  record.mother == Plant { id: cross.mother, bloom: petals.bloom(mother) }
-    and record.father == Plant { id: cross.father, bloom: petals.bloom(father) }
-    and record.blooms.size == seeds_in_a_pod
-    and every pot: Pot {
-      record.blooms[pot] == petals.bloom(cross.pod.seed(mother, father, pot))
-    }
-}
-
-pub spec fn Garden.has_records(self, records: [Record]) -> Bool {
-  records.size == @crosses.size
-    and every at, cross in @crosses { @is_true_record(records[at], cross) }
-}
-
-// A kept plant is the seed of its own cross's parents, and blooms as it did in its pot.
-pub proof fn kept_plants_are_their_seeds(garden: Garden) {
-  claim every it in garden.kept_plants() {
-    (at, pot) = (it.origin.seedling.cross, it.origin.seedling.pot)
-    garden.cross_of(it.origin.seedling) is some(cross)
-      and (it.origin.mother.id, it.origin.father.id) == (cross.mother, cross.father)
-      and garden.seed_in(cross, pot) is some(seed)
-      and garden.genome(it.plant.id) == seed
-      and garden.is_true_origin(it.origin, seed)
-      and it.plant.bloom == petals.bloom(seed)
-      and if it.origin.seedling.tipped_out is none {
-        record = if at < garden.crosses.size {
-          garden.records().get(at)
-        } else {
-          garden.coming_record()
-        }
-
-        record is some(shown) and it.plant.bloom == shown.blooms[pot]
-      }
-  }
-}
-
-// Once a pot has bloomed, it makes no difference whether it's kept before a chore or after. So each
-// early press of Keep can be moved past all the chores that follow it, to the finished tray.
-pub proof fn keeping_and_tending_commute(
-  garden: Garden,
-  seedling: Seedling,
-  is_on_shelf: Bool,
-  pot: Pot,
-  chore: Chore,
-) {
-  require garden.can_be_kept(seedling)
-  claim garden.after_keeping(seedling, is_on_shelf).after_tending(pot, chore)
-    == garden.after_tending(pot, chore).after_keeping(seedling, is_on_shelf)
-  claim garden.after_tending(pot, chore).can_be_kept(seedling)
-}
-
-// Any plant that was ever kept can be put back, and nothing else about the garden changes.
-pub proof fn any_plant_can_be_put_back(garden: Garden, index: Size) {
-  require index < garden.kept.size
-
-  spec now = garden.after_keeping(garden.kept[index].seedling, true)
-  claim now == Garden { ..garden, kept: now.kept } and now.kept.size == garden.kept.size
-  claim every at, plant in garden.kept {
-    now.kept[at] == Kept { ..plant, is_on_shelf: plant.is_on_shelf or at == index }
-  }
-}
-
-// Only those proofs call these two. They make moves, so they can't be spec functions.
-fn Garden.after_keeping(self, seedling: Seedling, is_on_shelf: Bool) -> Garden {
-  var garden = copy self
-  garden.set_on_shelf(seedling, is_on_shelf)
-  garden
-}
-
-fn Garden.after_tending(self, pot: Pot, chore: Chore) -> Garden {
-  var garden = copy self
-  garden.tend(pot, chore)
-  garden
-}
-
-// An origin shows the blooms of two plants that these genes came from.
-pub spec fn Garden.is_true_origin(self, origin: Origin, genome: Genome) -> Bool {
-  mother = @genome(origin.mother.id) else return false
-  father = @genome(origin.father.id) else return false
-  origin.mother.bloom == petals.bloom(mother)
-    and origin.father.bloom == petals.bloom(father)
-    and genome.is_child_of(mother, father)
-}
-
-pub spec fn Garden.seed_in(self, cross: Cross, pot: Pot) -> Genome? {
-  cross.pod.seed(try @genome(cross.mother), try @genome(cross.father), pot)
 }
