@@ -4,7 +4,7 @@ import storage
 import widgets/dialog
 import widgets/toasts
 import ./rules/forecast
-import ./rules/garden { Cross, Garden, Seedling }
+import ./rules/garden { Cross, Garden }
 import ./rules/looks
 import ./rules/notes { Notes }
 import ./rules/packets
@@ -12,6 +12,7 @@ import ./rules/petals { Bloom }
 import ./rules/plants { PlantId, Record }
 import ./rules/pods { Pod, Pot, seeds_in_a_pod }
 import ./rules/profiles { Profile }
+import ./rules/seedlings { Seedling }
 import ./rules/tray { Chore, Growth, Tray }
 
 // Each visitor gets a puzzle of their own, which is saved with their first cross.

@@ -1,8 +1,9 @@
-import ./garden { Garden, KeptPlant, Origin }
+import ./garden { Garden, KeptPlant }
 import ./helpers {
   aoi, family_garden, hana, lace, moon, named_in, played, profile_in, profiles_in, shell, sora, ume,
 }
 import ./plants { Plant, PlantId }
+import ./seedlings { Origin }
 
 fn names(garden: Garden, a: PlantId, b: PlantId) -> List<Text> {
   of_cross(profile_in(garden, a), profile_in(garden, b), garden.records())

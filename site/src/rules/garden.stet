@@ -10,15 +10,11 @@ import ./packets { Break, Breaks, Packet }
 import ./petals
 import ./plants { Plant, PlantId, Record }
 import ./pods { Pod, Pot, seeds_in_a_pod }
+import ./seedlings { Origin, Seedling }
 import ./tray { Chore, Growth, Tray }
 
 pub data Cross { mother: PlantId, father: PlantId, pod: Pod }
 pub data Sowing { cross: Cross, tray: Tray }
-
-// A seedling is known by its pot, and by how many crosses had finished when it was sown. A cross
-// that's tipped out leaves that number to the next, so its seedlings also have its place in the
-// garden's `tipped_out`.
-pub data Seedling { cross: Size, pot: Pot, tipped_out: Size? = none }
 
 // A plant that is taken off the shelf stays in the garden, since crosses still name it.
 type Kept { seedling: Seedling, genome: Genome, is_on_shelf: Bool }
@@ -29,27 +25,24 @@ pub type Garden {
   pub readonly crosses: List<Cross> = [],
   pub readonly sowing: Sowing? = none,
   // The crosses that were tipped out after a plant was kept from them.
-  tipped_out: List<Cross> = [],
+  tipped_crosses: List<Cross> = [],
 }
   claim packets.is_fair_deal(@breaks)
   claim every cross in @crosses { has_parents(@kept, cross) }
   claim if @sowing is some(sowing) { has_parents(@kept, sowing.cross) }
-  // Every kept plant is the very seed that its cross put in its pot. If that's still in the tray,
-  // it has bloomed.
-  claim every plant in @kept {
-    cross_of(@crosses, @sowing, @tipped_out, plant.seedling) is some(cross)
-      and has_parents(@kept, cross)
-      and plant.genome == seed_of(@breaks, @kept, cross, plant.seedling.pot)
+  // A cross's parents are older than its seedlings, so every line of descent goes back to the
+  // packets.
+  claim every at, cross in @crosses { has_older_parents(@kept, cross, Seedling(at, 0)) }
+  claim if @sowing is some(sowing) {
+    has_older_parents(@kept, sowing.cross, Seedling(@crosses.size, 0))
   }
-  // A cross's parents came from earlier crosses, so every line of descent goes back to the packets.
-  claim every at, cross in @crosses { has_older_parents(@kept, cross, at, none) }
-  claim if @sowing is some(sowing) { has_older_parents(@kept, sowing.cross, @crosses.size, none) }
+  // Every kept plant is the very seed that its cross put in its pot, whatever has become of the
+  // tray. If that's still growing, the pot has bloomed.
   claim every plant in @kept {
-    if plant.seedling.tipped_out is some(place) {
-      plant.seedling.cross <= @crosses.size
-        and place < @tipped_out.size
-        and has_older_parents(@kept, @tipped_out[place], plant.seedling.cross, place)
-    }
+    cross_of(@crosses, @sowing, @tipped_crosses, plant.seedling) is some(cross)
+      and has_parents(@kept, cross)
+      and has_older_parents(@kept, cross, plant.seedling)
+      and plant.genome == seed_of(@breaks, @kept, cross, plant.seedling.pot)
   }
   // One seedling is never two plants.
   // allow(slow-guard): Each plant is kept by hand, so there are a few hundred at most.
@@ -72,7 +65,8 @@ spec fn keeps_the_past(was: Garden, now: Garden) -> Bool {
     and every at, plant in was.kept {
       seedling = now.kept[at].seedling
       now.kept[at].genome == plant.genome
-        and (seedling.cross, seedling.pot) == (plant.seedling.cross, plant.seedling.pot)
+        and (seedling.crosses_before, seedling.pot)
+          == (plant.seedling.crosses_before, plant.seedling.pot)
         and now.cross_of(seedling) == was.cross_of(plant.seedling)
     }
 }
@@ -83,7 +77,7 @@ spec fn has_same_shelf(was: Garden, now: Garden) -> Bool {
 }
 
 // A saved garden that breaks those claims isn't read.
-pub Garden is Json
+pub Garden is Json { tipped_crosses as "tipped_out" }
 pub Kept is Json
 
 fn has_plant(kept: [Kept], id: PlantId) -> Bool {
@@ -94,30 +88,29 @@ fn has_parents(kept: [Kept], cross: Cross) -> Bool {
   has_plant(kept, cross.mother) and has_plant(kept, cross.father)
 }
 
-fn has_older_parents(kept: [Kept], cross: Cross, number: Size, tipped_out: Size?) -> Bool {
-  is_older(kept, cross.mother, number, tipped_out)
-    and is_older(kept, cross.father, number, tipped_out)
+fn has_older_parents(kept: [Kept], cross: Cross, child: Seedling) -> Bool {
+  is_older(kept, cross.mother, child) and is_older(kept, cross.father, child)
 }
 
-// Of the crosses that had one number, those that were tipped out came first, in their order.
-fn is_older(kept: [Kept], id: PlantId, number: Size, tipped_out: Size?) -> Bool {
+fn is_older(kept: [Kept], id: PlantId, child: Seedling) -> Bool {
   :kept(index) = id else return true
-  seedling = kept.get(index)?.seedling else return false
-  if seedling.cross != number { return seedling.cross < number }
-  own_place = seedling.tipped_out else return false
-  if tipped_out is some(place) { own_place < place } else { true }
+  kept.get(index) is some(plant) and plant.seedling.is_sown_before(child)
 }
 
 // A pot in the tray has no seedling to speak of until it blooms.
-fn cross_of(crosses: [Cross], sowing: Sowing?, tipped_out: [Cross], seedling: Seedling) -> Cross? {
-  if seedling.tipped_out is some(place) { return tipped_out.get(place) }
-  if seedling.cross != crosses.size { return crosses.get(seedling.cross) }
-  growing = try sowing
-  if growing.tray.pots[seedling.pot] == :blooming { growing.cross } else { none }
+fn cross_of(crosses: [Cross], sowing: Sowing?, tipped: [Cross], seedling: Seedling) -> Cross? {
+  match try seedling.source(crosses.size) {
+    :finished(cross) => crosses[cross]
+    :growing => {
+      growing = try sowing
+      if growing.tray.pots[seedling.pot] == :blooming { growing.cross } else { none }
+    }
+    :tipped_out(place) => tipped.get(place)
+  }
 }
 
 pub fn Garden.cross_of(self, seedling: Seedling) -> Cross? {
-  cross_of(@crosses, @sowing, @tipped_out, seedling)
+  cross_of(@crosses, @sowing, @tipped_crosses, seedling)
 }
 
 fn genome_of(breaks: Breaks, kept: [Kept], id: PlantId) -> Genome {
@@ -190,23 +183,20 @@ pub fn Garden.tip_out(edit self) {
   claim @sowing is none
 
   sowing = @sowing else return
-  (number, place) = (@crosses.size, @tipped_out.size)
-  if @kept.any(plant => plant.is_from(number)) {
-    @kept = @kept.map(plant => if plant.is_from(number) {
-      Kept { ..plant, seedling: Seedling { ..plant.seedling, tipped_out: place } }
+  if @kept.any(plant => @is_in_tray(plant)) {
+    @kept = @kept.map(plant => if @is_in_tray(plant) {
+      Kept { ..plant, seedling: plant.seedling.after_tipping_out(@tipped_crosses.size) }
     } else {
       plant
     })
 
-    @tipped_out.push(sowing.cross)
+    @tipped_crosses.push(sowing.cross)
   }
 
   @sowing = none
 }
 
-fn Kept.is_from(self, cross: Size) -> Bool {
-  @seedling.cross == cross and @seedling.tipped_out is none
-}
+fn Garden.is_in_tray(self, plant: Kept) -> Bool { plant.seedling.source(@crosses.size) == :growing }
 
 // Puts a seedling on the shelf, or takes it off. One that comes back is the same plant as before.
 pub fn Garden.set_on_shelf(edit self, seedling: Seedling, is_on_shelf: Bool) {
@@ -221,7 +211,7 @@ pub fn Garden.set_on_shelf(edit self, seedling: Seedling, is_on_shelf: Bool) {
   cross = @cross_of(seedling) else return
   if @kept.find_where(plant => plant.seedling == seedling) is some(index) {
     @kept[index].is_on_shelf = is_on_shelf
-  } else if is_on_shelf and seedling.tipped_out is none {
+  } else if is_on_shelf and seedling.source(@crosses.size) is some(:finished(_) | :growing) {
     @kept.push(Kept { seedling, genome: seed_of(@breaks, @kept, cross, seedling.pot), is_on_shelf })
   }
 }
@@ -229,7 +219,7 @@ pub fn Garden.set_on_shelf(edit self, seedling: Seedling, is_on_shelf: Bool) {
 // Any pot of a finished cross can be kept, and any that has bloomed in the tray. All that's left of
 // a tray that was tipped out is the plants that had been kept.
 spec fn Garden.can_be_kept(self, seedling: Seedling) -> Bool {
-  if seedling.tipped_out is not none {
+  if seedling.tipped_place is not none {
     return any plant in @kept { plant.seedling == seedling }
   }
 
@@ -238,9 +228,10 @@ spec fn Garden.can_be_kept(self, seedling: Seedling) -> Bool {
 
 // It's in bloom in a tray that's on the bench, or that can be brought back there.
 pub spec fn Garden.has_pot(self, seedling: Seedling) -> Bool {
-  seedling.tipped_out is none
-    and (seedling.cross < @crosses.size
-      or (seedling.cross == @crosses.size and @sowing?.tray.pots[seedling.pot] == :blooming))
+  seedling.tipped_place is none
+    and (seedling.crosses_before < @crosses.size
+      or (seedling.crosses_before == @crosses.size
+        and @sowing?.tray.pots[seedling.pot] == :blooming))
 }
 
 spec fn Garden.is_shelved(self, seedling: Seedling) -> Bool {

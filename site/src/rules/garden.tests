@@ -29,7 +29,7 @@ test "a cross is recorded when its last pot blooms, and holds the tray until the
 test "a tray that's tipped out leaves no record, and nothing to keep" {
   var garden = known_garden()
   expect garden.sow(Cross { mother: moon, father: shell, pod: pod(1) })
-  garden.set_on_shelf(Seedling { cross: 0, pot: 0 }, true)
+  garden.set_on_shelf(Seedling(0, 0), true)
   garden.tip_out()
   expect garden == known_garden()
 }
@@ -44,7 +44,7 @@ test "a seedling that's kept twice, or put away and fetched back, is one plant" 
   raise(edit garden, moon, shell)
   expect keep(edit garden, 4) == :kept(0)
   expect keep(edit garden, 4) == :kept(0)
-  garden.set_on_shelf(Seedling { cross: 0, pot: 4 }, false)
+  garden.set_on_shelf(Seedling(0, 4), false)
   expect garden.kept_plants().map(it => it.is_on_shelf) == [false]
   expect keep(edit garden, 4) == :kept(0)
   expect garden.kept_plants().map(it => it.is_on_shelf) == [true]
@@ -54,17 +54,17 @@ test "a pot can be kept once it has bloomed, and not before" {
   var garden = known_garden()
   expect garden.sow(Cross { mother: moon, father: lace, pod: pod(1) })
   for chore in [Chore.water, :stake] {
-    garden.set_on_shelf(Seedling { cross: 0, pot: 2 }, true)
+    garden.set_on_shelf(Seedling(0, 2), true)
     expect garden.kept_plants().is_empty()
     garden.tend(2, chore)
   }
 
   for cross in 0..2 {
-    for pot in 0..16 { garden.set_on_shelf(Seedling { cross, pot }, true) }
+    for pot in 0..16 { garden.set_on_shelf(Seedling(cross, pot), true) }
   }
 
   expect garden.kept_plants().map(it => (it.origin.seedling, it.origin.title(), it.plant.bloom))
-    == [(Seedling { cross: 0, pot: 2 }, "Moon × Lace", Bloom.plain(:purple))]
+    == [(Seedling(0, 2), "Moon × Lace", Bloom.plain(:purple))]
   expect garden.records().is_empty()
 }
 
@@ -75,8 +75,8 @@ test "keeping early leaves the garden that keeping afterward does" (presses: Lis
   stake_all(edit late)
   for (pot, is_on_shelf) in presses {
     early.tend(pot, :stake)
-    early.set_on_shelf(Seedling { cross: 1, pot }, is_on_shelf)
-    late.set_on_shelf(Seedling { cross: 1, pot }, is_on_shelf)
+    early.set_on_shelf(Seedling(1, pot), is_on_shelf)
+    late.set_on_shelf(Seedling(1, pot), is_on_shelf)
     expect early.kept_plants() == late.kept_plants()
   }
 
@@ -103,12 +103,12 @@ test "of a tray that was tipped out, only a plant that was kept can be fetched b
   var garden = known_garden()
   sprout(edit garden, moon, lace)
   keep_early(edit garden, 2)
-  garden.set_on_shelf(Seedling { cross: 0, pot: 2 }, false)
+  garden.set_on_shelf(Seedling(0, 2), false)
   garden.tend(3, :stake)
   garden.tip_out()
   expect garden.kept_plants().map(it => it.is_on_shelf) == [false]
   for pot in 0..16 {
-    garden.set_on_shelf(Seedling { cross: 0, pot, tipped_out: 0 }, true)
+    garden.set_on_shelf(Seedling(0, pot).after_tipping_out(0), true)
   }
 
   expect garden.kept_plants().map(it => (it.origin.seedling.pot, it.is_on_shelf)) == [(2, true)]

@@ -1,6 +1,8 @@
 // What the page reads from a garden: how its plants and its trays bloom, and never their genes.
 part of garden
 
+import ./seedlings
+
 fn Garden.plant(self, id: PlantId) -> Plant {
   require has_plant(@kept, id)
 
@@ -15,16 +17,6 @@ pub fn Garden.packet_plant(self, packet: Packet) -> Plant {
 }
 
 pub fn Garden.packet_plants(self) -> List<Plant> { Packet.all.map(packet => @packet_plant(packet)) }
-
-// Where a kept plant came from. It names the parents, since its cross may have no record.
-pub data Origin { seedling: Seedling, mother: Plant, father: Plant }
-
-pub fn Origin.title(self) -> Text { plants.title(@mother, @father) }
-
-pub fn Origin.in_words(self) -> Text {
-  if @seedling.tipped_out is not none { return "a tray that was tipped out, {@title()}" }
-  "cross {@seedling.cross + 1}, {@title()}"
-}
 
 fn Garden.origin(self, seedling: Seedling) -> Origin {
   require @cross_of(seedling) is some(cross) and has_parents(@kept, cross)

@@ -1,6 +1,8 @@
 // What's proved of a garden's plants and of several moves together. None of this is in the page.
 part of garden
 
+import ./seedlings
+
 // Proofs may look at the genes, though no other module's code can.
 pub spec fn Garden.genome(self, id: PlantId) -> Genome? {
   match id {
@@ -44,14 +46,14 @@ pub spec fn Garden.seed_in(self, cross: Cross, pot: Pot) -> Genome? {
 // A kept plant is the seed of its own cross's parents, and blooms as it did in its pot.
 pub proof fn kept_plants_are_their_seeds(garden: Garden) {
   claim every it in garden.kept_plants() {
-    (at, pot) = (it.origin.seedling.cross, it.origin.seedling.pot)
+    (at, pot) = (it.origin.seedling.crosses_before, it.origin.seedling.pot)
     garden.cross_of(it.origin.seedling) is some(cross)
       and (it.origin.mother.id, it.origin.father.id) == (cross.mother, cross.father)
       and garden.seed_in(cross, pot) is some(seed)
       and garden.genome(it.plant.id) == seed
       and garden.is_true_origin(it.origin, seed)
       and it.plant.bloom == petals.bloom(seed)
-      and if it.origin.seedling.tipped_out is none {
+      and if it.origin.seedling.tipped_place is none {
         record = if at < garden.crosses.size {
           garden.records().get(at)
         } else {

@@ -1,11 +1,12 @@
 import random
-import ./garden { Cross, Garden, Seedling }
+import ./garden { Cross, Garden }
 import ./looks
 import ./packets { Packet }
 import ./petals { Bloom }
 import ./plants { PlantId }
 import ./pods { Pod }
 import ./profiles { Profile }
+import ./seedlings { Seedling }
 
 pub const moon = PlantId.packet(:moon)
 pub const shell = PlantId.packet(:shell)
@@ -39,14 +40,14 @@ pub fn raise(edit garden: Garden, mother: PlantId, father: PlantId, luck: Int = 
 
 // Stakes one pot of the tray, and keeps its seedling.
 pub fn keep_early(edit garden: Garden, pot: Int) {
-  seedling = Seedling { cross: garden.crosses.size, pot }
+  seedling = Seedling(garden.crosses.size, pot)
   garden.tend(pot, :stake)
   garden.set_on_shelf(seedling, true)
 }
 
 // Keeps a seedling of the latest cross.
 pub fn keep(edit garden: Garden, pot: Int) -> PlantId {
-  seedling = Seedling { cross: garden.crosses.size - 1, pot }
+  seedling = Seedling(garden.crosses.size - 1, pot)
   garden.set_on_shelf(seedling, true)
   :kept(
     garden.kept_plants().find_where(it => it.origin.seedling == seedling)

@@ -2,8 +2,9 @@
 // crosses, and never a plant's genes.
 must not panic
 
-import ./garden { Garden, KeptPlant, Origin }
+import ./garden { Garden, KeptPlant }
 import ./plants { Plant, PlantId, Record }
+import ./seedlings { Origin }
 import ./traits { Trait, can_be_hidden, shows }
 
 // Who showed a hidden trait: a parent of the plant, or a seedling in one of its own crosses.
@@ -30,10 +31,12 @@ pub fn potless(plants: [Profile]) -> List<Profile> {
   claim every it in result { plants.has(it) }
   claim every it in plants {
     result.has(it)
-      == (not it.is_on_shelf and it.origin is some(own) and own.seedling.tipped_out is not none)
+      == (not it.is_on_shelf and it.origin is some(own) and own.seedling.tipped_place is not none)
   }
 
-  plants.filter(it => not it.is_on_shelf and it.origin?.seedling.tipped_out is not none)
+  plants.filter(
+    it => not it.is_on_shelf and it.origin is some(own) and own.seedling.cross_number() is none
+  )
 }
 
 // Each plant that was ever kept is on the shelf, is named at its foot, or still has its pot.

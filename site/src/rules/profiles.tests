@@ -6,7 +6,7 @@ import ./helpers {
 import ./looks
 
 fn proofs_in(profile: Profile) -> List<Text> {
-  own_cross = profile.origin?.seedling.cross
+  own_cross = profile.origin?.seedling.crosses_before
   profile.hidden.map(it => match it.witness {
     :parent => "{it.kind.name}: parent in {(own_cross else panic("a packet has no parents")) + 1}"
     :seedling(cross) => "{it.kind.name}: seedling in {cross + 1}"
@@ -59,9 +59,9 @@ test "a plant hides just what the names of its parents and seedlings add to its 
   for it in profiles_in(garden) {
     var seen = Map<Text, Text>()
     if it.origin?.seedling is some(seedling) {
-      record = records[seedling.cross]
+      record = records[seedling.crosses_before]
       for word in named_in(record.mother.bloom) + named_in(record.father.bloom) {
-        seen[word] = "{word}: parent in {seedling.cross + 1}"
+        seen[word] = "{word}: parent in {seedling.crosses_before + 1}"
       }
     }
 

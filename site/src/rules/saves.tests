@@ -1,11 +1,12 @@
 // Which saved gardens are read, and which are set aside.
 import json { Json }
-import ./garden { Cross, Garden, Seedling, Sowing }
+import ./garden { Cross, Garden, Sowing }
 import ./genes { Genome }
 import ./helpers { keep_early, known_garden, lace, moon, pod, shell, sprout }
 import ./looks
 import ./packets { Break }
 import ./plants { PlantId }
+import ./seedlings { Seedling }
 import ./tray { Growth, Tray }
 
 // A save with none of a garden's rules, as someone might write one by hand.
@@ -24,8 +25,8 @@ fn Save.is_read(self) -> Bool { json.try_decode<Garden>(json.encode(self)) is no
 
 fn cross(mother: PlantId, father: PlantId) -> Cross { Cross { mother, father, pod: pod(1) } }
 
-fn first_pot_of(cross: Size, genome: Genome, tipped_out: Size? = none) -> SavedPlant {
-  SavedPlant { seedling: Seedling { cross, pot: 0, tipped_out }, genome }
+fn first_pot_of(cross: Size, genome: Genome, tipped_place: Size? = none) -> SavedPlant {
+  SavedPlant { seedling: Seedling { crosses_before: cross, pot: 0, tipped_place }, genome }
 }
 
 fn with_first_pot(growth: Growth, cross: Cross) -> Sowing {
@@ -61,7 +62,7 @@ test "nor can one that was kept early, whether its tray is growing or was tipped
   sowing = with_first_pot(:blooming, cross(aoi, aoi))
   expect not Save { sowing, kept: [first_pot_of(0, flawless)] }.is_read()
 
-  kept = [0, 1].map(place => first_pot_of(0, flawless, tipped_out: place))
+  kept = [0, 1].map(place => first_pot_of(0, flawless, tipped_place: place))
   expect not Save { tipped_out: [cross(aoi, aoi)], kept: [kept[0]] }.is_read()
   expect not Save { tipped_out: [cross(hana, hana), cross(aoi, aoi)], kept }.is_read()
 }
@@ -73,9 +74,10 @@ test "a plant from the tray must have bloomed, and one from a tipped tray must h
     == (growth == :blooming)
   expect not Save { kept: [aoi] }.is_read()
 
-  spared = first_pot_of(0, hybrid, tipped_out: 0)
+  spared = first_pot_of(0, hybrid, tipped_place: 0)
   expect Save { tipped_out: [own], kept: [spared] }.is_read()
   expect not Save { crosses: [own], kept: [spared] }.is_read()
+  expect not Save { tipped_out: [own], kept: [first_pot_of(1, hybrid, tipped_place: 0)] }.is_read()
 }
 
 test "one seedling can't be two plants" {

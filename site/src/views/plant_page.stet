@@ -2,10 +2,10 @@
 import icons { Icon }
 import widgets/dialog
 import ../game
-import ../rules/garden { Origin }
 import ../rules/looks
 import ../rules/plants { PlantId }
 import ../rules/profiles { Profile }
+import ../rules/seedlings { Origin }
 import ../rules/traits { Trait }
 import ./cross_log { Blooms }
 import ./family_tree { FamilyTree }
@@ -116,8 +116,8 @@ view OwnCrosses(id: PlantId) {
 
 // A tray that was tipped out can't be brought back.
 view OriginLink(origin: Origin) {
-  if origin.seedling.tipped_out is none {
-    <CrossLink cross={origin.seedling.cross} title={origin.title()}/>
+  if origin.seedling.cross_number() is some(cross) {
+    <CrossLink cross={cross} title={origin.title()}/>
   } else {
     {origin.in_words()}
   }

@@ -34,7 +34,7 @@ test "the festival waits for the very last post, and begins in sight" with test_
   kept = full.kept_plants()
   for at, cross in full.crosses {
     raise(edit garden, cross.mother, cross.father, luck: at)
-    for it in kept[..kept.size - 1].filter(it => it.origin.seedling.cross == at) {
+    for it in kept[..kept.size - 1].filter(it => it.origin.seedling.cross_number() == at) {
       garden.set_on_shelf(it.origin.seedling, true)
     }
   }

@@ -1,9 +1,9 @@
 // The sixteen pots. A press tends one, and a sweep of the pointer tends each that it passes over.
 import ../game { Showing }
-import ../rules/garden { Seedling }
 import ../rules/looks
 import ../rules/petals { Bloom }
 import ../rules/pods { Pot, seeds_in_a_pod }
+import ../rules/seedlings { Seedling }
 import ../rules/tray { Chore, Growth, chore_for }
 import ./close_up { CloseUp }
 import ./pot { PottedPlant }
@@ -63,10 +63,7 @@ pub view SeedTray(showing: Showing) {
           <PottedPlant growth={growth} bloom={showing.record.blooms[pot]}/>
         </button>
         if growth == :blooming {
-          <KeepButton
-            seedling={Seedling { cross: showing.cross, pot }}
-            bloom={showing.record.blooms[pot]}
-          />
+          <KeepButton seedling={Seedling(showing.cross, pot)} bloom={showing.record.blooms[pot]}/>
         }
       </li>
     }
