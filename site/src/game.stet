@@ -36,6 +36,8 @@ pub live fence = looks.fence(@kept)
 pub live posts_grown = @fence.count(post => post.climber is not none)
 pub live still_wanted = @fence.filter(post => post.climber is none).map(post => post.wants)
 
+pub fn would_fill_fence(bloom: Bloom) -> Bool { @still_wanted == [bloom] }
+
 live packet_plants = @current.packet_plants()
 live all_profiles = profiles.of_plants(@packet_plants, @kept, @records)
 pub live packet_profiles = @all_profiles.filter(it => it.origin is none)

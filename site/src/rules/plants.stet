@@ -12,16 +12,21 @@ const names = """
   """.words()
   .list()
 
+// Once the names run out, they come round again with a number.
+pub fn PlantId.has_number(self) -> Bool { self is :kept(index) and index >= names.size }
+
 pub fn PlantId.label(self) -> Text {
   match self {
     :packet(packet) => packet.label
-    :kept(index) if index < names.size => names[index]
+    :kept(index) if not @has_number() => names[index]
     :kept(index) => "{names[index % names.size]} {index / names.size + 1}"
   }
 }
 
 expect [0, 47, 48, 97].map(index => PlantId.kept(index).label())
   == ["Aoi", "Fuyu", "Aoi 2", "Hana 3"]
+
+expect [47, 48].map(index => PlantId.kept(index).has_number()) == [false, true]
 
 pub data Plant { id: PlantId, bloom: Bloom }
 

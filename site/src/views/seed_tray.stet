@@ -87,14 +87,14 @@ view KeepButton(seedling: Seedling, bloom: Bloom) {
   <button
     class="plain keep"
     class.new={game.still_wanted.has(bloom)}
-    class.numbered={name is some(words) and words.has(' ')}
+    class.numbered={kept?.plant.id.has_number() else false}
     data-pot={seedling.pot}
     aria-label="Keep pot {seedling.pot + 1}"
     aria-description={name}
     aria-pressed={is_on_shelf}
     on.click={
       // The last look begins the festival, which holding still would scroll out of sight.
-      if game.still_wanted != [bloom] { steady.hold_still("[data-pot='{seedling.pot}']") }
+      if not game.would_fill_fence(bloom) { steady.hold_still(:keep(seedling.pot)) }
       game.set_on_shelf(seedling, not is_on_shelf)
     }
   >

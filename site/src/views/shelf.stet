@@ -12,6 +12,9 @@ import ./hides { Hides, hides_in_words }
 import ./steady
 import ./trait_filter { TraitFilter }
 
+// The box that the homegrown plants scroll in.
+const scroller_id = "scroller"
+
 pub view Shelf() {
   <section
     class="panel shelf"
@@ -54,7 +57,7 @@ view HomegrownPlants() {
     <p class="aside">"Seedlings that you keep will stand here, ready to be crossed."</p>
   } else {
     <TraitFilter chosen={edit @chosen} left_out={game.homegrown.size - @listed.size}/>
-    <div id="scroller">
+    <div id={scroller_id}>
       <ul class="bare plants homegrown">
         for profile in @listed.reversed() key profile.plant.id.label() {
           <Homegrown profile={profile}/>
@@ -130,7 +133,7 @@ view PlantButton(profile: Profile, children: view()) {
     aria-label={if game.pollen is none { "Take pollen from {name}" } else { "Pollinate {name}" }}
     aria-description={description(profile, forecast)}
     on.click={
-      if game.pollen is none { steady.hold_still("[data-plant='{name}']") }
+      if game.pollen is none { steady.hold_still(:card(name), list_id: scroller_id) }
       game.touch_with_brush(plant.id)
     }
   >
