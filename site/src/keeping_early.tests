@@ -1,19 +1,17 @@
 // Keeping a seedling while the rest of its tray is still growing.
 import test_tabs { BrowserTab, css, open_tab }
 import ./playing {
-  NoLayout, description, grow, open_garden, open_known_garden, pollinate, saved_garden, tally,
+  NoLayout, description, grow, keep_third_pot_early, open_garden, open_known_garden, pollinate,
+  saved_garden, score, shelf, tally,
 }
 import ./rules/garden { Garden }
 import ./rules/helpers {
-  aoi, family_garden, keep_early, known_garden, lace, moon, sprout, stake_all,
+  aoi, family_garden, keep_early, known_garden, lace, moon, old_save, sprout, stake_all,
 }
 import ./rules/looks
 import ./views/steady { Layout }
 
 with test_tabs, Layout = NoLayout {}
-
-fn shelf(tab: BrowserTab) -> List<Text> { tab.texts(css(".homegrown b")) }
-fn score(tab: BrowserTab) -> List<Text> { tab.texts(css(".score b")) }
 
 // What's written under each pot that has a button, as in "3 Keep".
 fn labels(tab: BrowserTab) -> List<Text> {
@@ -25,14 +23,6 @@ fn labels(tab: BrowserTab) -> List<Text> {
 fn stake_and_keep(tab: BrowserTab, pot: Int) {
   tab.click("Stake pot {pot}")
   tab.click("Keep pot {pot}")
-}
-
-// Aoi has been kept from pot 3 of Moon × Lace, and the other pots have only sprouted.
-fn garden_with_aoi() -> Garden {
-  var garden = known_garden()
-  sprout(edit garden, moon, lace)
-  keep_early(edit garden, 2)
-  garden
 }
 
 // Sows Aoi × Aoi from the first pod whose first pots have these looks.
@@ -89,7 +79,8 @@ test "it outlasts a reload and has its page, but the brush waits for the tray" {
 }
 
 test "its parents' pages don't list the cross until it has finished" {
-  tab = open_garden(garden_with_aoi())
+  tab = open_known_garden()
+  keep_third_pot_early(tab, "Moon", "Lace")
   name = each("Moon", "Lace")
   tab.click("Open {name}'s page")
   expect tab.is_visible("{name} hasn't been a parent in a finished cross yet.")
@@ -100,7 +91,8 @@ test "its parents' pages don't list the cross until it has finished" {
 }
 
 test "a second press puts it away, and it's the same plant once the tray has finished" {
-  tab = open_garden(garden_with_aoi())
+  tab = open_known_garden()
+  keep_third_pot_early(tab, "Moon", "Lace")
   tab.click("Stake pot 11")
   expect tab.is_visible("Pot 11: Purple") and tab.count(css(".keep.new")) == 0
   tab.click("Keep pot 11")
@@ -117,8 +109,10 @@ test "a second press puts it away, and it's the same plant once the tray has fin
 }
 
 test "it hides its parents' traits at once, but tells of theirs only when the tray has finished" {
-  var garden = garden_with_aoi()
-  keep_early(edit garden, 10)
+  var garden = known_garden()
+  sprout(edit garden, moon, lace)
+  for pot in [2, 10] { keep_early(edit garden, pot) }
+
   stake_all(edit garden)
   tab = open_garden(with_aoi_selfed(garden, ["Purple rim", "White"]))
   for step in ["Stake pot 1", "Stake pot 2", "Keep pot 2", "Keep pot 1"] { tab.click(step) }
@@ -144,9 +138,6 @@ test "it hides its parents' traits at once, but tells of theirs only when the tr
     tab.click("Close")
   }
 }
-
-// The first release wrote this, with one pot in bloom, one sprouted and the rest dry.
-const old_save: [u8] = embed "rules/old_save.json"
 
 test "an old save with a tray half grown opens with Keep under just the pots in bloom" {
   pots = List.filled_by(16, pot => if pot % 3 == 1 { `"blooming"` } else { `"sprouted"` })
@@ -187,7 +178,8 @@ test "the pots that haven't bloomed give nothing away" {
 }
 
 test "two tabs keep from one growing tray, and each pot is one plant" {
-  tab = open_garden(garden_with_aoi())
+  tab = open_known_garden()
+  keep_third_pot_early(tab, "Moon", "Lace")
   other = open_tab("/")
   tab.click("Stake pot 5")
   other.click("Keep pot 5")
@@ -200,7 +192,8 @@ test "two tabs keep from one growing tray, and each pot is one plant" {
 }
 
 test "tipping out spares a kept plant, and the next cross takes the number but not the plant" {
-  tab = open_garden(garden_with_aoi())
+  tab = open_known_garden()
+  keep_third_pot_early(tab, "Moon", "Lace")
   tab.click("Tip out the tray")
   tab.reload()
   expect shelf(tab) == ["Aoi"] and score(tab) == ["1 of 14"]

@@ -56,6 +56,8 @@ pub fn spare_and_put_away(tab: BrowserTab, mother: Str, father: Str) {
   for step in ["Keep pot 3", "Tip out the tray"] { tab.click(step) }
 }
 
+pub fn shelf(tab: BrowserTab) -> List<Text> { tab.texts(css(".homegrown b")) }
+pub fn score(tab: BrowserTab) -> List<Text> { tab.texts(css(".score b")) }
 pub fn tally(tab: BrowserTab) -> List<Text> { tab.texts(css(".tally li")) }
 
 pub fn saved_garden(tab: BrowserTab) -> Garden {

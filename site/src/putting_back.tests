@@ -3,7 +3,7 @@ import random
 import test_tabs { BrowserTab, css }
 import ./playing {
   NoLayout, forecast_on, grow, keep_third_pot_early, open_garden, open_known_garden, saved_garden,
-  spare_and_put_away,
+  score, shelf, spare_and_put_away,
 }
 import ./rules/garden { Garden, KeptPlant }
 import ./rules/helpers { frost, keep, keep_early, known_garden, lace, moon, sprout, stake_all }
@@ -11,7 +11,6 @@ import ./views/steady { Layout }
 
 with test_tabs, Layout = NoLayout {}
 
-fn shelf(tab: BrowserTab) -> List<Text> { tab.texts(css(".homegrown b")) }
 fn foot(tab: BrowserTab) -> List<Text> { tab.texts(css(".shelf .potless button")) }
 
 fn put_back(tab: BrowserTab, name: Str) {
@@ -22,7 +21,7 @@ test "a plant from a tipped tray is named at the foot of the shelf while it's pu
   tab = open_known_garden()
   keep_third_pot_early(tab, "Moon", "Lace")
   always(
-    () => tab.texts(css(".score b")) == ["1 of 14"] and not tab.is_visible(css(".log")),
+    () => score(tab) == ["1 of 14"] and not tab.is_visible(css(".log")),
     () => {
       tab.click("Tip out the tray")
       expect not tab.is_visible(css(".potless"))
@@ -32,12 +31,12 @@ test "a plant from a tipped tray is named at the foot of the shelf while it's pu
 
   tab.reload()
   expect foot(tab) == ["Aoi"] and shelf(tab).is_empty()
-  expect tab.texts(css(".score b")) == ["1 of 14"]
+  expect score(tab) == ["1 of 14"]
 
   put_back(tab, "Aoi")
   expect tab.texts(css(".homegrown .caption")) == ["Aoi Purple Moon × Lace"]
   expect not tab.is_visible(css(".potless")) and not tab.is_visible(css(".log"))
-  expect tab.texts(css(".score b")) == ["1 of 14"]
+  expect score(tab) == ["1 of 14"]
   tab.click("Open Aoi's page")
   expect tab.texts(css(".titles .aside"))
     == ["From pot 3 of a tray that was tipped out, Moon × Lace"]
@@ -64,11 +63,9 @@ test "the foot names just the put-away plants that have no pot, whatever the fil
 }
 
 test "a plant can be put back by keyboard, and the focus stays by the shelf" {
-  var garden = known_garden()
-  sprout(edit garden, moon, lace)
-  keep_early(edit garden, 2)
-  garden.tip_out()
-  tab = open_garden(garden)
+  tab = open_known_garden()
+  keep_third_pot_early(tab, "Moon", "Lace")
+  tab.click("Tip out the tray")
   tab.click("Put away Aoi")
   tab.press_in("Open Aoi's page", "enter")
   tab.press_in("Put back on the shelf", "enter")
@@ -91,7 +88,7 @@ test "putting a plant back leaves the pollen on the brush, and its tipped tray f
 test "starting over asks first, and then clears a garden whose one plant is at the foot" {
   tab = open_known_garden()
   spare_and_put_away(tab, "Moon", "Lace")
-  expect tab.texts(css(".score b")) == ["1 of 14"]
+  expect score(tab) == ["1 of 14"]
   tab.click("New garden")
   tab.click("Cancel")
   expect foot(tab) == ["Aoi"]
@@ -99,7 +96,7 @@ test "starting over asks first, and then clears a garden whose one plant is at t
   tab.click("New garden")
   tab.click("Start over")
   tab.reload()
-  expect foot(tab).is_empty() and tab.texts(css(".score b")) == ["0 of 14"]
+  expect foot(tab).is_empty() and score(tab) == ["0 of 14"]
   expect tab.is_visible("The festival is coming, and every flower you own is white.")
   expect not tab.is_visible("New garden")
 }

@@ -106,6 +106,10 @@ pub fn family_garden(crosses: Size) -> Garden {
   garden
 }
 
+// The first release wrote this. Hana was bred from Aoi, who is put away, and her pod is in the
+// tray, with one pot in bloom, one sprouted and the rest dry.
+pub const old_save: [u8] = embed "old_save.json"
+
 pub fn profiles_in(garden: Garden) -> List<Profile> {
   profiles.of_plants(garden.packet_plants(), garden.kept_plants(), garden.records())
 }

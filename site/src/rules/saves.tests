@@ -2,7 +2,7 @@
 import json { Json }
 import ./garden { Cross, Garden, Sowing }
 import ./genes { Genome }
-import ./helpers { keep_early, known_garden, lace, moon, pod, shell, sprout }
+import ./helpers { keep_early, known_garden, lace, moon, old_save, pod, shell, sprout }
 import ./looks
 import ./packets { Break }
 import ./plants { PlantId }
@@ -93,10 +93,6 @@ test "a save's packets have all three breaks, and none more than three times" {
   expect not Save { breaks: [:first, :first, :first, :third, :third, :third] }.is_read()
   expect not Save { breaks: [:first, :first, :first, :first, :second, :third] }.is_read()
 }
-
-// The first release wrote this. Hana was bred from Aoi, who is put away, and her pod is in the
-// tray.
-const old_save: [u8] = embed "old_save.json"
 
 test "an old save is still read, and its seeds bloom as they did" {
   garden = json.decode<Garden>(old_save)

@@ -1,5 +1,5 @@
 import test_tabs { BrowserTab, css }
-import ../playing { open_garden }
+import ../playing { open_garden, shelf }
 import ../rules/helpers {
   aoi, family_garden, frost, hana, keep_with, known_garden, moon, raise, vega,
 }
@@ -45,7 +45,7 @@ test "a relative that was put away has a page, which puts it back on the shelf" 
   tab.press_in("Put back on the shelf", "enter")
   expect not tab.is_visible("Put back on the shelf") and tab.is_focused(css(".plant-page header"))
   tab.press("escape")
-  expect tab.texts(css(".homegrown b")) == ["Sora", "Momo", "Kiku", "Hana", "Aoi"]
+  expect shelf(tab) == ["Sora", "Momo", "Kiku", "Hana", "Aoi"]
   expect tab.is_focused("Open Sora's page")
 }
 

@@ -1,6 +1,6 @@
 import test_tabs { BrowserTab, css }
 import ../playing { NoLayout, card, description, grow, open_garden, open_known_garden, pollinate }
-import ../rules/helpers { family_garden }
+import ../rules/helpers { family_garden, old_save }
 import ./steady { Layout }
 
 with test_tabs, Layout = NoLayout {}
@@ -38,8 +38,6 @@ test "what a parent proved is still known when that parent is put away" {
   expect hidden_on(tab, "Sora") == ["pink", "rim"]
   expect description(tab, "Sora") == "Purple. Hides pink, rim."
 }
-
-const old_save: [u8] = embed "../rules/old_save.json"
 
 test "a garden from the first release gets its hidden traits from its past crosses" {
   tab = open_known_garden()

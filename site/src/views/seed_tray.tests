@@ -1,7 +1,6 @@
-import json
 import random
-import test_tabs { BoundingBox, BrowserTab, css, open_blank_tab }
-import ../playing { NoLayout, open_known_garden, pollinate, saved_garden }
+import test_tabs { BoundingBox, BrowserTab, css }
+import ../playing { NoLayout, open_by_touch, open_known_garden, pollinate, saved_garden }
 import ../rules/helpers { known_garden, lace, moon, sprout }
 import ./steady { Layout }
 
@@ -116,11 +115,7 @@ test "no pot moves as they're staked by finger on a phone" {
   set_time_limit(120s)
   var garden = known_garden()
   sprout(edit garden, moon, lace)
-  tab = open_blank_tab()
-  tab.add_touch_screen()
-  tab.resize(each(340, 390), 800)
-  tab.store(:local, "garden", json.encode(garden))
-  tab.visit("/")
+  tab = open_by_touch(garden, each(340, 390), 800)
   tab.focus(pot_at(7))
   places = pot_places(tab)
   for pot in 0..16 {

@@ -1,6 +1,6 @@
 import random
 import test_tabs { css }
-import ../playing { NoLayout, grow, open_known_garden, tally }
+import ../playing { NoLayout, grow, open_known_garden, shelf, tally }
 import ../rules/plants { PlantId }
 import ./steady { Layout }
 
@@ -28,10 +28,10 @@ test "a plant that's put away leaves the brush too, and comes back under its own
   tab.click("Keep pot 2")
   tab.click("Take pollen from Aoi")
   tab.click("Put away Aoi")
-  expect tab.texts(css(".homegrown b")) == ["Hana"] and tab.is_visible("Take pollen from Hana")
+  expect shelf(tab) == ["Hana"] and tab.is_visible("Take pollen from Hana")
   tab.click("Keep pot 1")
   tab.click("Keep pot 2")
-  expect tab.texts(css(".homegrown b")) == ["Aoi"]
+  expect shelf(tab) == ["Aoi"]
 }
 
 test "a plant that's put away can be found again among its look-alikes" {
@@ -41,7 +41,7 @@ test "a plant that's put away can be found again among its look-alikes" {
   tab.click("Put away Aoi")
   tab.reload()
   tab.click(css(".keep", text: "Aoi"))
-  expect tab.texts(css(".homegrown b")) == ["Aoi"]
+  expect shelf(tab) == ["Aoi"]
 }
 
 test "putting one plant away leaves another's pollen on the brush" {
@@ -80,6 +80,6 @@ test "every plant that was ever kept is named on its own pot, on the shelf or of
 
     expect tab.texts(css(".keep")) == names[cross]
     expect tab.attribute("Keep pot {pot + 1}", "aria-pressed") == "{is_kept[cross][pot]}"
-    expect tab.texts(css(".homegrown b")).has(names[cross][pot]) == is_kept[cross][pot]
+    expect shelf(tab).has(names[cross][pot]) == is_kept[cross][pot]
   }
 }

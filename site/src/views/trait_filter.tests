@@ -1,31 +1,27 @@
 import json
 import test_tabs { BrowserTab, css, open_tab }
-import ../playing { NoLayout, grow, open_garden, pollinate }
-import ../rules/garden { Garden }
-import ../rules/helpers {
-  family_garden, keep, keep_early, known_garden, raise, shell, sprout, vega,
-}
+import ../playing { NoLayout, grow, keep_third_pot_early, open_garden, open_known_garden, shelf }
+import ../rules/helpers { family_garden, keep, known_garden, raise, shell, vega }
 import ./steady { Layout }
 
 with test_tabs, Layout = NoLayout {}
 
 fn toggle(tab: BrowserTab, name: Str) { tab.press_in(css(".toggle", text: name), "enter") }
-fn listed(tab: BrowserTab) -> List<Text> { tab.texts(css(".homegrown b")) }
 fn chosen(tab: BrowserTab) -> List<Text> { tab.texts(css(".toggle[aria-pressed=true]")) }
 
 test "the filter leaves the plants that show or hide every chosen trait, and counts the rest" {
   tab = open_garden(family_garden(5))
   expect tab.texts(css(".toggle")) == ["pink", "crimson", "purple", "blue", "rim", "star"]
   toggle(tab, "rim")
-  expect listed(tab) == ["Sora", "Hana", "Aoi"] and tab.is_visible("2 plants are left out.")
+  expect shelf(tab) == ["Sora", "Hana", "Aoi"] and tab.is_visible("2 plants are left out.")
   toggle(tab, "pink")
-  expect listed(tab) == ["Sora"] and tab.is_visible("4 plants are left out.")
+  expect shelf(tab) == ["Sora"] and tab.is_visible("4 plants are left out.")
   toggle(tab, "rim")
-  expect listed(tab) == ["Sora", "Momo", "Kiku"] and chosen(tab) == ["pink"]
+  expect shelf(tab) == ["Sora", "Momo", "Kiku"] and chosen(tab) == ["pink"]
   tab.click("Show all")
-  expect listed(tab).size == 5 and chosen(tab).is_empty()
+  expect shelf(tab).size == 5 and chosen(tab).is_empty()
   toggle(tab, "blue")
-  expect listed(tab).is_empty() and tab.is_visible("5 plants are left out.")
+  expect shelf(tab).is_empty() and tab.is_visible("5 plants are left out.")
   expect tab.count(css(".packets li")) == 6
 }
 
@@ -33,21 +29,21 @@ test "the plant whose pollen is on the brush stays, and isn't counted as left ou
   tab = open_garden(family_garden(5))
   tab.click("Take pollen from Kiku")
   toggle(tab, "rim")
-  expect listed(tab) == ["Sora", "Kiku", "Hana", "Aoi"] and tab.is_visible("1 plant is left out.")
+  expect shelf(tab) == ["Sora", "Kiku", "Hana", "Aoi"] and tab.is_visible("1 plant is left out.")
   toggle(tab, "pink")
-  expect listed(tab) == ["Sora", "Kiku"]
+  expect shelf(tab) == ["Sora", "Kiku"]
   tab.click("Show all")
   toggle(tab, "blue")
-  expect listed(tab) == ["Kiku"] and tab.is_visible("4 plants are left out.")
+  expect shelf(tab) == ["Kiku"] and tab.is_visible("4 plants are left out.")
   tab.click("Clean the brush")
-  expect listed(tab).is_empty()
+  expect shelf(tab).is_empty()
 }
 
 test "a plant that was put away isn't counted, and a blue one passes for blue" {
   tab = open_garden(family_garden(7))
   tab.click("Put away Hana")
   toggle(tab, "blue")
-  expect listed(tab) == ["Ume"] and tab.is_visible("4 plants are left out.")
+  expect shelf(tab) == ["Ume"] and tab.is_visible("4 plants are left out.")
 }
 
 test "the filter outlasts a cross, in this tab or another, but not a reload" {
@@ -57,7 +53,7 @@ test "the filter outlasts a cross, in this tab or another, but not a reload" {
   grow(open_tab("/"), "Moon", "Vega")
   expect tab.is_visible("Cross 7: Moon × Vega") and chosen(tab) == ["rim"]
   tab.reload()
-  expect chosen(tab).is_empty() and listed(tab).size == 5
+  expect chosen(tab).is_empty() and shelf(tab).size == 5
 }
 
 test "a new garden clears the filter, whichever tab starts over" {
@@ -68,7 +64,7 @@ test "a new garden clears the filter, whichever tab starts over" {
   starter.click("Start over")
   grow(tab, "Moon", "Moon")
   tab.click("Keep pot 1")
-  expect listed(tab) == ["Aoi"] and chosen(tab).is_empty()
+  expect shelf(tab) == ["Aoi"] and chosen(tab).is_empty()
 }
 
 test "a tab that wakes to a new garden, which has plants already, has no filter" {
@@ -78,18 +74,12 @@ test "a tab that wakes to a new garden, which has plants already, has no filter"
   tab = open_garden(family_garden(5))
   toggle(tab, "blue")
   tab.store(:local, "garden", json.encode(garden))
-  expect listed(tab) == ["Aoi"] and chosen(tab).is_empty()
-}
-
-fn first_tray_with_a_plant() -> Garden {
-  var garden = known_garden()
-  sprout(edit garden, vega, shell)
-  keep_early(edit garden, 0)
-  garden
+  expect shelf(tab) == ["Aoi"] and chosen(tab).is_empty()
 }
 
 test "a filter that's set during the first cross outlasts its tray" {
-  tab = open_garden(first_tray_with_a_plant())
+  tab = open_known_garden()
+  keep_third_pot_early(tab, "Vega", "Shell")
   toggle(tab, "blue")
   tab.click(each("Stake them all", "Tip out the tray"))
   expect chosen(tab) == ["blue"]
@@ -98,12 +88,11 @@ test "a filter that's set during the first cross outlasts its tray" {
 }
 
 test "a new garden clears the filter, though neither garden has finished a cross" {
-  tab = open_garden(first_tray_with_a_plant())
+  tab = open_known_garden()
+  keep_third_pot_early(tab, "Vega", "Shell")
   toggle(tab, "blue")
   tab.click("New garden")
   tab.click("Start over")
-  pollinate(tab, "Moon", "Moon")
-  for step in ["Water pot 1", "Stake pot 1", "Keep pot 1"] { tab.click(step) }
-
-  expect listed(tab) == ["Aoi"] and chosen(tab).is_empty()
+  keep_third_pot_early(tab, "Moon", "Moon")
+  expect shelf(tab) == ["Aoi"] and chosen(tab).is_empty()
 }
