@@ -1,7 +1,7 @@
 // A dialog that's taller than the window still opens with its heading and its flowers whole.
 import test_tabs { BrowserTab, css }
-import ./playing { open_by_touch }
-import ./rules/helpers { family_garden, known_garden, lace, moon, raise }
+import ../playing { open_by_touch }
+import ../rules/helpers { family_garden, known_garden, lace, moon, raise }
 
 with test_tabs
 
