@@ -44,10 +44,16 @@ pub fn grow(tab: BrowserTab, mother: Str, father: Str) {
   tab.click("Stake them all")
 }
 
+pub fn stake_and_keep(tab: BrowserTab, pot: Int) {
+  tab.click("Stake pot {pot}")
+  tab.click("Keep pot {pot}")
+}
+
 // Sows a cross and keeps pot 3, while the other pots have only sprouted.
 pub fn keep_third_pot_early(tab: BrowserTab, mother: Str, father: Str) {
   pollinate(tab, mother, father)
-  for step in ["Water them all", "Stake pot 3", "Keep pot 3"] { tab.click(step) }
+  tab.click("Water them all")
+  stake_and_keep(tab, 3)
 }
 
 // Leaves one plant of this cross named at the foot of the shelf.
@@ -59,6 +65,13 @@ pub fn spare_and_put_away(tab: BrowserTab, mother: Str, father: Str) {
 pub fn shelf(tab: BrowserTab) -> List<Text> { tab.texts(css(".homegrown b")) }
 pub fn score(tab: BrowserTab) -> List<Text> { tab.texts(css(".score b")) }
 pub fn tally(tab: BrowserTab) -> List<Text> { tab.texts(css(".tally li")) }
+
+// What's written under each pot that has a button, as in "3 Keep".
+pub fn labels(tab: BrowserTab) -> List<Text> {
+  List
+    .filled_by(16, pot => pot + 1)
+    .flat_map(pot => tab.texts(css(".tray li:nth-child({pot}) .keep")).map(it => "{pot} {it}"))
+}
 
 pub fn saved_garden(tab: BrowserTab) -> Garden {
   text = tab.stored(:local, "garden") else panic("no garden has been saved")

@@ -106,6 +106,18 @@ pub fn family_garden(crosses: Size) -> Garden {
   garden
 }
 
+// Sows Aoi × Aoi from the first pod whose first pots have these looks.
+pub fn with_aoi_selfed(garden: Garden, wanted: [Str]) -> Garden {
+  for luck in 0..1000 {
+    var sown = copy garden
+    sprout(edit sown, aoi, aoi, luck: luck)
+    blooms = sown.coming_record()?.blooms else panic("nothing was sown")
+    if blooms[..wanted.size].map(it => looks.label(it)) == wanted.map(it => "{it}") { return sown }
+  }
+
+  panic("no pod has those looks")
+}
+
 // The first release wrote this. Hana was bred from Aoi, who is put away, and her pod is in the
 // tray, with one pot in bloom, one sprouted and the rest dry.
 pub const old_save: [u8] = embed "old_save.json"

@@ -1,7 +1,7 @@
 import json
 import test_tabs { BrowserTab, css, wait }
-import ../playing { NoLayout, open_garden, open_known_garden, pollinate }
-import ../rules/helpers { aoi, family_garden, hana, keep_with, kiku, known_garden, raise }
+import ../playing { NoLayout, keep_third_pot_early, open_garden, open_known_garden, pollinate }
+import ../rules/helpers { aoi, family_garden, keep_with, kiku, known_garden, raise }
 import ../rules/petals { Bloom }
 import ./steady { Layout }
 
@@ -52,6 +52,18 @@ test "a page lists the crosses that its plant was a parent in, on either side" {
   tab.click("Open {name}'s page")
   expect tab.texts(css(".own-crosses button")) == ["Cross 1, Moon × Lace", second]
   expect tab.attribute(css(".own-crosses li:first-child .blooms"), "aria-label") == "16 Purple"
+}
+
+test "a page doesn't list a growing cross, even if a plant was kept from it" {
+  tab = open_known_garden()
+  keep_third_pot_early(tab, "Moon", "Lace")
+  name = each("Moon", "Lace")
+  tab.click("Open {name}'s page")
+  expect tab.is_visible("{name} hasn't been a parent in a finished cross yet.")
+  tab.click("Close")
+  tab.click("Stake them all")
+  tab.click("Open {name}'s page")
+  expect tab.texts(css(".own-crosses button")) == ["Cross 1, Moon × Lace"]
 }
 
 test "pressing a cross brings its tray to the bench, unless one is growing there" {

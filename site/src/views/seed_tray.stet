@@ -1,13 +1,12 @@
 // The sixteen pots. A press tends one, and a sweep of the pointer tends each that it passes over.
 import ../game { Showing }
 import ../rules/looks
-import ../rules/petals { Bloom }
 import ../rules/pods { Pot, seeds_in_a_pod }
 import ../rules/seedlings { Seedling }
 import ../rules/tray { Chore, Growth, chore_for }
 import ./close_up { CloseUp }
+import ./keep_button { KeepButton }
 import ./pot { PottedPlant }
-import ./steady
 
 pub view SeedTray(showing: Showing) {
   // A sweep does only the chore that its first pot needed.
@@ -76,30 +75,6 @@ pub view SeedTray(showing: Showing) {
 // Only the main button sweeps. A finger that moves is scrolling the page.
 fn chore_of_sweep(growth: Growth, press: PointerEvent) -> Chore? {
   if press.button == 0 and not press.touch { chore_for(growth) } else { none }
-}
-
-// A plant's name stays on its pot when it's put away, so that it can be told from its look-alikes.
-view KeepButton(seedling: Seedling, bloom: Bloom) {
-  kept = game.kept.first_where(it => it.origin.seedling == seedling)
-  name = kept.map(it => it.plant.id.label())
-  is_on_shelf = kept?.is_on_shelf else false
-
-  <button
-    class="plain keep"
-    class.new={game.still_wanted.has(bloom)}
-    class.numbered={kept?.plant.id.has_number() else false}
-    data-pot={seedling.pot}
-    aria-label="Keep pot {seedling.pot + 1}"
-    aria-description={name}
-    aria-pressed={is_on_shelf}
-    on.click={
-      // The last look begins the festival, which holding still would scroll out of sight.
-      if not game.would_fill_fence(bloom) { steady.hold_still(:keep(seedling.pot)) }
-      game.set_on_shelf(seedling, not is_on_shelf)
-    }
-  >
-    {name else "Keep"}
-  </button>
 }
 
 fn pot_label(showing: Showing, pot: Pot) -> Text {

@@ -6,9 +6,10 @@ import ../rules/petals { Bloom }
 import ../rules/plants { PlantId }
 import ../rules/profiles { Profile }
 import ../rules/traits { Trait }
-import ./flower { Flower, Leaf, Petals }
+import ./flower { Leaf, Petals }
 import ./forecast_strip { ForecastStrip, forecast_in_words }
 import ./hides { Hides, hides_in_words }
+import ./potless_plants { PotlessPlants }
 import ./steady
 import ./trait_filter { TraitFilter }
 
@@ -85,28 +86,6 @@ view Homegrown(profile: Profile) {
       <Icon name={icons.x}/>
     </button>
   </li>
-}
-
-// Any other plant that's put away has its name on its pot.
-view PotlessPlants() {
-  <div class="potless">
-    <h3>"Put away"</h3>
-    <p class="aside">"Their trays were tipped out. Press a name to put it back from its page."</p>
-    <ul class="bare">
-      for profile in game.potless.reversed() key profile.plant.id.label() {
-        name = profile.plant.id.label()
-        <li>
-          <button
-            class="small"
-            aria-label="Open {name}'s page"
-            on.click={game.open_page(profile.plant.id)}
-          >
-            <Flower bloom={profile.plant.bloom} is_lamp_on={game.is_lamp_on}/>{name}
-          </button>
-        </li>
-      }
-    </ul>
-  </div>
 }
 
 view PageButton(id: PlantId) {

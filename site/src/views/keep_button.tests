@@ -1,41 +1,16 @@
-// Keeping a seedling while the rest of its tray is still growing.
-import test_tabs { BrowserTab, css, open_tab }
-import ./playing {
-  NoLayout, description, grow, keep_third_pot_early, open_garden, open_known_garden, pollinate,
-  saved_garden, score, shelf, tally,
+// Keeping a seedling while the rest of its tray is still growing. What becomes of it if that tray
+// is tipped out is in potless_plants.tests.
+import test_tabs { css, open_tab }
+import ../playing {
+  NoLayout, description, keep_third_pot_early, labels, open_garden, open_known_garden, pollinate,
+  saved_garden, score, shelf, stake_and_keep, tally,
 }
-import ./rules/garden { Garden }
-import ./rules/helpers {
-  aoi, family_garden, keep_early, known_garden, lace, moon, old_save, sprout, stake_all,
+import ../rules/helpers {
+  family_garden, keep_early, known_garden, lace, moon, old_save, sprout, stake_all, with_aoi_selfed,
 }
-import ./rules/looks
-import ./views/steady { Layout }
+import ./steady { Layout }
 
 with test_tabs, Layout = NoLayout {}
-
-// What's written under each pot that has a button, as in "3 Keep".
-fn labels(tab: BrowserTab) -> List<Text> {
-  List
-    .filled_by(16, pot => pot + 1)
-    .flat_map(pot => tab.texts(css(".tray li:nth-child({pot}) .keep")).map(it => "{pot} {it}"))
-}
-
-fn stake_and_keep(tab: BrowserTab, pot: Int) {
-  tab.click("Stake pot {pot}")
-  tab.click("Keep pot {pot}")
-}
-
-// Sows Aoi × Aoi from the first pod whose first pots have these looks.
-fn with_aoi_selfed(garden: Garden, wanted: [Str]) -> Garden {
-  for luck in 0..1000 {
-    var sown = copy garden
-    sprout(edit sown, aoi, aoi, luck: luck)
-    blooms = sown.coming_record()?.blooms else panic("nothing was sown")
-    if blooms[..wanted.size].map(it => looks.label(it)) == wanted.map(it => "{it}") { return sown }
-  }
-
-  panic("no pod has those looks")
-}
 
 test "a pot can be kept as soon as it blooms, though its cross isn't recorded" {
   tab = open_known_garden()
@@ -59,7 +34,7 @@ test "a pot can be kept as soon as it blooms, though its cross isn't recorded" {
   expect tab.is_visible("Aoi climbs here, from cross 1, Moon × Lace.")
 }
 
-test "it outlasts a reload and has its page, but the brush waits for the tray" {
+test "a plant that's kept early outlasts a reload and has its page, but the brush waits for the tray" {
   var garden = known_garden()
   sprout(edit garden, moon, lace)
   tab = open_garden(garden)
@@ -76,18 +51,6 @@ test "it outlasts a reload and has its page, but the brush waits for the tray" {
 
   tab.click("Take pollen from Aoi")
   expect tab.has_text(css(".toast"), "The tray is full.") and not tab.is_visible(css(".giving"))
-}
-
-test "its parents' pages don't list the cross until it has finished" {
-  tab = open_known_garden()
-  keep_third_pot_early(tab, "Moon", "Lace")
-  name = each("Moon", "Lace")
-  tab.click("Open {name}'s page")
-  expect tab.is_visible("{name} hasn't been a parent in a finished cross yet.")
-  tab.click("Close")
-  tab.click("Stake them all")
-  tab.click("Open {name}'s page")
-  expect tab.texts(css(".own-crosses button")) == ["Cross 1, Moon × Lace"]
 }
 
 test "a second press puts it away, and it's the same plant once the tray has finished" {
@@ -108,7 +71,7 @@ test "a second press puts it away, and it's the same plant once the tray has fin
   expect shelf(tab) == ["Hana", "Aoi"] and saved_garden(tab).kept_plants().size == 2
 }
 
-test "it hides its parents' traits at once, but tells of theirs only when the tray has finished" {
+test "an early plant hides its parents' traits at once, but tells of theirs only at the last pot" {
   var garden = known_garden()
   sprout(edit garden, moon, lace)
   for pot in [2, 10] { keep_early(edit garden, pot) }
@@ -189,43 +152,4 @@ test "two tabs keep from one growing tray, and each pot is one plant" {
   for it in [tab, other] {
     expect shelf(it) == ["Kiku", "Aoi"] and labels(it)[4] == "5 Hana"
   }
-}
-
-test "tipping out spares a kept plant, and the next cross takes the number but not the plant" {
-  tab = open_known_garden()
-  keep_third_pot_early(tab, "Moon", "Lace")
-  tab.click("Tip out the tray")
-  tab.reload()
-  expect shelf(tab) == ["Aoi"] and score(tab) == ["1 of 14"]
-  expect not tab.is_visible(css(".tray, .log, .alert")) and tab.is_visible("New garden")
-  expect tab.is_visible("The festival is coming, and every packet you own is white.")
-
-  grow(tab, "Aoi", "Frost")
-  expect tab.is_visible("Cross 1: Aoi × Frost") and labels(tab)[2] == "3 Keep"
-  tab.click("Keep pot 3")
-  expect tab.texts(css(".homegrown .parents")) == ["Aoi × Frost", "Moon × Lace"]
-  expect description(tab, "Moon") == "White. Not known to hide anything."
-  tab.click("Purple: on the fence")
-  expect tab.is_visible("Aoi climbs here, from a tray that was tipped out, Moon × Lace.")
-}
-
-test "a plant from a tipped tray keeps its family and what it hides, and can be put back" {
-  tab = open_garden(with_aoi_selfed(family_garden(1), ["White"]))
-  stake_and_keep(tab, 1)
-  tab.click("Tip out the tray")
-  grow(tab, "Hana", "Moon")
-  tab.click("Keep pot 1")
-  tab.click("Put away Hana")
-  expect shelf(tab) == ["Kiku", "Aoi"]
-
-  tab.click("Open Kiku's page")
-  tab.click("Hana, its mother")
-  source = "a tray that was tipped out, Aoi × Aoi"
-  expect tab.texts(css(".titles .aside")) == ["From pot 1 of {source}"]
-  expect tab.texts(css(".proofs li")) == ["purple came from its parent Aoi, in {source}"]
-  expect tab.texts(css(".plant-page .link")) == ["Cross 2, Hana × Moon"]
-  expect tab.texts(css(".tree button b")) == ["Moon", "Lace", "Aoi", "Moon", "Lace", "Aoi"]
-  tab.click("Put back on the shelf")
-  tab.click("Close")
-  expect shelf(tab) == ["Kiku", "Hana", "Aoi"]
 }

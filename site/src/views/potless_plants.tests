@@ -1,13 +1,16 @@
-// Every plant that was ever kept is on the shelf, or can be put back there.
+// Plants from trays that were tipped out, and that every plant can be put back on the shelf.
 import random
 import test_tabs { BrowserTab, css }
-import ./playing {
-  NoLayout, forecast_on, grow, keep_third_pot_early, open_garden, open_known_garden, saved_garden,
-  score, shelf, spare_and_put_away,
+import ../playing {
+  NoLayout, description, forecast_on, grow, keep_third_pot_early, labels, open_garden,
+  open_known_garden, saved_garden, score, shelf, spare_and_put_away, stake_and_keep,
 }
-import ./rules/garden { Garden, KeptPlant }
-import ./rules/helpers { frost, keep, keep_early, known_garden, lace, moon, sprout, stake_all }
-import ./views/steady { Layout }
+import ../rules/garden { Garden, KeptPlant }
+import ../rules/helpers {
+  family_garden, frost, keep, keep_early, known_garden, lace, moon, sprout, stake_all,
+  with_aoi_selfed,
+}
+import ./steady { Layout }
 
 with test_tabs, Layout = NoLayout {}
 
@@ -15,6 +18,45 @@ fn foot(tab: BrowserTab) -> List<Text> { tab.texts(css(".shelf .potless button")
 
 fn put_back(tab: BrowserTab, name: Str) {
   for step in ["Open {name}'s page", "Put back on the shelf", "Close"] { tab.click(step) }
+}
+
+test "tipping out spares a kept plant, and the next cross takes the number but not the plant" {
+  tab = open_known_garden()
+  keep_third_pot_early(tab, "Moon", "Lace")
+  tab.click("Tip out the tray")
+  tab.reload()
+  expect shelf(tab) == ["Aoi"] and score(tab) == ["1 of 14"]
+  expect not tab.is_visible(css(".tray, .log, .alert")) and tab.is_visible("New garden")
+  expect tab.is_visible("The festival is coming, and every packet you own is white.")
+
+  grow(tab, "Aoi", "Frost")
+  expect tab.is_visible("Cross 1: Aoi × Frost") and labels(tab)[2] == "3 Keep"
+  tab.click("Keep pot 3")
+  expect tab.texts(css(".homegrown .parents")) == ["Aoi × Frost", "Moon × Lace"]
+  expect description(tab, "Moon") == "White. Not known to hide anything."
+  tab.click("Purple: on the fence")
+  expect tab.is_visible("Aoi climbs here, from a tray that was tipped out, Moon × Lace.")
+}
+
+test "a plant from a tipped tray keeps its family and what it hides, and can be put back" {
+  tab = open_garden(with_aoi_selfed(family_garden(1), ["White"]))
+  stake_and_keep(tab, 1)
+  tab.click("Tip out the tray")
+  grow(tab, "Hana", "Moon")
+  tab.click("Keep pot 1")
+  tab.click("Put away Hana")
+  expect shelf(tab) == ["Kiku", "Aoi"]
+
+  tab.click("Open Kiku's page")
+  tab.click("Hana, its mother")
+  source = "a tray that was tipped out, Aoi × Aoi"
+  expect tab.texts(css(".titles .aside")) == ["From pot 1 of {source}"]
+  expect tab.texts(css(".proofs li")) == ["purple came from its parent Aoi, in {source}"]
+  expect tab.texts(css(".plant-page .link")) == ["Cross 2, Hana × Moon"]
+  expect tab.texts(css(".tree button b")) == ["Moon", "Lace", "Aoi", "Moon", "Lace", "Aoi"]
+  tab.click("Put back on the shelf")
+  tab.click("Close")
+  expect shelf(tab) == ["Kiku", "Hana", "Aoi"]
 }
 
 test "a plant from a tipped tray is named at the foot of the shelf while it's put away" {
