@@ -135,6 +135,11 @@ A save is checked each time that it's read. It's set aside, with a notice, if it
 - site/src/rules/ has the rules, with no vars or views. Start at genes.stet and petals.stet. garden.stet keeps the genes private, groups.stet and chain.stet are the notebook's reasoning, notes.stet joins them for the page, and truth.stet states that against the genes. traits.stet, profiles.stet and forecast.stet say what a plant shows, hides and can give, and trait_truth.stet states those against the genes. The lemmas are in proofs/ there.
 - site/src/game.stet has the state, and site/src/views/ has the views, each with its styles and tests beside it. Taking pollen or pressing Keep measures the page, which needs Chromium, so a test that isn't about layout says `with Layout = NoLayout {}`.
 - test/ has scripts for what a page test's tab can't set: the font size, forced colors and scroll bars. They drive Chromium from Node, through browser.mjs. Breakpoints in the styles have to be in em, to follow the font size.
+- test/finished_garden.json is the garden that breeder.tests leaves, and a test fails if the two differ. This makes it again:
+
+      stet eval -v site/src/rules/breeder.tests 'json.encode(finished_garden())' |
+        grep -o '{.*}' | tr -d '\\' > test/finished_garden.json
+
 - saved/ records the layout of a saved garden. A save holds each pod's coin tosses and works out its seeds again, so changing a packet's genes would spoil old saves. site/src/rules/old_save.json is one that has to go on being read. Earlier releases don't understand a plant from a growing or tipped tray, and as a rule set such a save aside.
 
 The page uses Stet's look, icons, dialog, toasts, tooltips and data_table. A post's hint isn't a tooltip, since it has a picture and has to open for a finger. The page leaves out tabs, since both halves of the notebook should be seen to change after a cross; tree_view, which draws an outline to fold, where a family tree is a picture that branches upward; and combobox's MultiSelect, since the filter's six traits fit in sight and need no typing.

@@ -1,11 +1,12 @@
 // A gardener who sees only blooms, and does just what the fence's hints say.
+import json
 import ./garden { Garden }
-import ./helpers { crane, frost, keep, keep_with, lace, moon, raise, shell, vega }
+import ./groups
+import ./helpers { crane, frost, keep, keep_with, known_garden, lace, moon, raise, shell, vega }
 import ./looks { crown, rim, star }
 import ./packets { Packet }
 import ./petals { Bloom, Pigment }
 import ./plants { PlantId }
-import ./groups
 
 fn blooms_of(edit garden: Garden, mother: PlantId, father: PlantId) -> List<Bloom> {
   cross = garden.crosses.size
@@ -68,4 +69,19 @@ pub fn finish_the_notebook(edit garden: Garden) {
 
     for white in whites { _ = blooms_of(edit garden, white, white) }
   }
+}
+
+// The known garden, with a full fence and a mapped chain.
+pub fn finished_garden() -> Garden {
+  var garden = known_garden()
+  fill_the_fence(edit garden)
+  finish_the_notebook(edit garden)
+  garden
+}
+
+// The scripts in test/ can't call Stet, so they read a copy. README.md says how to make it again.
+const copy_for_scripts: [u8] = embed "../../../test/finished_garden.json"
+
+test "the scripts' finished garden is the one that this gardener leaves" {
+  expect copy_for_scripts.utf8_lossy().trim() == json.encode(finished_garden())
 }

@@ -1,7 +1,7 @@
 import random
 import test_tabs { css }
 import ../playing { open_garden }
-import ../rules/breeder { fill_the_fence, finish_the_notebook }
+import ../rules/breeder { fill_the_fence, finished_garden }
 import ../rules/garden { Garden }
 import ../rules/helpers { known_garden, raise }
 import ../rules/looks
@@ -47,10 +47,7 @@ test "the festival waits for the very last post, and begins in sight" with test_
 }
 
 test "following the notebook's advice maps the whole chain" with test_tabs {
-  var garden = known_garden()
-  fill_the_fence(edit garden)
-  finish_the_notebook(edit garden)
-  tab = open_garden(garden)
+  tab = open_garden(finished_garden())
   expect tab.texts(css(".web .letter")) == ["A", "B", "A", "C", "B", "A"]
   expect tab.texts(css(".stage")) == ["B", "C", "A", "Pink", "Crimson", "Purple", "Blue"]
   expect tab.is_visible("The whole chain is mapped!")

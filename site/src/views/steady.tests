@@ -2,7 +2,7 @@
 import random
 import test_tabs { BoundingBox, BrowserTab, css, wait }
 import ../playing { card, grow, open_by_touch, open_garden, saved_garden }
-import ../rules/breeder { fill_the_fence, finish_the_notebook }
+import ../rules/breeder { finished_garden }
 import ../rules/garden { Garden }
 import ../rules/helpers { family_garden, keep, known_garden, lace, moon, raise, sprout, stake_all }
 
@@ -33,11 +33,8 @@ test "a flower stays under the brush as the forecasts appear, so a second press 
 
 test "so does one that's far down a long shelf" {
   set_time_limit(120s)
-  var garden = known_garden()
-  fill_the_fence(edit garden)
-  finish_the_notebook(edit garden)
   name = each("Oto", "Hana")
-  tab = open_garden(garden)
+  tab = open_garden(finished_garden())
   press_twice(tab, name)
   expect tab.has_text(css("#bench-title"), "{name} × {name}")
 }
