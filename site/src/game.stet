@@ -38,6 +38,8 @@ pub live still_wanted = @fence.filter(post => post.climber is none).map(post => 
 
 pub fn would_fill_fence(bloom: Bloom) -> Bool { @still_wanted == [bloom] }
 
+// This is `profiles.of_garden(@current)`, as game.tests checks. It goes by the three lists, which a
+// chore leaves alone, so that it isn't worked out again for each pot.
 live packet_plants = @current.packet_plants()
 live all_profiles = profiles.of_plants(@packet_plants, @kept, @records)
 pub live packet_profiles = @all_profiles.filter(it => it.origin is none)

@@ -1,11 +1,17 @@
-// What only the page can show: that its luck is fresh each time, and that it follows other tabs.
+// What only the page can show: that its luck is fresh each time, that it follows other tabs, and
+// that it shows what the proofs are about.
 import json
 import test_tabs { BrowserTab, css, open_tab }
-import ./playing { NoLayout, grow, open_garden, open_known_garden, pollinate, saved_garden }
+import ./playing {
+  NoLayout, description, grow, open_garden, open_known_garden, pollinate, saved_garden,
+}
 import ./rules/breeder { finish_the_notebook }
-import ./rules/helpers { known_garden, lace, moon, raise, shell, vega }
+import ./rules/helpers {
+  aoi, keep_early, known_garden, lace, moon, played, raise, shell, sprout, vega,
+}
 import ./rules/packets { Packet }
 import ./rules/petals { Pigment }
+import ./views/hides { hides_in_words }
 import ./views/steady { Layout }
 
 with test_tabs, Layout = NoLayout {}
@@ -90,5 +96,19 @@ test "whatever a tab was in the middle of, other tabs' gardens look as they do i
     fresh = open_tab("/", browser: "fresh {at}")
     fresh.store(:local, "garden", json.encode(garden))
     expect tab.screen() == fresh.screen()
+  }
+}
+
+test "the page has the very profiles that the proofs are about" {
+  set_time_limit(120s)
+  var garden = played(u32(each(0..3)))
+  sprout(edit garden, aoi, moon)
+  keep_early(edit garden, 2)
+  tab = open_garden(garden)
+  everyone = profiles.of_garden(garden)
+  expect tab.count(css(".plant")) == everyone.size
+  for it in everyone {
+    expect description(tab, it.plant.id.label())
+      == "{looks.label(it.plant.bloom)}. {hides_in_words(it)}."
   }
 }

@@ -1,6 +1,6 @@
 import ./garden { Garden, KeptPlant }
 import ./helpers {
-  aoi, family_garden, hana, lace, moon, named_in, played, profile_in, profiles_in, shell, sora, ume,
+  aoi, family_garden, hana, lace, moon, named_in, played, profile_in, shell, sora, ume,
 }
 import ./plants { Plant, PlantId }
 import ./seedlings { Origin }
@@ -57,7 +57,7 @@ fn forecast_by_name(a: Profile, b: Profile, records: [Record]) -> List<Bloom> {
 test "every forecast is the one that the looks' names give" {
   set_time_limit(120s)
   garden = played(u32(each(0..12)))
-  (records, everyone) = (garden.records(), profiles_in(garden))
+  (records, everyone) = (garden.records(), profiles.of_garden(garden))
   for a in everyone {
     for b in everyone {
       expect of_cross(a, b, records) == forecast_by_name(a, b, records)
@@ -72,7 +72,7 @@ test "a hint's pair is on the shelf and can give the look, and no such pair show
     if at % 4 == 0 { garden.set_on_shelf(it.origin.seedling, false) }
   }
 
-  (records, everyone) = (garden.records(), profiles_in(garden))
+  (records, everyone) = (garden.records(), profiles.of_garden(garden))
   shelf = everyone.filter(it => it.is_on_shelf)
   var most = Map<Bloom, Int>()
   for a in shelf {
@@ -105,7 +105,7 @@ fn seen_by_day(plant: Plant) -> Plant { Plant { ..plant, bloom: by_day(plant.blo
 test "making every white the same changes no hidden trait, forecast or hint" {
   set_time_limit(120s)
   garden = played(u32(each(0..12)))
-  (records, everyone) = (garden.records(), profiles_in(garden))
+  (records, everyone) = (garden.records(), profiles.of_garden(garden))
   day_records = records.map(it => Record {
     mother: seen_by_day(it.mother),
     father: seen_by_day(it.father),

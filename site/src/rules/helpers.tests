@@ -122,12 +122,9 @@ pub fn with_aoi_selfed(garden: Garden, wanted: [Str]) -> Garden {
 // tray, with one pot in bloom, one sprouted and the rest dry.
 pub const old_save: [u8] = embed "old_save.json"
 
-pub fn profiles_in(garden: Garden) -> List<Profile> {
-  profiles.of_plants(garden.packet_plants(), garden.kept_plants(), garden.records())
-}
-
 pub fn profile_in(garden: Garden, id: PlantId) -> Profile {
-  profiles_in(garden).first_where(it => it.plant.id == id) else panic("there's no such plant")
+  profiles.of_garden(garden).first_where(it => it.plant.id == id)
+    else panic("there's no such plant")
 }
 
 // The traits in a look's name. A white has only "white".

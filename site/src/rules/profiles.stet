@@ -41,7 +41,7 @@ pub fn potless(plants: [Profile]) -> List<Profile> {
 
 // Each plant that was ever kept is on the shelf, is named at its foot, or still has its pot.
 pub proof fn no_plant_is_lost(garden: Garden) {
-  spec everyone = of_plants(garden.packet_plants(), garden.kept_plants(), garden.records())
+  spec everyone = of_garden(garden)
   claim every kept in garden.kept_plants() {
     listed = if kept.is_on_shelf { homegrown(everyone) } else { potless(everyone) }
     (any it in listed { it.plant == kept.plant and it.origin == kept.origin })
@@ -60,6 +60,11 @@ pub fn narrowed(plants: [Profile], chosen: [Trait], pollen: PlantId?) -> List<Pr
   }
 
   plants.filter(it => pollen == it.plant.id or chosen.all(kind => it.shows_or_hides(kind)))
+}
+
+// Every profile in a garden. The proofs are about these, and game.stet gives them to the page.
+pub fn of_garden(garden: Garden) -> List<Profile> {
+  of_plants(garden.packet_plants(), garden.kept_plants(), garden.records())
 }
 
 // The packets' profiles, and then those of every plant that was ever kept.

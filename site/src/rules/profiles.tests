@@ -1,7 +1,7 @@
 import ./garden { Cross, Garden }
 import ./helpers {
-  aoi, family_garden, frost, hana, keep_with, kiku, known_garden, lace, momo, moon, named_in,
-  played, pod, profile_in, profiles_in, raise, shell, sora, ume,
+  aoi, family_garden, frost, hana, kiku, known_garden, lace, momo, moon, named_in, played, pod,
+  profile_in, shell, sora, ume,
 }
 import ./looks
 
@@ -16,7 +16,7 @@ fn proofs_in(profile: Profile) -> List<Text> {
 fn hidden_in(garden: Garden, id: PlantId) -> List<Text> { proofs_in(profile_in(garden, id)) }
 
 test "packets hide nothing until a cross shows it, and a plant doesn't hide what it shows" {
-  expect profiles_in(known_garden()).all(it => it.hidden.is_empty())
+  expect of_garden(known_garden()).all(it => it.hidden.is_empty())
   garden = family_garden(1)
   expect hidden_in(garden, each(moon, lace)) == ["purple: seedling in 1"]
   expect hidden_in(garden, each(aoi, shell)).is_empty()
@@ -56,7 +56,7 @@ test "parents and seedlings prove a trait, and the earliest proof is the one tha
 test "a plant hides just what the names of its parents and seedlings add to its own" (seed: u32) {
   garden = played(seed)
   records = garden.records()
-  for it in profiles_in(garden) {
+  for it in of_garden(garden) {
     var seen = Map<Text, Text>()
     if it.origin?.seedling is some(seedling) {
       record = records[seedling.crosses_before]

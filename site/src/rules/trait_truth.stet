@@ -1,5 +1,6 @@
 // Profiles and forecasts never see a gene. These proofs show that they're true all the same.
-// They're about the very profiles that game.stet works out, and require nothing of the garden.
+// They're about `profiles.of_garden`, which is what the page shows, and require nothing of the
+// garden.
 part proofs/trait_truth
 
 import ./forecast
@@ -13,7 +14,7 @@ import ./traits { Trait, shows }
 
 // A plant really has a copy of each trait that it's said to hide.
 pub proof fn hidden_traits_are_carried(garden: Garden) {
-  spec everyone = profiles.of_plants(garden.packet_plants(), garden.kept_plants(), garden.records())
+  spec everyone = profiles.of_garden(garden)
   claim every it in everyone {
     garden.genome(it.plant.id) is some(genome)
       and every hidden in it.hidden { has_copy_of(genome, hidden.kind) }
@@ -25,7 +26,7 @@ pub proof fn hidden_traits_are_carried(garden: Garden) {
 // A forecast look really can bloom from those two plants.
 pub proof fn forecasts_can_bloom(garden: Garden, a: Profile, b: Profile) {
   spec records = garden.records()
-  spec everyone = profiles.of_plants(garden.packet_plants(), garden.kept_plants(), records)
+  spec everyone = profiles.of_garden(garden)
   claim if everyone.has(a) and everyone.has(b) {
     every look in forecast.of_cross(a, b, records) { can_bloom(garden, look, a, b) }
   }

@@ -9,7 +9,7 @@ spec fn is_true_profile(garden: Garden, it: Profile) -> Bool {
 
 proof fn profile_is_true(garden: Garden, at: Size) {
   spec records = garden.records()
-  spec everyone = profiles.of_plants(garden.packet_plants(), garden.kept_plants(), records)
+  spec everyone = profiles.of_garden(garden)
   claim if at < everyone.size { is_true_profile(garden, everyone[at]) }
 
   if at < everyone.size {
