@@ -49,6 +49,7 @@ pub live potless = profiles.potless(@all_profiles)
 pub fn profile_of(id: PlantId) -> Profile? { @all_profiles.first_where(it => it.plant.id == id) }
 
 pub live has_lamp = @notes.has_lamp
+pub live is_lamp_new = @notes.is_lamp_new(@records)
 var is_switch_on = false
 pub live is_lamp_on = @has_lamp and @is_switch_on
 

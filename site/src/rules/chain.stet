@@ -151,6 +151,9 @@ pub fn stages(seen: [Pigment], clues: [Clue]) -> List<List<Pigment>> {
   found
 }
 
+// Every pigment has been found, and has a stage to itself.
+pub fn is_mapped(found: [List<Pigment>]) -> Bool { found.size == Pigment.all.size }
+
 fn are_all_known_before(stage: [Pigment], rest: [Pigment], clues: [Clue]) -> Bool {
   claim if result and are_true(clues) { comes_before(stage, rest) }
 

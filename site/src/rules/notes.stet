@@ -32,9 +32,7 @@ pub fn Notes.new(records: [Record]) -> Notes {
   claim result.has_lamp or every clue in result.clues { not clue.earlier.is_white() }
 
   sorting = groups.sort_out(records)
-
-  // The lamp would give the first puzzle away, so it's the reward for solving it.
-  has_lamp = sorting.is_finished()
+  has_lamp = earns_lamp(sorting)
   clues = chain.clues(records, has_lamp)
   Notes {
     packet_crosses: groups.packet_crosses(records),
@@ -45,4 +43,13 @@ pub fn Notes.new(records: [Record]) -> Notes {
     has_lamp,
     clues,
   }
+}
+
+// The lamp would give the first puzzle away, so it's the reward for solving it.
+fn earns_lamp(sorting: Sorting) -> Bool { sorting.is_finished() }
+
+// Whether it was the latest cross that earned the lamp. `records` are those that these notes are
+// of.
+pub fn Notes.is_lamp_new(self, records: [Record]) -> Bool {
+  @has_lamp and not earns_lamp(groups.sort_out(records[..records.size - 1]))
 }

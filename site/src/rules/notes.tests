@@ -1,5 +1,6 @@
-// The notebook, in gardens that were played at random.
+// The notebook, in gardens that were played at random or to the end.
 import json
+import ./breeder { finished_garden }
 import ./garden { Garden }
 import ./helpers { played }
 
@@ -62,5 +63,16 @@ test "the notebook notes every clue that has bloomed, from the first cross to sh
   expect notes.clues.size == expected.size
   for clue in notes.clues {
     expect expected.get((clue.earlier, clue.later)) == clue.cross
+  }
+}
+
+test "the lamp is new just after the cross that earns it, and the chain is mapped once it's settled" {
+  records = finished_garden().records()
+  notes = List.filled_by(records.size + 1, count => Notes(records[..count]))
+  first_with_lamp = notes.find_where(it => it.has_lamp) else panic("it was never earned")
+  for count, it in notes {
+    expect it.is_lamp_new(records[..count]) == (count == first_with_lamp)
+    expect chain.is_mapped(it.stages)
+      == (it.stages.sum(stage => stage.size) == 7 and it.stages.all(stage => stage.size == 1))
   }
 }

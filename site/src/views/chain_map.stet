@@ -2,8 +2,9 @@
 import ../game
 import ../rules/chain { Clue }
 import ../rules/groups
-import ../rules/looks { Pattern }
+import ../rules/looks
 import ../rules/petals { Bloom, Pigment }
+import ../rules/traits { Trait }
 import ./flower { Flower }
 
 pub view ChainMap() {
@@ -20,8 +21,8 @@ pub view ChainMap() {
       </li>
     }
   </ol>
-  <Switch pattern={:rim} note="A switch gene: the step from white to color runs only in the rim."/>
-  <Switch pattern={:star} note="A switch gene: the step after pink runs only in the rays."/>
+  <Switch kind={:rim} note="A switch gene: the step from white to color runs only in the rim."/>
+  <Switch kind={:star} note="A switch gene: the step after pink runs only in the rays."/>
   <p class="jotting next-step">{next_step(game.stages)}</p>
   if not game.clues.is_empty() {
     <details>
@@ -33,10 +34,10 @@ pub view ChainMap() {
   }
 }
 
-// A switch is noted once a flower has shown it at work. A crown shows both.
-view Switch(pattern: Pattern, note: Str) {
+// A switch is noted once a flower has shown it at work.
+view Switch(kind: Trait, note: Str) {
   blooms = game.records.flat_map(record => record.blooms)
-  bloom = blooms.first_where(it => [pattern, :crown].has(looks.pattern(it))) else return
+  bloom = blooms.first_where(it => traits.shows(it, kind)) else return
 
   <p class="aside switch-note"><Flower bloom={bloom}/>{note}</p>
 }
@@ -59,7 +60,9 @@ view Bead(pigment: Pigment) {
 fn next_step(stages: [List<Pigment>]) -> Text {
   found = stages.sum(stage => stage.size)
   unsettled = stages.filter(stage => stage.size > 1)
-  if found == 0 {
+  if chain.is_mapped(stages) {
+    "The whole chain is mapped!"
+  } else if found == 0 {
     "Nothing to map until two packets make color."
   } else if unsettled.any(stage => not stage[0].is_white()) {
     "Which color comes first? Cross two of one color. Any other color among their seedlings is earlier."
@@ -67,10 +70,8 @@ fn next_step(stages: [List<Pigment>]) -> Text {
     "Which glow comes first? Self-pollinate a purple, and then a few of its whites. Any new glow is earlier."
   } else if found < Pigment.all.size {
     "{found} of {Pigment.all.size} pigments found. Each letter marks where that break stops the chain."
-  } else if not unsettled.is_empty() {
-    "By day, the whites look alike. Sort all six packets to earn a lamp that tells them apart."
   } else {
-    "The whole chain is mapped!"
+    "By day, the whites look alike. Sort all six packets to earn a lamp that tells them apart."
   }
 }
 

@@ -1,8 +1,8 @@
 // One line that always says what to do next.
 import ../game
+import ../rules/chain
 import ../rules/groups
 import ../rules/looks
-import ../rules/petals { Pigment }
 import ../rules/plants { PlantId }
 
 // `tray` is a past cross that the advice offers to fetch.
@@ -37,7 +37,7 @@ fn advice_at_hand() -> Text? {
     return "They've sprouted. Give each a cane to climb, and see how it blooms."
   }
 
-  if is_lamp_new() and not game.is_lamp_on {
+  if game.is_lamp_new and not game.is_lamp_on {
     return "All six are sorted! A neighbor lends you her moth lamp. Switch it on, and look at your whites."
   }
 
@@ -75,13 +75,9 @@ fn next_cross() -> Text {
     "Your colored plants hide more than they show. Touch one twice, to pollinate it with itself."
   } else if left > 0 {
     "{left.with_noun("post is", "posts are")} still bare. Choose one on the fence for a hint."
-  } else if game.stages.size < Pigment.all.size {
+  } else if not chain.is_mapped(game.stages) {
     "The fence is full, and the festival has begun! Can you finish the notebook's chain too?"
   } else {
     "The fence is full, and the chain is mapped. All this, from six white flowers!"
   }
-}
-
-fn is_lamp_new() -> Bool {
-  game.has_lamp and not groups.sort_out(game.records[..game.records.size - 1]).is_finished()
 }

@@ -2,6 +2,7 @@
 import ../game
 import ../rules/looks { Pattern, Post }
 import ../rules/petals { Bloom, Pigment }
+import ../rules/plants
 import ./family_tree { Likeness }
 import ./flower { Flower }
 import ./tall_dialog { TallDialog }
@@ -46,7 +47,7 @@ pub view Hint(post: Post, on.close) {
 
 view Pair(look: Bloom, on.sow) {
   (mother, father) = game.pair_for(look) else return
-  title = "{mother.plant.id.label()} × {father.plant.id.label()}"
+  title = plants.title(mother.plant, father.plant)
 
   <div class="pair">
     <p class="jotting">"{title} can give it."</p>
