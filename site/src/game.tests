@@ -109,6 +109,6 @@ test "the page has the very profiles that the proofs are about" {
   expect tab.count(css(".plant")) == everyone.size
   for it in everyone {
     expect description(tab, it.plant.id.label())
-      == "{looks.label(it.plant.bloom)}. {hides_in_words(it)}."
+      == "{looks.label(it.plant.bloom, :daylight)}. {hides_in_words(it)}."
   }
 }

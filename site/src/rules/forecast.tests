@@ -7,7 +7,7 @@ import ./seedlings { Origin }
 
 fn names(garden: Garden, a: PlantId, b: PlantId) -> List<Text> {
   of_cross(profile_in(garden, a), profile_in(garden, b), garden.records())
-    .map(it => looks.label(it))
+    .map(it => looks.label(it, :daylight))
 }
 
 test "two whites forecast only what they have bloomed together, either way round" {

@@ -112,7 +112,9 @@ pub fn with_aoi_selfed(garden: Garden, wanted: [Str]) -> Garden {
     var sown = copy garden
     sprout(edit sown, aoi, aoi, luck: luck)
     blooms = sown.coming_record()?.blooms else panic("nothing was sown")
-    if blooms[..wanted.size].map(it => looks.label(it)) == wanted.map(it => "{it}") { return sown }
+    if blooms[..wanted.size].map(it => looks.label(it, :daylight)) == wanted.map(it => "{it}") {
+      return sown
+    }
   }
 
   panic("no pod has those looks")
@@ -129,5 +131,10 @@ pub fn profile_in(garden: Garden, id: PlantId) -> Profile {
 
 // The traits in a look's name. A white has only "white".
 pub fn named_in(bloom: Bloom) -> List<Text> {
-  looks.label(bloom).lower_ascii().replace("crown", "rim star").words().list().map(it => "{it}")
+  looks.label(bloom, :daylight)
+    .lower_ascii()
+    .replace("crown", "rim star")
+    .words()
+    .list()
+    .map(it => "{it}")
 }

@@ -14,29 +14,32 @@ pub fn pattern(bloom: Bloom) -> Pattern {
   }
 }
 
-pub table pigment_label(pigment: Pigment, is_lamp_on: Bool) -> Str {
-  :pink    | _     => "Pink"
-  :crimson | _     => "Crimson"
-  :purple  | _     => "Purple"
-  :blue    | _     => "Blue"
-  _        | false => "White"
-  :ice     | true  => "Icy glow"
-  :green   | true  => "Green glow"
-  :amber   | true  => "Amber glow"
+// The three whites look alike by day, and each has its own glow under the moth lamp.
+pub type Light = daylight | lamplight
+
+pub table pigment_label(pigment: Pigment, light: Light) -> Str {
+  :pink    | _          => "Pink"
+  :crimson | _          => "Crimson"
+  :purple  | _          => "Purple"
+  :blue    | _          => "Blue"
+  _        | :daylight  => "White"
+  :ice     | :lamplight => "Icy glow"
+  :green   | :lamplight => "Green glow"
+  :amber   | :lamplight => "Amber glow"
 }
 
-pub fn label(bloom: Bloom, is_lamp_on: Bool = false) -> Text {
-  color = pigment_label(bloom.tip, is_lamp_on)
+pub fn label(bloom: Bloom, light: Light) -> Text {
+  color = pigment_label(bloom.tip, light)
   if pattern(bloom) == :plain { color } else { "{color} {pattern(bloom).name}" }
 }
 
 pub data Count { key label: Text, example: Bloom, count: Int }
 
 // How many of the blooms have each look, with the commonest first.
-pub fn tally(blooms: [Bloom], is_lamp_on: Bool = false) -> List<Count> {
+pub fn tally(blooms: [Bloom], light: Light) -> List<Count> {
   var counts = Map<Text, Count>()
   for bloom in blooms {
-    name = label(bloom, is_lamp_on: is_lamp_on)
+    name = label(bloom, light)
     counts.get_or_insert(name, Count { label: name, example: bloom, count: 0 }).count += 1
   }
 

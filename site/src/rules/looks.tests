@@ -9,14 +9,14 @@ test "the fence asks for every colored flower that genes can make, and no other"
 }
 
 test "each look has a name of its own" {
-  expect wanted.map(bloom => label(bloom)).join(", ")
+  expect wanted.map(bloom => label(bloom, :daylight)).join(", ")
     == "Pink, Crimson, Purple, Blue, Pink rim, Crimson rim, Purple rim, Blue rim, "
       + "Crimson star, Purple star, Blue star, Crimson crown, Purple crown, Blue crown"
 }
 
 test "whites are counted together by day, and apart under the lamp" {
   blooms = [Pigment.purple, :ice, :purple, :green, :green].map(Bloom.plain)
-  expect tally(blooms).map(it => "{it.count} {it.label}") == ["3 White", "2 Purple"]
-  expect tally(blooms, is_lamp_on: true).map(it => "{it.count} {it.label}")
+  expect tally(blooms, :daylight).map(it => "{it.count} {it.label}") == ["3 White", "2 Purple"]
+  expect tally(blooms, :lamplight).map(it => "{it.count} {it.label}")
     == ["2 Purple", "2 Green glow", "1 Icy glow"]
 }

@@ -97,12 +97,12 @@ test "a save's packets have all three breaks, and none more than three times" {
 test "an old save is still read, and its seeds bloom as they did" {
   garden = json.decode<Garden>(old_save)
   expect garden.records().map(it => it.title()) == ["Vega × Frost", "Aoi × Lace"]
-  expect garden.kept_plants().map(it => (looks.label(it.plant.bloom), it.is_on_shelf))
+  expect garden.kept_plants().map(it => (looks.label(it.plant.bloom, :daylight), it.is_on_shelf))
     == [("Blue", false), ("Purple", true)]
   expect garden.sowing?.tray.count_needing(:water) == 14
 
   coming = garden.coming_record() else panic("the tray is empty")
-  expect coming.blooms.map(it => looks.label(it, is_lamp_on: true)) == [
+  expect coming.blooms.map(it => looks.label(it, :lamplight)) == [
     "Purple crown", "Purple rim", "Icy glow", "Amber glow", "Purple", "Icy glow", "Purple star",
     "Amber glow", "Amber glow", "Purple", "Purple crown", "Icy glow", "Icy glow", "Purple",
     "Icy glow", "Purple",

@@ -27,6 +27,6 @@ pub fn shows(bloom: Bloom, kind: Trait) -> Bool {
 test "each of the fence's looks shows the traits in its name, and a crown shows both patterns" {
   for look in looks.wanted {
     expect Trait.all.filter(kind => shows(look, kind)).map(kind => "{kind.name}").join(" ")
-      == looks.label(look).lower_ascii().replace("crown", "rim star")
+      == looks.label(look, :daylight).lower_ascii().replace("crown", "rim star")
   }
 }

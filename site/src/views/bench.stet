@@ -1,10 +1,9 @@
 // The potting bench, where one cross's seedlings are tended and compared.
 import icons { Icon }
-import ../game { Showing }
+import ../game
 import ../rules/groups
-import ../rules/looks
 import ../rules/petals { Bloom }
-import ../rules/plants { Plant, Record }
+import ../rules/plants { Record }
 import ../rules/pods { seeds_in_a_pod }
 import ../rules/tray { Chore, Tray }
 import ./flower { Flower }
@@ -38,9 +37,9 @@ view Welcome() {
       role="img"
       aria-label="A white flower crossed with a white flower makes what?"
     >
-      <Flower bloom={Bloom.plain(:ice)}/>
+      <Flower bloom={Bloom.plain(:ice)} light={:daylight}/>
       <span class="sign">"×"</span>
-      <Flower bloom={Bloom.plain(:ice)}/>
+      <Flower bloom={Bloom.plain(:ice)} light={:daylight}/>
       <span class="sign">"="</span>
       <span class="mystery">"?"</span>
     </div>
@@ -58,8 +57,8 @@ view Welcome() {
 view Heading(cross: Size, record: Record) {
   <div class="heading">
     <div class="parents">
-      <Flower bloom={record.mother.bloom} is_lamp_on={game.is_lamp_on}/>
-      <Flower bloom={record.father.bloom} is_lamp_on={game.is_lamp_on}/>
+      <Flower bloom={record.mother.bloom}/>
+      <Flower bloom={record.father.bloom}/>
     </div>
     <div>
       <h2 id="bench-title">"Cross {cross + 1}: {record.title()}"</h2>
@@ -88,9 +87,9 @@ view Chores(tray: Tray) {
 
 view Tally(blooms: [Bloom]) {
   <ul class="bare tally" aria-label="Blooms in this tray">
-    for kind in looks.tally(blooms, is_lamp_on: game.is_lamp_on) {
+    for kind in lamp.tally_of(blooms) {
       <li>
-        <Flower bloom={kind.example} is_lamp_on={game.is_lamp_on}/>
+        <Flower bloom={kind.example}/>
         <b>"{kind.count}"</b>
         " {kind.label}"
       </li>
@@ -110,12 +109,10 @@ fn verdict(record: Record) -> Text {
 }
 
 fn surprise(record: Record) -> Text {
-  expected = [look_of(record.mother.bloom), look_of(record.father.bloom)]
-  if record.blooms.all(bloom => expected.has(look_of(bloom))) {
+  expected = [lamp.label_of(record.mother.bloom), lamp.label_of(record.father.bloom)]
+  if record.blooms.all(bloom => expected.has(lamp.label_of(bloom))) {
     return "No surprises here, though a seedling can carry what it doesn't show. Press one for a closer look."
   }
 
   "Some look like neither parent. Each seed gets one copy of every gene from each side, so hidden copies can meet."
 }
-
-fn look_of(bloom: Bloom) -> Text { looks.label(bloom, is_lamp_on: game.is_lamp_on) }

@@ -83,8 +83,8 @@ test "in a mixed tray, each pot draws its own seed, and keeping it keeps that se
   for pot, bloom in garden.records()[1].blooms {
     tab.click(css(".tray li:nth-child({pot + 1}) .keep"))
     for place in [".tray li:nth-child({pot + 1})", ".homegrown li:first-child"] {
-      expect tab.attribute(css("{place} .rim"), "fill") == "{flower.paint(bloom.rim, false)}"
-      expect tab.attribute(css("{place} .ray"), "fill") == "{flower.paint(bloom.ray, false)}"
+      expect tab.attribute(css("{place} .rim"), "fill") == "{flower.paint(bloom.rim, :daylight)}"
+      expect tab.attribute(css("{place} .ray"), "fill") == "{flower.paint(bloom.ray, :daylight)}"
     }
   }
 }

@@ -6,6 +6,7 @@ import ../rules/looks
 import ../rules/petals { Bloom, Pigment }
 import ../rules/traits { Trait }
 import ./flower { Flower }
+import ./lamp
 
 pub view ChainMap() {
   <h3>"The pigment chain"</h3>
@@ -39,7 +40,7 @@ view Switch(kind: Trait, note: Str) {
   blooms = game.records.flat_map(record => record.blooms)
   bloom = blooms.first_where(it => traits.shows(it, kind)) else return
 
-  <p class="aside switch-note"><Flower bloom={bloom}/>{note}</p>
+  <p class="aside switch-note"><Flower bloom={bloom} light={:daylight}/>{note}</p>
 }
 
 view Unknown(label: Str) {
@@ -48,11 +49,11 @@ view Unknown(label: Str) {
 
 view Bead(pigment: Pigment) {
   <div class="bead">
-    <Flower bloom={Bloom.plain(pigment)} is_lamp_on={game.has_lamp}/>
+    <Flower bloom={Bloom.plain(pigment)} light={lamp.chain_light}/>
     if game.whites.find(pigment) is some(index) {
       <span class="seal">{groups.letter(index)}</span>
     } else {
-      {looks.pigment_label(pigment, false)}
+      {looks.pigment_label(pigment, :daylight)}
     }
   </div>
 }
@@ -75,9 +76,10 @@ fn next_step(stages: [List<Pigment>]) -> Text {
   }
 }
 
+// A clue about the whites comes only once the lamp is earned, so it can name their glows.
 fn explain(clue: Clue) -> Text {
-  earlier = looks.pigment_label(clue.earlier, true)
-  later = looks.pigment_label(clue.later, true).lower_ascii()
+  earlier = looks.pigment_label(clue.earlier, :lamplight)
+  later = looks.pigment_label(clue.later, :lamplight).lower_ascii()
   sight = match clue.reason {
     :fell_back => "both parents showed {later}, and a seedling stopped at {earlier.lower_ascii()}"
     :held_back =>

@@ -5,6 +5,7 @@ import ../rules/looks
 import ../rules/petals { Bloom, Region }
 import ../rules/pods { Pot, seeds_in_a_pod }
 import ./flower { Flower, paint }
+import ./lamp
 import ./tall_dialog { TallDialog }
 
 table region_label(region: Region) -> Str {
@@ -47,14 +48,14 @@ pub view CloseUp(showing: Showing, first_pot: Pot, on.close) {
 
 view Portrait(name: Str, bloom: Bloom) {
   <div class="portrait">
-    <Flower bloom={bloom} is_lamp_on={game.is_lamp_on}/>
+    <Flower bloom={bloom}/>
     <b>{name}</b>
     <ul class="bare aside">
       for region in Region.all {
         pigment = bloom.at(region)
         <li>
-          <i style.background-color={paint(pigment, game.is_lamp_on)}></i>
-          "{region_label(region)}: {looks.pigment_label(pigment, game.is_lamp_on).lower_ascii()}"
+          <i style.background-color={paint(pigment, lamp.light)}></i>
+          "{region_label(region)}: {looks.pigment_label(pigment, lamp.light).lower_ascii()}"
         </li>
       }
     </ul>

@@ -2,15 +2,15 @@
 import fields
 import extra/data_table
 import ../game
-import ../rules/looks
 import ../rules/petals { Bloom }
 import ./flower { LitPetals }
+import ./lamp
 
 pub data Entry { number: Int, parents: Text, blooms: Text }
 pub Entry is fields.Fields
 
 fn in_words(blooms: [Bloom]) -> Text {
-  looks.tally(blooms, is_lamp_on: game.is_lamp_on).map(it => "{it.count} {it.label}").join(", ")
+  lamp.tally_of(blooms).map(it => "{it.count} {it.label}").join(", ")
 }
 
 pub view CrossLog() {
@@ -58,10 +58,10 @@ pub view Blooms(cross: Int) {
     role="img"
     aria-label={in_words(record.blooms)}
   >
-    for kind in looks.tally(record.blooms, is_lamp_on: game.is_lamp_on) {
+    for kind in lamp.tally_of(record.blooms) {
       <span>
         <svg viewBox="-50 -50 100 100">
-          <LitPetals bloom={kind.example} is_lamp_on={game.is_lamp_on}/>
+          <LitPetals bloom={kind.example}/>
         </svg>
         "{kind.count}"
       </span>

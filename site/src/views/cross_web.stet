@@ -30,7 +30,7 @@ view Node(packet: Packet) {
 
   <g class="node" data-packet={packet} transform="translate({x} {y})">
     <g transform="scale(0.42)">
-      <LitPetals bloom={game.current.packet_plant(packet).bloom} is_lamp_on={game.is_lamp_on}/>
+      <LitPetals bloom={game.current.packet_plant(packet).bloom}/>
     </g>
     <text x={if x < 0.0 { -25 } else { 25 }} text-anchor={if x < 0.0 { "end" } else { "start" }}>
       {packet.label}

@@ -1,10 +1,9 @@
 // A plant's parents and grandparents, drawn above it with the mother on the left.
 import ../game
-import ../rules/looks
-import ../rules/plants { PlantId }
 import ../rules/profiles { Profile }
 import ./flower { Flower }
 import ./hides { Hides, hides_in_words }
+import ./lamp
 
 pub view FamilyTree(profile: Profile) {
   <div class="tree">
@@ -31,7 +30,7 @@ view Parents(of: Profile, side: Str, has_grandparents: Bool) {
 }
 
 view Relative(profile: Profile, role: Str) {
-  look = looks.label(profile.plant.bloom, is_lamp_on: game.is_lamp_on)
+  look = lamp.label_of(profile.plant.bloom)
 
   <button
     class="plain relative"
@@ -44,7 +43,7 @@ view Relative(profile: Profile, role: Str) {
 }
 
 pub view Likeness(profile: Profile) {
-  <Flower bloom={profile.plant.bloom} is_lamp_on={game.is_lamp_on}/>
+  <Flower bloom={profile.plant.bloom}/>
   <b>{profile.plant.id.label()}</b>
   <Hides profile={profile}/>
 }

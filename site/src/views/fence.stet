@@ -10,7 +10,7 @@ pub view Fence() {
 
   <ul class="bare fence" aria-label="The festival fence">
     for index, post in game.fence key index {
-      name = looks.label(post.wants)
+      name = looks.label(post.wants, :daylight)
       <li class.grown={post.climber is not none}>
         <button
           class="plain"
@@ -31,11 +31,11 @@ pub view Fence() {
 view Panel(post: Post, index: Size) {
   <svg viewBox="0 0 100 156" aria-hidden="true">
     <Bamboo/>
-    <Lantern color={if post.climber is none { none } else { paint(post.wants.tip, false) }}/>
+    <Lantern color={if post.climber is none { none } else { paint(post.wants.tip, :daylight) }}/>
     if post.climber is none {
       <g class="wished-for" transform="translate(50 94) scale(0.46)">
         <circle r="62"/>
-        <g><Petals bloom={post.wants}/></g>
+        <g><Petals bloom={post.wants} light={:daylight}/></g>
       </g>
     } else {
       // Every other vine is mirrored, so that the fence doesn't look printed.
@@ -84,7 +84,7 @@ view Vine(bloom: Bloom, shift: Int) {
   }
   for order, (x, y, scale) in flowers key order {
     <g transform="translate({x} {y + if order % 2 == 0 { shift } else { -shift }}) scale({scale}) rotate({x + shift * 9})">
-      <g class="sprig" style.--order={8 + order * 2}><Petals bloom={bloom}/></g>
+      <g class="sprig" style.--order={8 + order * 2}><Petals bloom={bloom} light={:daylight}/></g>
     </g>
   }
 }

@@ -31,7 +31,7 @@ pub view Fireworks() {
       style.top="{top}px"
       style.--order={order}
     >
-      <path d={sparks} stroke={paint(color, false)}/>
+      <path d={sparks} stroke={paint(color, :daylight)}/>
       <path d={sparks} stroke="#ffe9a8" transform="rotate(7) scale(0.55)"/>
     </svg>
   }

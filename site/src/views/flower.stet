@@ -1,15 +1,17 @@
 // A morning glory, seen from the front. It's drawn round the origin, with a radius of about 50.
+import ../rules/looks { Light }
 import ../rules/petals { Bloom, Pigment }
+import ./lamp
 
-pub table paint(pigment: Pigment, is_lamp_on: Bool) -> Literal {
-  :pink    | _     => "#f79cc4"
-  :crimson | _     => "#d31f4e"
-  :purple  | _     => "#7a35c2"
-  :blue    | _     => "#2b7be8"
-  _        | false => "#fffefa"
-  :ice     | true  => "#b5f4ff"
-  :green   | true  => "#b0ff7d"
-  :amber   | true  => "#ffcd57"
+pub table paint(pigment: Pigment, light: Light) -> Literal {
+  :pink    | _          => "#f79cc4"
+  :crimson | _          => "#d31f4e"
+  :purple  | _          => "#7a35c2"
+  :blue    | _          => "#2b7be8"
+  _        | :daylight  => "#fffefa"
+  :ice     | :lamplight => "#b5f4ff"
+  :green   | :lamplight => "#b0ff7d"
+  :amber   | :lamplight => "#ffcd57"
 }
 
 // The point at this distance from the origin, `turns` of a circle clockwise from straight up.
@@ -86,30 +88,35 @@ pub view FlowerShapes() {
   </svg>
 }
 
-// A flower to place inside a larger drawing.
-pub view Petals(bloom: Bloom, is_lamp_on: Bool = false) {
-  <use href="#petal-rim" class="rim" fill={paint(bloom.rim, is_lamp_on)}/>
-  <use href="#petal-field" class="field" fill={paint(bloom.field, is_lamp_on)}/>
-  <use href="#petal-ray" class="ray" fill={paint(bloom.ray, is_lamp_on)}/>
-  <use href="#petal-tip" class="tip" fill={paint(bloom.tip, is_lamp_on)}/>
+// A flower to place inside a larger drawing. It follows the lamp's switch unless it's given a
+// light. lamp.stet says which flowers are given one, and why.
+pub view Petals(bloom: Bloom, light: Light? = none) {
+  seen_by = light else lamp.light
+
+  <use href="#petal-rim" class="rim" fill={paint(bloom.rim, seen_by)}/>
+  <use href="#petal-field" class="field" fill={paint(bloom.field, seen_by)}/>
+  <use href="#petal-ray" class="ray" fill={paint(bloom.ray, seen_by)}/>
+  <use href="#petal-tip" class="tip" fill={paint(bloom.tip, seen_by)}/>
   <use href="#petal-shading"/>
 }
 
 // Petals for a place that goes dark under the lamp, where a white glows and a color is dimmed.
-pub view LitPetals(bloom: Bloom, is_lamp_on: Bool) {
+pub view LitPetals(bloom: Bloom) {
+  is_dark = lamp.light == :lamplight
+
   <g
-    class.glowing={is_lamp_on and bloom.is_white()}
-    class.dim={is_lamp_on and not bloom.field.is_white()}
-    color={paint(bloom.tip, is_lamp_on)}
+    class.glowing={is_dark and bloom.is_white()}
+    class.dim={is_dark and not bloom.field.is_white()}
+    color={paint(bloom.tip, lamp.light)}
   >
-    <Petals bloom={bloom} is_lamp_on={is_lamp_on}/>
+    <Petals bloom={bloom}/>
   </g>
 }
 
 // A flower by itself, which is as wide as its parent's `--flower` says.
-pub view Flower(bloom: Bloom, is_lamp_on: Bool = false) {
+pub view Flower(bloom: Bloom, light: Light? = none) {
   <svg class="flower" viewBox="-50 -50 100 100" aria-hidden="true">
-    <Petals bloom={bloom} is_lamp_on={is_lamp_on}/>
+    <Petals bloom={bloom} light={light}/>
   </svg>
 }
 

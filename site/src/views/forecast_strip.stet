@@ -6,10 +6,10 @@ import ./flower { Flower }
 
 pub view ForecastStrip(forecast: [Bloom]) {
   <span class="forecast">
-    for look in forecast key looks.label(look) {
+    for look in forecast key looks.label(look, :daylight) {
       <span class="look" class.wanted={game.still_wanted.has(look)}>
-        <Flower bloom={look}/>
-        {looks.label(look)}
+        <Flower bloom={look} light={:daylight}/>
+        {looks.label(look, :daylight)}
       </span>
     }
     if forecast.is_empty() { <span class="unknown">"Not known yet"</span> }
@@ -20,9 +20,9 @@ pub fn forecast_in_words(forecast: [Bloom]) -> Text {
   if forecast.is_empty() { return "Forecast: Not known yet" }
   names = forecast.map(look => {
     if game.still_wanted.has(look) {
-      "{looks.label(look)} (still wanted)"
+      "{looks.label(look, :daylight)} (still wanted)"
     } else {
-      looks.label(look)
+      looks.label(look, :daylight)
     }
   })
 

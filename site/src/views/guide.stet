@@ -60,7 +60,7 @@ fn brush_advice(father: PlantId) -> Text {
 fn unclaimed_look() -> Advice? {
   for cross, record in game.records {
     bloom = record.blooms.first_where(it => game.still_wanted.has(it)) else continue
-    words = "The fence still wants the {looks.label(bloom).lower_ascii()} from cross {cross + 1}."
+    words = "The fence still wants the {looks.label(bloom, :daylight).lower_ascii()} from cross {cross + 1}."
     return Advice { words, tray: cross }
   }
 

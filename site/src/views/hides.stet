@@ -5,10 +5,10 @@ import ./flower { paint }
 
 // A pattern has no color of its own.
 table mark_color(kind: Trait) -> Literal {
-  :pink    => paint(:pink, false)
-  :crimson => paint(:crimson, false)
-  :purple  => paint(:purple, false)
-  :blue    => paint(:blue, false)
+  :pink    => paint(:pink, :daylight)
+  :crimson => paint(:crimson, :daylight)
+  :purple  => paint(:purple, :daylight)
+  :blue    => paint(:blue, :daylight)
   else     => "currentColor"
 }
 

@@ -22,11 +22,11 @@ table pattern_hint(pattern: Pattern) -> Str? {
 }
 
 pub view Hint(post: Post, on.close) {
-  name = looks.label(post.wants)
+  name = looks.label(post.wants, :daylight)
 
   <TallDialog aria-label={name} on.close={on.close()}>
     <div class="hint">
-      <Flower bloom={post.wants}/>
+      <Flower bloom={post.wants} light={:daylight}/>
       <h2>{name}</h2>
       if post.climber is some(kept) {
         <p><b>"{kept.plant.id.label()} climbs here, from {kept.origin.in_words()}."</b></p>

@@ -3,9 +3,10 @@ import test_tabs { BrowserTab, css, open_tab }
 import ../playing {
   NoLayout, description, grow, open_garden, open_known_garden, spare_and_put_away, tally, white,
 }
+import ../rules/breeder { finished_garden }
 import ../rules/garden { Garden }
 import ../rules/helpers {
-  crane, family_garden, frost, hana, ume, keep, keep_with, known_garden, lace, moon, raise, shell,
+  crane, family_garden, frost, hana, keep, keep_with, known_garden, lace, moon, raise, shell, ume,
   vega,
 }
 import ../rules/packets { Break }
@@ -86,6 +87,27 @@ test "a plant follows the switch, but the chain always glows, and a post and its
     tab.click("Close")
     tab.click("Moth lamp")
   }
+}
+
+test "under the lamp, a rim's white ground glows on a plant, but on no flower that stands for a look" {
+  set_time_limit(120s)
+  tab = open_garden(finished_garden())
+  tab.click("Moth lamp")
+  tab.click("Take pollen from Ren")
+  expect tab.count(css(".plant > svg .field[fill='#ffcd57']")) > 0
+  for place in [".grown", ".forecast", ".switch-note"] {
+    expect tab.count(css("{place} .field[fill='{white}']")) > 0
+    expect tab.count(css("{place} [fill='#ffcd57']")) == 0
+  }
+}
+
+test "a hint's pair are plants, so they follow the switch" {
+  tab = open_garden(nearly_sorted())
+  grow(tab, "Vega", "Moon")
+  tab.click("Moth lamp")
+  tab.click("Purple: still wanted")
+  expect tab.is_visible("Sow Moon × Shell")
+  expect tab.count(css(".pair .tip:is([fill='#ffcd57'], [fill='#b5f4ff'])")) == 2
 }
 
 test "no hidden trait or forecast changes with the lamp" {

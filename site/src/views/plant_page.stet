@@ -2,7 +2,6 @@
 import icons { Icon }
 import widgets/dialog
 import ../game
-import ../rules/looks
 import ../rules/plants { PlantId }
 import ../rules/profiles { Profile }
 import ../rules/seedlings { Origin }
@@ -11,6 +10,7 @@ import ./cross_log { Blooms }
 import ./family_tree { FamilyTree }
 import ./flower { Flower }
 import ./hides { TraitTag }
+import ./lamp
 
 pub view PlantPage() {
   profile = game.profile_of(game.opened else return) else return
@@ -35,10 +35,10 @@ view Heading(profile: Profile) {
   plant = profile.plant
 
   <header tabindex="-1" autofocus>
-    <div class="portrait"><Flower bloom={plant.bloom} is_lamp_on={game.is_lamp_on}/></div>
+    <div class="portrait"><Flower bloom={plant.bloom}/></div>
     <div class="titles">
       <h2>{plant.id.label()}</h2>
-      <p class="look">{looks.label(plant.bloom, is_lamp_on: game.is_lamp_on)}</p>
+      <p class="look">{lamp.label_of(plant.bloom)}</p>
       if plant.id is :packet(packet) { <p class="aside">"Its packet says, “{packet.note}”"</p> }
       if profile.origin is some(origin) {
         <p class="aside">"From pot {origin.seedling.pot + 1} of " <OriginLink origin={origin}/></p>

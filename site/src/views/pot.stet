@@ -1,5 +1,4 @@
 // One pot, with its plant at any stage from seed to bloom.
-import ../game
 import ../rules/petals { Bloom }
 import ../rules/tray { Growth }
 import ./flower { Leaf, LitPetals }
@@ -42,6 +41,6 @@ view Vine(bloom: Bloom) {
     <Leaf x={32} y={76} angle={-104} scale={0.8}/>
   </g>
   <g transform="translate(36 36) scale(0.7)">
-    <g class="opening"><LitPetals bloom={bloom} is_lamp_on={game.is_lamp_on}/></g>
+    <g class="opening"><LitPetals bloom={bloom}/></g>
   </g>
 }

@@ -16,7 +16,7 @@ pub view PotlessPlants() {
             aria-label="Open {name}'s page"
             on.click={game.open_page(profile.plant.id)}
           >
-            <Flower bloom={profile.plant.bloom} is_lamp_on={game.is_lamp_on}/>{name}
+            <Flower bloom={profile.plant.bloom}/>{name}
           </button>
         </li>
       }

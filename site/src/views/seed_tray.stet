@@ -1,11 +1,11 @@
 // The sixteen pots. A press tends one, and a sweep of the pointer tends each that it passes over.
 import ../game { Showing }
-import ../rules/looks
 import ../rules/pods { Pot, seeds_in_a_pod }
 import ../rules/seedlings { Seedling }
 import ../rules/tray { Chore, Growth, chore_for }
 import ./close_up { CloseUp }
 import ./keep_button { KeepButton }
+import ./lamp
 import ./pot { PottedPlant }
 
 pub view SeedTray(showing: Showing) {
@@ -81,7 +81,6 @@ fn pot_label(showing: Showing, pot: Pot) -> Text {
   match showing.growth(pot) {
     :sown => "Water pot {pot + 1}"
     :sprouted => "Stake pot {pot + 1}"
-    :blooming =>
-      "Pot {pot + 1}: {looks.label(showing.record.blooms[pot], is_lamp_on: game.is_lamp_on)}"
+    :blooming => "Pot {pot + 1}: {lamp.label_of(showing.record.blooms[pot])}"
   }
 }

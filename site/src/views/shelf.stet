@@ -1,7 +1,6 @@
 // The plants that can be crossed.
 import icons { Icon }
 import ../game
-import ../rules/looks
 import ../rules/petals { Bloom }
 import ../rules/plants { PlantId }
 import ../rules/profiles { Profile }
@@ -9,6 +8,7 @@ import ../rules/traits { Trait }
 import ./flower { Leaf, Petals }
 import ./forecast_strip { ForecastStrip, forecast_in_words }
 import ./hides { Hides, hides_in_words }
+import ./lamp
 import ./potless_plants { PotlessPlants }
 import ./steady
 import ./trait_filter { TraitFilter }
@@ -74,7 +74,7 @@ view Homegrown(profile: Profile) {
   <li>
     <PlantButton profile={profile}>
       " "
-      <small>{looks.label(profile.plant.bloom, is_lamp_on: game.is_lamp_on)}</small>
+      <small>{lamp.label_of(profile.plant.bloom)}</small>
       <small class="parents">{origin.title()}</small>
     </PlantButton>
     <PageButton id={profile.plant.id}/>
@@ -119,7 +119,7 @@ view PlantButton(profile: Profile, children: view()) {
     <svg viewBox="-62 -54 124 112" aria-hidden="true">
       <Leaf x={-24} y={24} angle={-128} scale={1.45}/>
       <Leaf x={26} y={22} angle={118} scale={1.25}/>
-      <Petals bloom={plant.bloom} is_lamp_on={game.is_lamp_on}/>
+      <Petals bloom={plant.bloom}/>
     </svg>
     <span class="caption"><b>{name}</b>children()</span>
     <span class="notes">
@@ -134,7 +134,7 @@ view PlantButton(profile: Profile, children: view()) {
 
 // What a card says, for someone who can't see it.
 fn description(profile: Profile, forecast: List<Bloom>?) -> Text {
-  look = looks.label(profile.plant.bloom, is_lamp_on: game.is_lamp_on)
+  look = lamp.label_of(profile.plant.bloom)
   outlook = forecast.map(it => " {forecast_in_words(it)}.") else ""
   "{look}. {hides_in_words(profile)}.{outlook}"
 }
