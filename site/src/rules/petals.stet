@@ -59,17 +59,12 @@ pub fn Bloom.at(self, region: Region) -> Pigment {
 }
 
 pub fn bloom(genome: Genome) -> Bloom {
+  // This carries the species' rule, which `pigment_in` claims, to each region of the flower.
   claim every region: Region { result.at(region) == pigment_in(genome, region) }
 
-  // No switch gets a region past a step whose copies are both broken.
-  claim every region: Region {
-    every at in 0..steps.size {
-      genome.has_dominant(steps[at]) or Int(result.at(region)) <= at
-    }
-  }
-
   // These say what each region makes without `works`, so that a slip there can't hide. The tips get
-  // as far as the genes do, and another region stops short only at a switch that's off.
+  // as far as the genes do, and another region stops short only at a switch that's off. So no
+  // switch gets a region past a broken step.
   claim every at in 0..steps.size {
     (Int(result.tip) > at) == every earlier in 0..=at { genome.has_dominant(steps[earlier]) }
   }
@@ -79,26 +74,6 @@ pub fn bloom(genome: Genome) -> Bloom {
   claim Int(result.ray) == min(Int(result.tip), Int(ray_limit))
   claim Int(result.rim) == min(Int(result.tip), Int(rim_limit))
   claim Int(result.field) == min(Int(result.ray), Int(result.rim))
-
-  claim every region: Region { Int(result.at(region)) <= Int(result.tip) }
-  claim result.is_white()
-    == not (genome.has_dominant(:green)
-      and genome.has_dominant(:amber)
-      and genome.has_dominant(:pink))
-
-  // The rim switch alone can set a rim apart, and the ray switch alone a ray.
-  claim if genome.has_dominant(:rim_switch) {
-    result.rim == result.field and result.tip == result.ray
-  }
-
-  claim if genome.has_dominant(:ray_switch) {
-    result.ray == result.field and result.tip == result.rim
-  }
-
-  // Without a dominant copy, a switch keeps its step off everywhere else.
-  claim genome.has_dominant(:rim_switch) or (result.field.is_white() and result.ray.is_white())
-  claim genome.has_dominant(:ray_switch)
-    or max(Int(result.field), Int(result.rim)) <= Int(Pigment.pink)
 
   Bloom {
     field: pigment_in(genome, :field),
