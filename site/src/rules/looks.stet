@@ -1,6 +1,5 @@
 // What each kind of flower is called, and which kinds the festival fence asks for.
 import ./garden { KeptPlant }
-import ./genes { Genome }
 import ./petals { Bloom, Pigment }
 
 pub type Pattern = plain | rim | star | crown

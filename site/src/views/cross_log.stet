@@ -1,4 +1,5 @@
-// Every finished cross. Any of them can be brought back to the bench, so no seedling is ever lost.
+// Every finished cross. Any of them can be brought back to the bench, to keep more of its
+// seedlings.
 import fields
 import extra/data_table
 import ../game
