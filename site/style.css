@@ -8,6 +8,8 @@
   --ink: #2c2342;
   --soft-ink: #675e74;
   --paper: #fffdf7;
+  --notepaper: #fbf6e6;
+  --plant-card: #e9f0dd;
   --line: #e2d9c5;
   --moss: #d3e2c4;
   --leaf: #4c8a4f;
@@ -88,7 +90,16 @@ p { margin: 0; }
   min-height: 2.25rem;
 }
 
-/* The columns are in rem, so every breakpoint is in em, and moves with the browser's font size. */
+/*
+ * The columns are in rem, so every breakpoint is in em, and moves with the browser's font size. A
+ * media query can't read a variable, so the views' sheets repeat two of them, by these names:
+ *
+ * - "One column" is up to 45em, or 720 pixels at the usual size. The bench has no room beside the
+ *   shelf, as on a phone, so the panels are stacked and what's in them is made more compact.
+ * - "Cramped" is under 20em, which takes large text on a phone. Rows hold fewer things, or wrap.
+ */
+
+/* The notebook has no room for a column of its own. */
 @media (max-width: 73.75em) {
   .workspace {
     grid-template:
@@ -98,6 +109,7 @@ p { margin: 0; }
   }
 }
 
+/* One column. */
 @media (max-width: 45em) {
   .workspace {
     grid-template: "shelf" "bench" "notebook" "log" / minmax(0, 1fr);

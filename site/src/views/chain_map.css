@@ -23,7 +23,7 @@
 }
 
 .unsettled { outline: 1.5px dashed #b3a582; outline-offset: -1px; padding-inline: 0.15rem; }
-.doubt { position: absolute; top: -0.5rem; padding-inline: 0.3rem; background: #fbf6e6; font: italic 0.8rem/1 var(--font-heading); }
+.doubt { position: absolute; top: -0.5rem; padding-inline: 0.3rem; background: var(--notepaper); font: italic 0.8rem/1 var(--font-heading); }
 
 .bead {
   display: flex;
@@ -53,6 +53,7 @@ summary { padding-block: 0.2rem; color: var(--soft-ink); font-size: 0.85rem; }
 .clues li { margin-top: 0.3rem; }
 .switch-note { display: flex; align-items: center; gap: 0.5rem; line-height: 1.2; --flower: 2rem; }
 
+/* Cramped: the chain wraps. */
 @media (width < 20em) {
   .chain, .chain li { flex-wrap: wrap; }
   .chain li { flex-basis: auto; max-width: fit-content; }

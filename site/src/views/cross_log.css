@@ -12,7 +12,7 @@ h2 { white-space: nowrap; }
   color: #fff;
 }
 
-/* On a phone the parents keep to one line. The numbers give up their gap, and the blooms wrap. */
+/* One column: the parents keep to one line. The numbers give up their gap, and the blooms wrap. */
 @media (max-width: 45em) {
   .log :global(:is(th, td):nth-child(2)) { padding-left: 0.75rem; padding-right: 0; }
   .log :global(td.wrap) { min-width: 0; }

@@ -23,7 +23,7 @@
   height: auto;
   padding: 0.35rem 0.15rem;
   border-radius: 10px;
-  background: #e9f0dd;
+  background: var(--plant-card);
   font-size: min(0.72rem, 3.6vw);
   text-align: center;
   --flower: 2.4rem;

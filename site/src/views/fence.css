@@ -53,11 +53,13 @@ button:is(:hover, :focus-visible) .wished-for g { opacity: 1; }
 @keyframes climb { from { stroke-dashoffset: 1; } }
 @keyframes open { from { scale: 0; rotate: -60deg; } }
 
+/* One column: the posts stand in two rows. */
 @media (max-width: 45em) {
   .fence { grid-template-columns: repeat(7, minmax(0, 1fr)); }
   .tag { padding-inline: 0.3rem; font-size: 0.64rem; }
 }
 
+/* Cramped: they stand in three. */
 @media (width < 20em) {
   .fence { grid-template-columns: repeat(5, minmax(0, 1fr)); }
   .tag { font-size: min(0.64rem, 4.4vw); }

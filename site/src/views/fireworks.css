@@ -5,6 +5,7 @@ path { stroke-width: 1.8; stroke-linecap: round; stroke-dasharray: 0.5 4 2 4 20;
   .firework { animation: burst 3.2s calc(var(--order) * -1.3s) ease-out 6; }
 }
 
+/* One column: the sky is narrow, so they are smaller. */
 @media (max-width: 45em) {
   .firework { width: 4rem; margin: 0 -2rem; }
 }

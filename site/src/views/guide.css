@@ -30,11 +30,12 @@
 
 .fetch:focus-visible { outline-color: #fff; }
 
+/* One column: there's room for the advice to wrap. */
 @media (max-width: 45em) {
   .guide { min-height: 3.75rem; font-size: 0.98rem; }
 }
 
-/* With large text on a phone it can run to five lines, which would cover too much. */
+/* Cramped: it can run to five lines, which would cover too much. */
 @media (width < 20em) {
   .guide { position: static; }
 }

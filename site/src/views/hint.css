@@ -8,7 +8,7 @@
   width: min(20rem, 100%);
   padding: 0.75rem;
   border-radius: 10px;
-  background: #e9f0dd;
+  background: var(--plant-card);
   --flower: 3rem;
 }
 

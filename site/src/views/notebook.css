@@ -2,7 +2,7 @@
 .notebook {
   border-left: 0.5rem solid #454d8c;
   border-radius: 6px 14px 14px 6px;
-  background: radial-gradient(#d8cdb4 0.6px, transparent 0.9px) 0 0 / 14px 14px, #fbf6e6;
+  background: radial-gradient(#d8cdb4 0.6px, transparent 0.9px) 0 0 / 14px 14px, var(--notepaper);
 }
 
 .leaves { display: grid; grid-template-columns: repeat(auto-fit, minmax(min(17rem, 100%), 1fr)); gap: 1.25rem 2rem; }

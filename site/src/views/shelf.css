@@ -1,3 +1,4 @@
+section { outline: none; }
 .plants { display: grid; gap: 0.5rem; }
 .plants li { position: relative; margin: 0; }
 
@@ -11,10 +12,16 @@
   height: 100%;
   padding: 0.4rem 0.2rem;
   border-radius: 10px;
-  background: #e9f0dd;
+  background: var(--plant-card);
   line-height: 1.25;
   text-align: center;
+  cursor: pointer;
+  transition: translate 0.15s, box-shadow 0.15s;
 }
+
+.plant:hover { translate: 0 -2px; box-shadow: 0 4px 10px #2c234233; }
+.dusting .plant { cursor: url(/brush.svg) 3 3, copy; }
+.plant.giving { box-shadow: 0 0 0 3px var(--pollen), 0 0 16px 3px var(--pollen); }
 
 .plant > svg { width: 100%; max-width: 5.5rem; }
 .plant .seal { position: absolute; top: 0.15rem; left: 0.15rem; border: 1px solid #d9c48a; }
@@ -38,19 +45,13 @@
   margin-top: 0.15rem;
   padding: 0.1rem 0.1rem 0.2rem;
   border-radius: 2px 2px 6px 6px;
-  background: #fbf6e6;
+  background: var(--notepaper);
   color: var(--ink);
   font-size: 0.68rem;
   --forecast-flow: column;
 }
 
 .packets .plant > svg { max-width: 4.4rem; }
-
-section { outline: none; }
-.plant { cursor: pointer; transition: translate 0.15s, box-shadow 0.15s; }
-.plant:hover { translate: 0 -2px; box-shadow: 0 4px 10px #2c234233; }
-.dusting .plant { cursor: url(/brush.svg) 3 3, copy; }
-.plant.giving { box-shadow: 0 0 0 3px var(--pollen), 0 0 16px 3px var(--pollen); }
 
 #scroller {
   max-height: 30rem;
@@ -111,7 +112,7 @@ section { outline: none; }
   width: 1.6rem;
   height: 1.6rem;
   border: 1px solid #d9c48a;
-  background: #fbf6e6;
+  background: var(--notepaper);
   color: var(--ink);
   font-size: 0.8rem;
 }
@@ -120,16 +121,19 @@ section { outline: none; }
   li:not(:hover, :focus-within) .put-away { opacity: 0; }
 }
 
+/* One column: the shelf is above the bench, so it's kept short. */
 @media (max-width: 45em) {
   .packets { font-size: 0.85rem; }
   .packets .plant > svg { max-width: 3.25rem; }
   #scroller { max-height: 22rem; }
 }
 
+/* A single column this wide has room for all six packets in a row. */
 @media (37.5em <= width <= 45em) {
   .packets { grid-template-columns: repeat(6, minmax(0, 1fr)); }
 }
 
+/* Cramped: two packets to a row. */
 @media (width < 20em) {
   .packets { grid-template-columns: repeat(2, minmax(0, 1fr)); }
 }

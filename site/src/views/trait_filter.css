@@ -14,6 +14,7 @@ p { display: flex; justify-content: space-between; }
 .toggle:hover { background: #efeadb; }
 .toggle[aria-pressed="true"] { border-color: var(--primary); background: #ece0fa; box-shadow: 0 0 0 1px var(--primary); font-weight: 700; }
 
+/* Cramped: two toggles to a row. */
 @media (width < 20em) {
   .toggles { grid-template-columns: repeat(2, minmax(0, 1fr)); }
 }
