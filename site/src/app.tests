@@ -1,8 +1,10 @@
 import json
 import test_tabs { css, open_tab }
-import ./playing { NoLayout, grow, open_garden, open_known_garden, tally }
+import ./playing { NoLayout, grow, open_garden, open_known_garden, score, shelf, tally }
 import ./rules/breeder { fill_the_fence }
+import ./rules/garden { Garden }
 import ./rules/helpers { keep, known_garden, moon, raise, shell }
+import ./rules/packets { Break }
 import ./views/steady { Layout }
 
 with test_tabs
@@ -11,6 +13,25 @@ test "a new garden has six packets, and nothing tells their whites apart" {
   tab = open_tab("/")
   expect tab.texts(css(".packets b")) == ["Moon", "Shell", "Crane", "Frost", "Lace", "Vega"]
   expect tab.count(css(`.packets use[fill="#fffefa"]`)) == 6 * 4
+}
+
+test "the README's example puts a purple on the fence, at its first, second or third try"
+    with Layout = NoLayout {} {
+  (breaks, tries) = each(
+    ([Break.first, :second, :first, :third, :second, :third], 1),
+    ([Break.second, :second, :first, :third, :third, :first], 2),
+    ([Break.third, :third, :third, :first, :second, :first], 3),
+  )
+  tab = open_garden(Garden(breaks))
+  for at, mother in ["Shell", "Crane", "Lace"][..tries] {
+    grow(tab, mother, "Moon")
+    expect tab.is_visible("Cross {at + 1}: {mother} × Moon")
+    expect tally(tab) == [if at + 1 < tries { "16 White" } else { "16 Purple" }]
+  }
+
+  tab.click("Keep pot 7")
+  expect shelf(tab) == ["Aoi"] and score(tab) == ["1 of 14"]
+  expect tab.is_visible("Purple: on the fence")
 }
 
 test "a first visit's puzzle is still the same after a reload" with Layout = NoLayout {} {

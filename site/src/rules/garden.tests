@@ -14,6 +14,23 @@ test "two whites make purple, unless they share their break" {
   expect garden.records()[1].blooms == List.filled(16, Bloom.plain(:amber))
 }
 
+test "however the breaks were dealt, Moon makes a tray of purples with Shell, Crane or Lace" {
+  var deals = 0
+  for number in 0..729 {
+    var breaks = [Break.first; 6]
+    for at in 0..6 { breaks[at] = Break.all[number / 3.pow(at) % 3] }
+    if not packets.is_fair_deal(breaks) { continue }
+
+    var garden = Garden(breaks)
+    for mother in [shell, crane, lace] { raise(edit garden, mother, moon, luck: number) }
+    colored = garden.records().filter(it => it.blooms.any(bloom => not bloom.is_white()))
+    expect colored.first()?.blooms == List.filled(16, Bloom.plain(:purple))
+    deals += 1
+  }
+
+  expect deals == 450
+}
+
 test "a cross is recorded when its last pot blooms, and holds the tray until then" {
   var garden = known_garden()
   cross = Cross { mother: moon, father: shell, pod: pod(1) }
